@@ -1,0 +1,21 @@
+# Notes
+
+## Open questions
+- **Does the budget have to hold in the middle of a build?** The old files can't go until the new
+  guides are in place, or a guide would name a missing file. So the folder holds both sets for a
+  moment, or after a crash until the next build ends. The budget holds once a build has succeeded.
+- **Does the budget cover the full indexes?** It's taken to cover all that the program publishes:
+  indexes, change files and guides, counted by their sizes in bytes.
+- **How far behind are the phones?** Plain mirrors can't tell us. Spans are chosen as if the share
+  of phones that are at least d days behind were 1/d, and every language had as many phones.
+- **What is an edition?** Edition N is the catalog after the first N events, and not a date, so
+  that a catalog can be published twice in a day. That takes a history that only grows at its end.
+
+## Rules that must always hold
+1. Whichever earlier edition my phone has, following the guide gives it exactly the current index.
+   Nothing that was withdrawn stays behind.
+2. My phone never downloads more bytes of changes than the full index would have cost.
+3. A finished build never takes more of our mirror than the budget.
+4. A guide never names a file that isn't there, even if a build is cut short.
+5. A mistake in the history, or a budget that's too small, leaves what we published as it was.
+6. A build never removes a file that isn't one of the catalog's.
