@@ -1,0 +1,54 @@
+import ./model { Dated, Step }
+
+fn replay(source: Str, language: Str) -> List<Edit> { edits(history.parse(source), language) }
+
+fn index_text(all: [Edit], edition: Int) -> Text {
+  var latest = Map<Text, Change>()
+  for each_edit in all {
+    if each_edit.edition <= edition { latest[each_edit.change.id] = each_edit.change }
+  }
+
+  kept = latest.values().filter(change => change.entry is not none)
+  kept.sorted_by(change => change.id).map(change => json.encode(change) + "\n").join("")
+}
+
+test "the edits up to each edition make the model's index" (steps: List<Step>) {
+  events = model.events_of(steps)
+  for language in ["en", "de"] {
+    all = replay(model.history_text(events), language)
+    for edition in 0..=events.size {
+      expect index_text(all, edition) == model.index_text(events[..edition], language)
+    }
+  }
+}
+
+test "an event about something that isn't there is refused" (steps: List<Step>, last: Step) {
+  var events = model.events_of(steps)
+  if model.is_allowed(events, last) { return }
+  events.push(Dated { date: events[events.size - 1].date, step: last })
+  expect replay(model.history_text(events), "en") fails Mistake { line_number: events.size, .. }
+}
+
+test "a translation replaces only the fields that it has, and replaces the one before it" {
+  all = replay(
+    """
+      \{"date":"2027-01-01","type":"listing","app":"a","name":"N","summary":"S","description":"D","license":"MIT"}
+      \{"date":"2027-01-02","type":"translation","app":"a","language":"de","summary":"S2"}
+      \{"date":"2027-01-03","type":"translation","app":"a","language":"de","description":"D2"}
+      """,
+    "de",
+  )
+
+  listing = Listing { name: "N", summary: "S", description: "D", license: "MIT" }
+  expect all[1].change.entry == :listing(Listing { ..listing, summary: "S2" })
+  expect all[2].change.entry == :listing(Listing { ..listing, description: "D2" })
+}
+
+test "a language is still published after its translations are withdrawn" {
+  events = model.events_of([
+    :translate(:maps, :fr, :plain),
+    :translate(:notes, :de, :plain),
+    :withdraw(:maps),
+  ])
+  expect languages(history.parse(model.history_text(events)), "en") == ["de", "en", "fr"]
+}
