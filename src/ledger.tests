@@ -1,0 +1,31 @@
+import ./history
+import ./model { Step }
+
+pub fn ledger_of(steps: [Step], language: Str) -> Ledger {
+  Ledger(catalog.edits(history.parse(model.history_text(model.events_of(steps))), language))
+}
+
+test "the index is the model's, byte for byte" (steps: List<Step>) {
+  expect text_of(ledger_of(steps, "de").index()) == model.index_text(model.events_of(steps), "de")
+}
+
+test "a release that came and went within a span is still removed" {
+  ledger = ledger_of([:release(:maps, :v1, :plain), :withdraw_release(:maps, :v1)], "en")
+  expect text_of(ledger.span(2, 4)) == `{"id":"maps/v1"}` + "\n"
+}
+
+test "a change that was undone is still sent, for the phones that saw it" {
+  ledger = ledger_of([:list(:maps, :odd), :list(:maps, :plain)], "en")
+  expect ledger.span(2, 4).map(change => change.id) == ["maps"]
+}
+
+test "a span leaves out what a later edition replaced" {
+  ledger = ledger_of([:list(:maps, :odd)], "en")
+  expect ledger.span(0, 2).map(change => change.id) == ["notes"]
+}
+
+test "a repeated listing and another language's translation change nothing" {
+  steps: List<Step> = [:list(:maps, :plain), :translate(:maps, :fr, :plain)]
+  expect ledger_of(steps, "de").last_changed() == 2
+  expect ledger_of(steps, "fr").last_changed() == 4
+}
