@@ -1,0 +1,75 @@
+// Makes one language's files: its index, its change files, and the guide that names them.
+import codec
+import json { Json }
+import sha256
+import time
+import ./catalog { Change, Edition }
+import ./ledger { Ledger }
+
+pub data File { name: Text, contents: Text }
+
+pub data IndexLink { file: Text, bytes: Size }
+pub data ChangesLink { until: Edition, file: Text, bytes: Size }
+
+// A phone at an edition before `changes_since` downloads the index. Any other phone downloads each
+// change file whose `until` is after its edition, and applies them in any order.
+pub data Guide {
+  edition: Edition,
+  date: time.Date,
+  index: IndexLink,
+  changes_since: Edition,
+  changes: List<ChangesLink>,
+}
+
+pub Guide is Json
+
+pub data Current { edition: Edition, date: time.Date }
+
+pub type Bundle {
+  pub readonly language: Text,
+  pub readonly guide: Guide,
+  pub readonly index: File,
+  pub readonly change_files: List<File>,
+}
+
+// The name has the hash of the contents, so no cache can serve an old file for a new guide, and a
+// build never alters a file that the previous guide names.
+fn data_file(language: Str, kind: Str, changes: [Change]) -> File {
+  contents = ledger.text_of(changes)
+  File { name: "{language}.{kind}.{codec.hex(sha256.sha256(contents))}.jsonl", contents }
+}
+
+// Makes a change file for the span that follows each of the `starts`, which are newest first. It
+// stops at a span whose phones would be better off with the index.
+pub fn Bundle.new(language: Str, current: Current, latest: Ledger, starts: [Edition]) -> Bundle {
+  index = data_file(language, "index", latest.index())
+  var since = latest.last_changed(), total_bytes = 0
+  var links = List<ChangesLink>(), change_files = List<File>()
+  for start in starts {
+    if start >= since { panic("each span starts before the one that follows it") }
+    file = data_file(language, "changes", latest.span(start, since))
+    total_bytes += file.contents.size
+    if total_bytes > index.contents.size { break }
+    links.push(ChangesLink { until: since, file: file.name, bytes: file.contents.size })
+    change_files.push(file)
+    since = start
+  }
+
+  guide = Guide {
+    edition: current.edition,
+    date: current.date,
+    index: IndexLink { file: index.name, bytes: index.contents.size },
+    changes_since: since,
+    changes: links,
+  }
+
+  Bundle { language, guide, index, change_files }
+}
+
+pub fn Bundle.guide_file(self) -> File {
+  File { name: "{@language}.guide.json", contents: json.encode(@guide) + "\n" }
+}
+
+pub fn Bundle.bytes(self) -> Int {
+  @guide_file().contents.size + @index.contents.size + @change_files.sum(file => file.contents.size)
+}

@@ -1,0 +1,40 @@
+import ./catalog
+import ./history
+import ./model { Dated, Step }
+import ./phone
+
+fn ledger_of(events: [Dated]) -> Ledger {
+  Ledger(catalog.edits(history.parse(model.history_text(events)), "de"))
+}
+
+fn bundle_of(events: [Dated], starts: [Edition]) -> Bundle {
+  current = Current { edition: events.size, date: events[events.size - 1].date }
+  Bundle("de", current, ledger_of(events), starts)
+}
+
+test "whichever spans are chosen, every phone catches up" (steps: List<Step>, chosen: List<Bool>) {
+  events = model.events_of(steps)
+  var starts = List<Edition>()
+  for edition in reverse 0..ledger_of(events).last_changed() {
+    if chosen.get(edition) != false { starts.push(edition) }
+  }
+
+  bundle = bundle_of(events, starts)
+  files = bundle.change_files + [bundle.index, bundle.guide_file()]
+  phone.check_every_edition(Map.of(files, file => (file.name, file.contents)), "de", events)
+  expect bundle.bytes() == files.sum(file => file.contents.size)
+}
+
+test "a span is dropped if its phones would download more than the index" {
+  events = model.events_of([:withdraw(:maps), :list(:notes, :odd)])
+
+  // The last event's line is the whole index, and the removal before it would add to that.
+  guide = bundle_of(events, [3, 2]).guide
+  expect guide.changes_since == 3
+  expect guide.changes.map(link => (link.until, link.bytes)) == [(4, guide.index.bytes)]
+}
+
+test "when all is withdrawn, phones get the empty index" {
+  guide = bundle_of(model.events_of([:withdraw(:maps), :withdraw(:notes)]), [3]).guide
+  expect guide.index.bytes == 0 and guide.changes_since == 4 and guide.changes.is_empty()
+}
