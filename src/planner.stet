@@ -1,0 +1,126 @@
+// Works out which spans would save one language's phones the most, for each amount of storage.
+import ./catalog { Edition }
+import ./history { Event }
+import ./ledger { Ledger }
+
+// The edition that an earlier day ended with, and the share of all phones that have it.
+pub data Cohort { edition: Edition, share: F64 }
+
+// Returns the cohorts, newest first. Most phones are nearly up to date, so this supposes that 1/d
+// of them are at least d days behind. That leads to short recent spans and long old ones.
+pub fn cohorts(events: [Event]) -> List<Cohort> {
+  var found = List<Cohort>()
+  for edition in reverse 1..events.size {
+    made = events[edition - 1].date
+    replaced = events[edition].date
+    if made == replaced { continue }
+    today = events[events.size - 1].date.day_number()
+    fewest_days_behind = today - replaced.day_number() + 1
+    most_days_behind = today - made.day_number()
+    share = 1.0 / F64(fewest_days_behind) - 1.0 / F64(most_days_behind + 1)
+    found.push(Cohort { edition, share })
+  }
+
+  found
+}
+
+// An edition where a span could start, with the size of all that has changed since.
+data Start { edition: Edition, share: F64, bytes_behind: Int }
+
+// The starts are newest first, so `bytes_behind` never falls.
+pub type Demand { index_bytes: Int, starts: List<Start> }
+
+pub fn Demand.new(latest: Ledger, all_cohorts: [Cohort]) -> Demand {
+  var index_bytes = 0, lines = List<(Edition, Int)>()
+  for last in latest.latest {
+    line_bytes = ledger.line_of(last.change).size
+    if last.change.entry is not none { index_bytes += line_bytes }
+    lines.push((last.edition, line_bytes))
+  }
+
+  lines.sort()
+  var starts = List<Start>(), bytes_behind = 0
+  for cohort in all_cohorts {
+    while lines.last() is some((edition, line_bytes)) and edition > cohort.edition {
+      bytes_behind += line_bytes
+      _ = lines.pop()
+    }
+
+    // The other phones need nothing, or do as well with the index.
+    if 0 < bytes_behind < index_bytes {
+      starts.push(Start { edition: cohort.edition, share: cohort.share, bytes_behind })
+    }
+  }
+
+  Demand { index_bytes, starts }
+}
+
+// A choice of spans, by their starts, newest first. `bytes` is the storage that they take, and
+// `saving` is how many bytes less the average phone downloads.
+pub data Plan { starts: List<Edition> = [], bytes: Int = 0, saving: F64 = 0.0 }
+
+// `shares[n]` is the share of phones at the newest n starts, and each link makes the guide longer
+// by `link_bytes`.
+type Search { demand: read Demand, shares: List<F64>, link_bytes: Int }
+
+// Returns what a plan for the newest `covered` starts would save with one more span, which extends
+// it to the newest `reach`. All the new span's phones download as much as its oldest need.
+fn Search.saving(self, plan: Plan, covered: Size, reach: Size) -> F64 {
+  spared_bytes = @demand.index_bytes - @demand.starts[reach - 1].bytes_behind
+  plan.saving + (@shares[reach] - @shares[covered]) * F64(spared_bytes) - F64(@link_bytes)
+}
+
+// `shorter[n]` is the best plan with some number of spans that covers n starts. This fills in
+// `longer[n]`, with one more span, for each n in `reaches`. A plan that reaches further never
+// builds on one that covers less, so the middle one's answer halves the search for the others.
+fn Search.add_span(
+  self,
+  shorter: [Plan],
+  edit longer: [Plan],
+  reaches: (Size, Size),
+  bases: (Size, Size),
+) {
+  if reaches.0 > reaches.1 { return }
+  reach = (reaches.0 + reaches.1) / 2
+  var best = bases.0
+  for base in bases.0..=min(bases.1, reach - 1) {
+    if @saving(shorter[base], base, reach) > @saving(shorter[best], best, reach) { best = base }
+  }
+
+  start = @demand.starts[reach - 1]
+  starts = shorter[best].starts + [start.edition]
+  bytes = start.bytes_behind + starts.size * @link_bytes
+  longer[reach] = Plan { starts, bytes, saving: @saving(shorter[best], best, reach) }
+
+  @add_span(shorter, edit longer, (reaches.0, reach - 1), (bases.0, best))
+  @add_span(shorter, edit longer, (reach + 1, reaches.1), (best, bases.1))
+}
+
+// Returns the plans that are worth considering. The first has no spans, and each of the others
+// takes more storage and saves more than the one before it.
+pub fn Demand.plans(self, max_spans: Size, link_bytes: Int) -> List<Plan> {
+  var shares: List<F64> = [0.0]
+  for at, start in @starts { shares.push(shares[at] + start.share) }
+  search = Search { demand: self, shares, link_bytes }
+
+  var found: List<Plan> = [Plan {}], shorter: List<Plan> = [Plan {}]
+  for spans in 1..=min(max_spans, @starts.size) {
+    var longer = List.filled(@starts.size + 1, Plan {})
+    search.add_span(shorter, edit longer, (spans, @starts.size), (spans - 1, shorter.size - 1))
+    found.extend(longer[spans..])
+    shorter = longer
+  }
+
+  without_waste(found)
+}
+
+fn without_waste(take plans: List<Plan>) -> List<Plan> {
+  plans.sort_by(plan => (plan.bytes, -plan.saving))
+  var kept = List<Plan>()
+  for plan in take plans {
+    if kept.last() is some(cheaper) and cheaper.saving >= plan.saving { continue }
+    kept.push(plan)
+  }
+
+  kept
+}
