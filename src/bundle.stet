@@ -21,6 +21,7 @@ pub data Guide {
   changes: List<ChangesLink>,
 }
 
+ChangesLink is Json
 pub Guide is Json
 
 pub data Current { edition: Edition, date: time.Date }
@@ -72,4 +73,10 @@ pub fn Bundle.guide_file(self) -> File {
 
 pub fn Bundle.bytes(self) -> Int {
   @guide_file().contents.size + @index.contents.size + @change_files.sum(file => file.contents.size)
+}
+
+// Returns the most that one more change file could add to the guide, with its comma.
+pub fn Bundle.max_link_bytes(self) -> Int {
+  file = data_file(@language, "changes", []).name
+  json.encode(ChangesLink { until: @guide.edition, file, bytes: @guide.index.bytes }).size + 1
 }

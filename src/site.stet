@@ -1,0 +1,45 @@
+// Builds every language's files in memory, within the budget.
+import ./budget
+import ./bundle { Bundle, Current }
+import ./catalog
+import ./history { Event }
+import ./ledger { Ledger }
+import ./planner { Demand, Plan }
+
+// This keeps a guide near a kilobyte, and a phone's catching up to a few requests.
+const max_change_files = 8
+
+pub type Refusal = empty_history | budget_too_small(needed_bytes: Int)
+
+pub type Site { pub readonly current: Current, pub readonly bundles: List<Bundle> }
+
+pub fn Site.bytes(self) -> Int { @bundles.sum(language => language.bytes()) }
+
+// Each language is replayed once to plan and again to build, so that only one ledger is in memory.
+pub fn build(events: [Event], listing_language: Str, budget_bytes: Size) -> Site {
+  newest = events.last() else fail Refusal.empty_history
+  current = Current { edition: events.size, date: newest.date }
+  languages = catalog.languages(events, listing_language)
+  cohorts = planner.cohorts(events)
+
+  var needed_bytes = 0, offers = List<List<Plan>>()
+  for language in languages {
+    latest = Ledger(catalog.edits(events, language))
+    index_only = Bundle(language, current, latest, [])
+    needed_bytes += index_only.bytes()
+    offers.push(Demand(latest, cohorts).plans(max_change_files, index_only.max_link_bytes()))
+  }
+
+  if needed_bytes > budget_bytes { fail Refusal.budget_too_small(needed_bytes) }
+  plans = budget.choose(offers, budget_bytes - needed_bytes)
+
+  var bundles = List<Bundle>()
+  for at, language in languages {
+    latest = Ledger(catalog.edits(events, language))
+    bundles.push(Bundle(language, current, latest, plans[at].starts))
+  }
+
+  site = Site { current, bundles }
+  if site.bytes() > budget_bytes { panic("no plan takes more storage than it says") }
+  site
+}
