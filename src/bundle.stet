@@ -4,6 +4,7 @@ import json { Json }
 import sha256
 import time
 import ./catalog { Change, Edition }
+import ./history
 import ./ledger { Ledger }
 
 pub data File { name: Text, contents: Text }
@@ -79,4 +80,16 @@ pub fn Bundle.bytes(self) -> Int {
 pub fn Bundle.max_link_bytes(self) -> Int {
   file = data_file(@language, "changes", []).name
   json.encode(ChangesLink { until: @guide.edition, file, bytes: @guide.index.bytes }).size + 1
+}
+
+pub type FileKind = guide | data | foreign
+
+// Tells the names that this module makes from those of the other files on a mirror.
+pub fn kind_of(name: Str) -> FileKind {
+  match name.split('.').list() {
+    [language, "guide", "json"] if history.is_language(language) => :guide
+    [language, "index" | "changes", hash, "jsonl"]
+      if history.is_language(language) and history.is_sha256(hash) => :data
+    else => :foreign
+  }
 }

@@ -1,12 +1,60 @@
 import cli
 import io
+import settings
 import system
 import ./history
+import ./publish
+import ./site { Site }
 
-// Checks an app catalog's history.
-data Options { history: cli.File }
+data Budget { bytes: Size }
 
-Options is cli.Cli { history as "HISTORY" }
+Budget is Shown {
+  fn text(self) -> Text { "{@bytes}" }
+}
+
+Budget is FromText {
+  misfit = "must be a size, such as 500000, 20MB or 1.5GiB"
+
+  fn read(text: Str) -> Budget? {
+    bytes = try settings.SizeBase.decimal.parse_size(text)
+    Budget { bytes: try Size.of(bytes) }
+  }
+}
+
+// Builds a static app catalog from its history, with change files that let phones catch up.
+data Options {
+  history: cli.File,                  // the events, as JSON lines, oldest first
+  folder: cli.File,                   // where to publish
+  budget: Budget,                     // the most that the published files may take, such as 20MB
+  language: history.Language = "en",  // the language that the listings are written in
+}
+
+Options is cli.Cli {
+  history as "HISTORY", folder as "FOLDER", budget as "--budget SIZE", language as "--language TAG"
+}
+
+fn build_and_publish(options: Options) -> Site {
+  events = history.parse(io.read(options.history.path()))
+  built = site.build(events, options.language, options.budget.bytes)
+  publish.publish(io.Folder.open_or_create(options.folder.path()), built)
+  built
+}
+
+fn print_summary(built: Site, budget: Budget) {
+  Console.print(
+    "edition {built.current.edition} of {built.current.date}: "
+      + "{built.bytes().with_commas()} of {budget.bytes.with_commas()} bytes"
+  )
+
+  for made in built.bundles {
+    guide = made.guide
+    Console.print(
+      "{made.language}: index of {guide.index.bytes.with_noun("byte", "bytes")}, "
+        + "{guide.changes.size.with_noun("change file", "change files")}, "
+        + "catches up from edition {guide.changes_since}"
+    )
+  }
+}
 
 fn report(exit_code: u8, message: Str) -> u8 {
   io.report(exit_code, "catchup: {system.unquoted_line(message)}")
@@ -14,13 +62,16 @@ fn report(exit_code: u8, message: Str) -> u8 {
 
 fn main() -> u8 {
   options = cli.read<Options>("catchup") catch e { return cli.report(e) }
-  events = history.parse(io.read(options.history.path())) catch failure {
+  built = build_and_publish(options) catch failure {
     return match failure {
       history.Mistake(mistake) => report(1, "line {mistake.line_number}: {mistake.reason}")
+      site.Refusal(:empty_history) => report(1, "the history has no events")
+      site.Refusal(:budget_too_small(needed)) =>
+        report(1, "the budget is too small: the indexes and guides need {needed} bytes")
       io.Error(error) => report(3, "{error}")
     }
   }
 
-  Console.print("edition {events.size}")
+  print_summary(built, options.budget)
   0
 }

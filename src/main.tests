@@ -1,0 +1,97 @@
+// These tests run the real main on a simulated machine.
+import server/scenarios { CommandResult, main_host, run_command, write_file }
+import ./model { Step }
+import ./phone { Mirror }
+
+const earlier: List<Step> = [
+  :release(:notes, :v1, :plain),
+  :release(:notes, :v2, :plain),
+  :release(:maps, :v1, :plain),
+  :translate(:maps, :de, :plain),
+  :next_day,
+  :release(:notes, :v3, :plain),
+]
+
+const later: List<Step> = earlier + [:next_day, :withdraw(:maps)]
+
+fn with_tool(scene: fn()) {
+  scenarios.run(main, autostart: false, () => {
+    write_file("earlier", model.history_text(model.events_of(earlier)))
+    write_file("later", model.history_text(model.events_of(later)))
+    scene()
+  })
+}
+
+fn folder(name: Str) -> Mirror {
+  main_host().edit_disk(disk => {
+    var files = Mirror()
+    for path, contents in disk.files {
+      if path.strip_prefix("{name}/") is some(below) { files[below] = contents.utf8_lossy() }
+    }
+
+    files
+  })
+}
+
+fn build(arguments: Str) {
+  expect run_command("{arguments} --budget 1MB").exit_code == 0
+}
+
+fn refusal(exit_code: Int, message: Str) -> CommandResult {
+  CommandResult { exit_code, stderr: "catchup: {message}\n" }
+}
+
+test "a build publishes each language, and says what it took" with scenarios {
+  with_tool(() => {
+    result = run_command("later out --budget 10kB")
+    bytes = folder("out").values().sum(contents => contents.size)
+    expect result.stdout.lines() == [
+      "edition 8 of 2024-10-06: {bytes.with_commas()} of 10,000 bytes",
+      "de: index of 577 bytes, 1 change file, catches up from edition 7",
+      "en: index of 577 bytes, 1 change file, catches up from edition 7",
+    ]
+
+    for language in ["de", "en"] {
+      phone.check_every_edition(folder("out"), language, model.events_of(later))
+    }
+  })
+}
+
+test "nothing of an earlier build stays, even a language that's gone" with scenarios {
+  with_tool(() => {
+    build("earlier out --language fr")
+    build("later out")
+    build("later fresh")
+    expect folder("out") == folder("fresh")
+  })
+}
+
+test "other files in the folder are left alone" with scenarios {
+  others = ["app.apk", "en.index.jsonl", "en.index.old.jsonl", "en.guide.json.bak", "My.guide.json"]
+  with_tool(() => {
+    build("earlier out")
+    for name in others { write_file("out/{name}", "mine") }
+    build("later out")
+    for name in others { expect folder("out").get(name) == "mine" }
+  })
+}
+
+test "a build that's refused changes nothing" with scenarios {
+  with_tool(() => {
+    build("earlier out")
+    before = folder("out")
+    write_file("empty", "\n")
+    write_file("typo", `{"date":"2027-01-01","type":"withdrawal","app":"mpas"}`)
+
+    expect run_command("typo out --budget 1MB") == refusal(1, "line 1: mpas isn't listed")
+    expect run_command("empty out --budget 1MB") == refusal(1, "the history has no events")
+    expect run_command("later out --budget 100")
+      == refusal(1, "the budget is too small: the indexes and guides need 1506 bytes")
+    expect run_command("lost out --budget 1MB") == refusal(3, `"lost": no such file or folder`)
+    for options in ["", "--budget lots", "--budget=-1", "--budget 1MB --language ../x"] {
+      expect run_command("later out {options}").exit_code == 2
+    }
+
+    expect folder("out") == before
+  })
+}

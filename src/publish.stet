@@ -1,0 +1,36 @@
+// Puts a site in a folder, in an order that keeps every guide's files there at every moment.
+import io
+import ./bundle { Bundle }
+import ./site { Site }
+
+fn names_of_kind(folder: io.Folder, kind: bundle.FileKind) -> List<Text> {
+  folder.list_names().filter(name => bundle.kind_of(name) == kind)
+}
+
+fn save_bundle(folder: io.Folder, made: Bundle) {
+  folder.save(made.index.name, made.index.contents)
+  for file in made.change_files { folder.save(file.name, file.contents) }
+
+  guide = made.guide_file()
+  folder.save(guide.name, guide.contents)
+}
+
+fn remove_other_guides(folder: io.Folder, published: Site) {
+  kept = published.bundles.map(made => made.guide_file().name)
+  for name in names_of_kind(folder, :guide) {
+    if not kept.has(name) { folder.remove(name) }
+  }
+}
+
+fn remove_unnamed_files(folder: io.Folder) {
+  guides = names_of_kind(folder, :guide).map(name => folder.read(name))
+  for name in names_of_kind(folder, :data) {
+    if not guides.any(guide => guide.contains(name)) { folder.remove(name) }
+  }
+}
+
+pub fn publish(folder: io.Folder, published: Site) {
+  for made in published.bundles { save_bundle(folder, made) }
+  remove_other_guides(folder, published)
+  remove_unnamed_files(folder)
+}
