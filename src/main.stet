@@ -1,4 +1,5 @@
 import cli
+import file_changes
 import io
 import settings
 import system
@@ -34,9 +35,14 @@ Options is cli.Cli {
 }
 
 fn build_and_publish(options: Options) -> Site {
+  // The history is read under the lock, so that a slow build can't put back an older edition.
+  folder = io.Folder.open_or_create(options.folder.path())
+  _lock = folder.lock()
   events = history.parse(io.read(options.history.path()))
   built = site.build(events, options.language, options.budget.bytes)
-  publish.publish(io.Folder.open_or_create(options.folder.path()), built)
+
+  _ = file_changes.remove_temps(options.folder.path())
+  publish.publish(folder, built)
   built
 }
 

@@ -1,5 +1,6 @@
 // These tests run the real main on a simulated machine.
-import server/scenarios { CommandResult, main_host, run_command, write_file }
+import json
+import server/scenarios { CommandResult, check_concurrent, main_host, run_command, write_file }
 import ./model { Step }
 import ./phone { Mirror }
 
@@ -94,4 +95,43 @@ test "a build that's refused changes nothing" with scenarios {
 
     expect folder("out") == before
   })
+}
+
+// Each guide may be the earlier build's or the later one's, but has to work for every phone.
+fn check_guides() {
+  mirror = folder("out")
+  expect mirror.has("de.guide.json")
+  for name, contents in mirror {
+    language = name.strip_suffix(".guide.json") else continue
+    edition = json.parse(contents).at("edition").int()
+    phone.check_every_edition(mirror, language, model.events_of(later)[..edition])
+  }
+}
+
+test "every guide works after a kill, a power loss or a failing disk" with scenarios {
+  with_tool(() => {
+    build("earlier out --language fr")
+    simulate(() => { _ = run_command("later out --budget 1MB") })
+    check_guides()
+
+    // The next build clears up, even if it publishes something else.
+    build("earlier out --language fr")
+    build("earlier fresh --language fr")
+    expect folder("out") == folder("fresh")
+  })
+}
+
+test "a build first clears what a failed one left, so that can't fill the disk" with scenarios {
+  with_tool(() => {
+    build("earlier out")
+    write_file("out/en.index.{"0".repeat(64)}.jsonl", "x".repeat(10_000))
+    main_host().edit_disk(disk => { disk.free_bytes = 0 })
+    build("later out")
+  })
+}
+
+test "two builds at once act as if one ran after the other" (swapped: Bool) with scenarios {
+  commands = ["earlier out --budget 1MB", "later out --budget 1MB --language fr"]
+  (first, second) = if swapped { (commands[1], commands[0]) } else { (commands[0], commands[1]) }
+  with_tool(() => check_concurrent(first, second))
 }

@@ -23,13 +23,17 @@ fn remove_other_guides(folder: io.Folder, published: Site) {
 }
 
 fn remove_unnamed_files(folder: io.Folder) {
+  // A killed build may have left a guide that isn't on disk yet, and the old one mustn't come back.
+  folder.sync()
   guides = names_of_kind(folder, :guide).map(name => folder.read(name))
   for name in names_of_kind(folder, :data) {
     if not guides.any(guide => guide.contains(name)) { folder.remove(name) }
   }
 }
 
+// The caller holds the folder's lock.
 pub fn publish(folder: io.Folder, published: Site) {
+  remove_unnamed_files(folder)  // What failed builds left could otherwise fill the disk.
   for made in published.bundles { save_bundle(folder, made) }
   remove_other_guides(folder, published)
   remove_unnamed_files(folder)
