@@ -27,12 +27,25 @@ pub Guide is Json
 
 pub data Current { edition: Edition, date: time.Date }
 
+spec fn download_bytes(guide: Guide, edition: Int) -> Int {
+  if edition < guide.changes_since { return guide.index.bytes }
+  guide.changes.sum(link => if link.until > edition { link.bytes } else { 0 })
+}
+
 pub type Bundle {
   pub readonly language: Text,
   pub readonly guide: Guide,
   pub readonly index: File,
   pub readonly change_files: List<File>,
 }
+  // The guide names just the bundle's files, with their true sizes.
+  claim @guide.index.file == @index.name and @guide.index.bytes == @index.contents.size
+  claim @guide.changes.size == @change_files.size and every at, link in @guide.changes {
+    link.file == @change_files[at].name and link.bytes == @change_files[at].contents.size
+  }
+
+  // No phone is sent to more bytes than the index has.
+  claim every edition: Int { download_bytes(@guide, edition) <= @index.contents.size }
 
 // The name has the hash of the contents, so no cache can serve an old file for a new guide, and a
 // build never alters a file that the previous guide names.
@@ -48,6 +61,11 @@ pub fn Bundle.new(language: Str, current: Current, latest: Ledger, starts: [Edit
   var since = latest.last_changed(), total_bytes = 0
   var links = List<ChangesLink>(), change_files = List<File>()
   for start in starts {
+    invariant total_bytes == links.sum(link => link.bytes) and total_bytes <= index.contents.size
+    invariant links.size == change_files.size and every at, link in links {
+      link.file == change_files[at].name and link.bytes == change_files[at].contents.size
+    }
+
     if start >= since { panic("each span starts before the one that follows it") }
     file = data_file(language, "changes", latest.span(start, since))
     total_bytes += file.contents.size

@@ -7,12 +7,26 @@ fn names_of_kind(folder: io.Folder, kind: bundle.FileKind) -> List<Text> {
   folder.list_names().filter(name => bundle.kind_of(name) == kind)
 }
 
-fn save_bundle(folder: io.Folder, made: Bundle) {
-  folder.save(made.index.name, made.index.contents)
-  for file in made.change_files { folder.save(file.name, file.contents) }
-
+fn save_guide(folder: io.Folder, made: Bundle) {
   guide = made.guide_file()
   folder.save(guide.name, guide.contents)
+}
+
+fn save_bundle(folder: io.Folder, made: Bundle) {
+  // The guide is saved only after every file that it names has been.
+  claim before save_guide(_, _) {
+    any io.Folder.save(_, name, _, _, _) returned _ { name == made.guide.index.file }
+  }
+
+  claim before save_guide(_, _) {
+    every link in made.guide.changes {
+      any io.Folder.save(_, name, _, _, _) returned _ { name == link.file }
+    }
+  }
+
+  folder.save(made.index.name, made.index.contents)
+  for file in made.change_files { folder.save(file.name, file.contents) }
+  save_guide(folder, made)
 }
 
 fn remove_other_guides(folder: io.Folder, published: Site) {
@@ -33,6 +47,10 @@ fn remove_unnamed_files(folder: io.Folder) {
 
 // The caller holds the folder's lock.
 pub fn publish(folder: io.Folder, published: Site) {
+  // Only files with the catalog's own kinds of name are ever removed.
+  claim before io.Folder.remove(_, name, _) { bundle.kind_of(name) != :foreign }
+  claim never uses files except [files.read, io.Folder.save, io.Folder.remove, io.Folder.sync]
+
   remove_unnamed_files(folder)  // What failed builds left could otherwise fill the disk.
   for made in published.bundles { save_bundle(folder, made) }
   remove_other_guides(folder, published)

@@ -17,6 +17,8 @@ pub fn Site.bytes(self) -> Int { @bundles.sum(language => language.bytes()) }
 
 // Each language is replayed once to plan and again to build, so that only one ledger is in memory.
 pub fn build(events: [Event], listing_language: Str, budget_bytes: Size) -> Site {
+  claim if succeeds { result.bytes() <= budget_bytes }
+
   newest = events.last() else fail Refusal.empty_history
   current = Current { edition: events.size, date: newest.date }
   languages = catalog.languages(events, listing_language)
