@@ -7,7 +7,8 @@ import ./catalog { Change, Edition }
 import ./history
 import ./ledger { Ledger }
 
-pub data File { name: Text, contents: Text }
+// For proofs, an index or a change file remembers the changes that its lines were written from.
+pub data File { name: Text, contents: Text, changes: ProofOnly<List<Change>> = proof_only([]) }
 
 pub data IndexLink { file: Text, bytes: Size }
 pub data ChangesLink { until: Edition, file: Text, bytes: Size }
@@ -50,17 +51,44 @@ pub type Bundle {
 // The name has the hash of the contents, so no cache can serve an old file for a new guide, and a
 // build never alters a file that the previous guide names.
 fn data_file(language: Str, kind: Str, changes: [Change]) -> File {
+  claim result.changes == changes and result.contents == ledger.text_of(changes)
+
   contents = ledger.text_of(changes)
-  File { name: "{language}.{kind}.{codec.hex(sha256.sha256(contents))}.jsonl", contents }
+  File {
+    name: "{language}.{kind}.{codec.hex(sha256.sha256(contents))}.jsonl",
+    contents,
+    changes: proof_only(changes),
+  }
+}
+
+pub spec fn is_from(latest: Ledger, file: File) -> Bool {
+  every change in file.changes {
+    any last in latest.latest { last.change == change }
+  }
+}
+
+// True if each edit after `since` is in a file that every phone from before the edit downloads.
+pub spec fn covers(latest: Ledger, since: Int, links: [ChangesLink], files: [File]) -> Bool {
+  every last in latest.latest {
+    last.edition <= since or any at in 0..min(links.size, files.size) {
+      last.edition <= links[at].until and files[at].changes.has(last.change)
+    }
+  }
 }
 
 // Makes a change file for the span that follows each of the `starts`, which are newest first. It
 // stops at a span whose phones would be better off with the index.
 pub fn Bundle.new(language: Str, current: Current, latest: Ledger, starts: [Edition]) -> Bundle {
+  claim result.index.changes == latest.index()
+  claim every file in result.change_files { is_from(latest, file) }
+  claim covers(latest, result.guide.changes_since, result.guide.changes, result.change_files)
+
   index = data_file(language, "index", latest.index())
   var since = latest.last_changed(), total_bytes = 0
   var links = List<ChangesLink>(), change_files = List<File>()
   for start in starts {
+    invariant every file in change_files { is_from(latest, file) }
+    invariant covers(latest, since, links, change_files)
     invariant total_bytes == links.sum(link => link.bytes) and total_bytes <= index.contents.size
     invariant links.size == change_files.size and every at, link in links {
       link.file == change_files[at].name and link.bytes == change_files[at].contents.size

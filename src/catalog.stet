@@ -104,6 +104,10 @@ fn Catalog.withdraw(edit self, event: Event, withdrawal: Withdrawal) -> List<Cha
 
 // Returns all that has happened to a language's index, oldest first.
 pub fn edits(events: [Event], language: Str) -> List<Edit> {
+  claim if succeeds {
+    every made in result { made.edition <= events.size }
+  }
+
   var catalog = Catalog { language }, found = List<Edit>()
   for at, event in events {
     for change in catalog.apply(event) { found.push(Edit { edition: at + 1, change }) }

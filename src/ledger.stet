@@ -2,14 +2,48 @@
 // selections from these, so a change file holds nothing that a later edition has replaced, and
 // files for neighboring spans share no lines.
 import json
-import ./catalog { Change, Edit, Edition }
+import ./catalog { Change, Edit, Edition, Entry }
+
+// What the index had for an id at an edition, which is whatever the last edit until then left.
+pub spec fn entry_at(edits: [Edit], edition: Int, id: Str) -> Entry? {
+  last = edits.last() else return none
+  if last.edition <= edition and last.change.id == id { return last.change.entry }
+  entry_at(edits[..edits.size - 1], edition, id)
+}
+
+// True if the id has had this edit's entry at every edition since the edit.
+pub spec fn still_stands(edits: [Edit], made: Edit) -> Bool {
+  every edition: Int {
+    if edition >= made.edition {
+      entry_at(edits, edition, made.change.id) == made.change.entry
+    }
+  }
+}
 
 // The edits are sorted by id. Removals are kept, for the phones that still have those entries.
 pub type Ledger { pub readonly latest: List<Edit> }
 
+// True if the ledger has an edit that still stands for each id that ever had an entry.
+pub spec fn Ledger.summarizes(self, edits: [Edit]) -> Bool {
+  (every last in @latest { edits.has(last) and still_stands(edits, last) })
+    and every edition: Int, id: Text {
+      entry_at(edits, edition, id) is none or any last in @latest { last.change.id == id }
+    }
+}
+
 pub fn Ledger.new(edits: [Edit]) -> Ledger {
+  claim result.summarizes(edits)
+
   var latest = Map<Text, Edit>()
-  for next in edits {
+  for at, next in edits {
+    invariant every id, last in latest { last.change.id == id and still_stands(edits[..at], last) }
+    invariant every _, last in latest { edits.has(last) }
+    invariant every edition: Int, id: Text {
+      entry_at(edits[..at], edition, id) is none or latest.has(id)
+    }
+
+    prove edits[..at + 1][..at] == edits[..at]
+
     // An edit that changes nothing shouldn't cost a phone a download.
     if latest.get(next.change.id) is some(known) and known.change == next.change { continue }
     latest[next.change.id] = next
@@ -20,17 +54,33 @@ pub fn Ledger.new(edits: [Edit]) -> Ledger {
 
 // A phone at this edition or a later one already has the current index.
 pub fn Ledger.last_changed(self) -> Edition {
+  claim every last in @latest { last.edition <= result }
+
   var newest: Edition = 0
   for last in @latest { newest = max(newest, last.edition) }
   newest
 }
 
 pub fn Ledger.index(self) -> List<Change> {
+  claim every change in result {
+    any last in @latest { last.change == change }
+  }
+
+  claim every last in @latest { last.change.entry is none or result.has(last.change) }
+
   @latest.filter(last => last.change.entry is not none).map(last => last.change)
 }
 
 // Returns the changes that were made after one edition, up to another, and still stand.
 pub fn Ledger.span(self, after: Edition, until: Edition) -> List<Change> {
+  claim every change in result {
+    any last in @latest { last.change == change }
+  }
+
+  claim every last in @latest {
+    if after < last.edition <= until { result.has(last.change) }
+  }
+
   @latest.filter(last => after < last.edition <= until).map(last => last.change)
 }
 

@@ -2,6 +2,7 @@
 import ./budget
 import ./bundle { Bundle, Current }
 import ./catalog
+import ./catching_up
 import ./history { Event }
 import ./ledger { Ledger }
 import ./planner { Demand, Plan }
@@ -37,8 +38,8 @@ pub fn build(events: [Event], listing_language: Str, budget_bytes: Size) -> Site
 
   var bundles = List<Bundle>()
   for at, language in languages {
-    latest = Ledger(catalog.edits(events, language))
-    bundles.push(Bundle(language, current, latest, plans[at].starts))
+    edits = catalog.edits(events, language)
+    bundles.push(catching_up.bundle_of(edits, language, current, plans[at].starts))
   }
 
   site = Site { current, bundles }

@@ -1,0 +1,110 @@
+// Makes a language's bundle from its edits, and proves that its guide leads to the current index.
+import ./bundle { Bundle, Current }
+import ./catalog { Change, Edit, Edition, Entry }
+import ./ledger { Ledger, entry_at }
+
+// What a phone that held an entry for an id has once it has applied these lines.
+spec fn applied(lines: [Change], id: Str, held: Entry?) -> Entry? {
+  claim (result == held and every line in lines { line.id != id })
+    or any line in lines { line.id == id and line.entry == result }
+
+  last = lines.last() else return held
+  if last.id == id { last.entry } else { applied(lines[..lines.size - 1], id, held) }
+}
+
+spec fn is_downloaded(made: Bundle, edition: Int, line: Change) -> Bool {
+  any at in 0..made.change_files.size {
+    made.guide.changes[at].until > edition and made.change_files[at].changes.has(line)
+  }
+}
+
+// Take a phone at any edition that the guide sends to change files. Whatever order it applies their
+// lines in, each id ends up as it is in the current edition.
+spec fn changes_catch_up(made: Bundle, edits: [Edit], current: Edition) -> Bool {
+  every edition: Edition, lines: List<Change>, id: Text {
+    if edition >= made.guide.changes_since
+        and every line: Change { lines.has(line) == is_downloaded(made, edition, line) } {
+      applied(lines, id, entry_at(edits, edition, id)) == entry_at(edits, current, id)
+    }
+  }
+}
+
+spec fn index_is_current(made: Bundle, edits: [Edit], current: Edition) -> Bool {
+  every id: Text {
+    applied(made.index.changes, id, none) == entry_at(edits, current, id)
+  }
+}
+
+proof fn one_id_catches_up(
+  made: Bundle,
+  edits: [Edit],
+  latest: Ledger,
+  current: Edition,
+  edition: Edition,
+  lines: [Change],
+  id: Text,
+) {
+  require latest.summarizes(edits), every past in edits { past.edition <= current }
+  require every file in made.change_files { bundle.is_from(latest, file) }
+  require bundle.covers(latest, made.guide.changes_since, made.guide.changes, made.change_files)
+  require edition >= made.guide.changes_since
+  require every line: Change { lines.has(line) == is_downloaded(made, edition, line) }
+  claim applied(lines, id, entry_at(edits, edition, id)) == entry_at(edits, current, id)
+
+  // Every line is current, and an edit that the phone hasn't seen is among the lines.
+  prove every line in lines {
+    any last in latest.latest { last.change == line }
+  }
+
+  prove every line in lines { line.entry == entry_at(edits, current, line.id) }
+  prove every last in latest.latest {
+    last.edition <= edition or is_downloaded(made, edition, last.change)
+  }
+
+  prove every last in latest.latest { last.edition <= edition or lines.has(last.change) }
+}
+
+proof fn one_id_is_indexed(
+  index: [Change],
+  edits: [Edit],
+  latest: Ledger,
+  current: Edition,
+  id: Text,
+) {
+  require latest.summarizes(edits), every past in edits { past.edition <= current }
+  require every line in index {
+    any last in latest.latest { last.change == line }
+  }
+
+  require every last in latest.latest { last.change.entry is none or index.has(last.change) }
+  claim applied(index, id, none) == entry_at(edits, current, id)
+
+  prove every line in index { line.entry == entry_at(edits, current, line.id) }
+}
+
+// The claims hold for any edits and any choice of spans, so a poor plan can only cost bytes.
+pub fn bundle_of(edits: [Edit], language: Str, current: Current, starts: [Edition]) -> Bundle {
+  proved require every past in edits { past.edition <= current.edition }
+  claim result.guide.edition == current.edition
+  claim changes_catch_up(result, edits, current.edition)
+  claim index_is_current(result, edits, current.edition)
+
+  latest = Ledger(edits)
+  made = Bundle(language, current, latest, starts)
+  prove every edition: Edition, lines: List<Change>, id: Text {
+    if edition >= made.guide.changes_since
+        and every line: Change { lines.has(line) == is_downloaded(made, edition, line) } {
+      applied(lines, id, entry_at(edits, edition, id)) == entry_at(edits, current.edition, id)
+    }
+  } by {
+    one_id_catches_up(made, edits, latest, current.edition, edition, lines, id)
+  }
+
+  prove every id: Text {
+    applied(made.index.changes, id, none) == entry_at(edits, current.edition, id)
+  } by {
+    one_id_is_indexed(made.index.changes, edits, latest, current.edition, id)
+  }
+
+  made
+}
