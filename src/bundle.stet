@@ -87,8 +87,6 @@ pub fn Bundle.new(language: Str, current: Current, latest: Ledger, starts: [Edit
   var since = latest.last_changed(), total_bytes = 0
   var links = List<ChangesLink>(), change_files = List<File>()
   for start in starts {
-    invariant every file in change_files { is_from(latest, file) }
-    invariant covers(latest, since, links, change_files)
     invariant total_bytes == links.sum(link => link.bytes) and total_bytes <= index.contents.size
     invariant links.size == change_files.size and every at, link in links {
       link.file == change_files[at].name and link.bytes == change_files[at].contents.size

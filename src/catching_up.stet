@@ -51,12 +51,12 @@ proof fn one_id_catches_up(
   require every line: Change { lines.has(line) == is_downloaded(made, edition, line) }
   claim applied(lines, id, entry_at(edits, edition, id)) == entry_at(edits, current, id)
 
-  // Every line is current, and an edit that the phone hasn't seen is among the lines.
+  // Every line is the last edit to its id, so it's current.
   prove every line in lines {
     any last in latest.latest { last.change == line }
   }
 
-  prove every line in lines { line.entry == entry_at(edits, current, line.id) }
+  // Every edit that the phone hasn't seen is among the lines.
   prove every last in latest.latest {
     last.edition <= edition or is_downloaded(made, edition, last.change)
   }
@@ -78,8 +78,6 @@ proof fn one_id_is_indexed(
 
   require every last in latest.latest { last.change.entry is none or index.has(last.change) }
   claim applied(index, id, none) == entry_at(edits, current, id)
-
-  prove every line in index { line.entry == entry_at(edits, current, line.id) }
 }
 
 // The claims hold for any edits and any choice of spans, so a poor plan can only cost bytes.

@@ -42,8 +42,6 @@ pub fn Ledger.new(edits: [Edit]) -> Ledger {
       entry_at(edits[..at], edition, id) is none or latest.has(id)
     }
 
-    prove edits[..at + 1][..at] == edits[..at]
-
     // An edit that changes nothing shouldn't cost a phone a download.
     if latest.get(next.change.id) is some(known) and known.change == next.change { continue }
     latest[next.change.id] = next
