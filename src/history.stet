@@ -11,15 +11,21 @@ fn is_made_of(text: Str, allowed: AsciiSet) -> Bool {
   not text.is_empty() and text.skip(0, allowed) == text.size
 }
 
-// A tag is part of a file's name, so it has one spelling even on a mirror that ignores case.
+const max_language_bytes = 64
+
+// A tag is part of a file's name, so it has to be short, and has one spelling even on a mirror that
+// ignores case.
 pub fn is_language(text: Str) -> Bool {
-  is_made_of(text, language_bytes) and text.bytes[0].is_letter()
+  is_made_of(text, language_bytes) and text.bytes[0].is_letter() and text.size <= max_language_bytes
 }
 
 pub fn is_sha256(text: Str) -> Bool { text.size == 64 and is_made_of(text, hex_bytes) }
 
 pub type AppId = Text where is_made_of(it, app_id_bytes), "must be letters, digits, '.', '_' or '-'"
-pub type Language = Text where is_language(it), "must be a lower-case tag, such as de or pt-br"
+
+pub type Language = Text
+  where is_language(it), "must be a short lower-case tag, such as de or pt-br"
+
 pub type Sha256 = Text where is_sha256(it), "must be 64 lower-case hex digits"
 pub type Words = Text where not it.is_blank(), "can't be blank"
 

@@ -40,7 +40,7 @@ test "a bad value is refused with its field" {
   expect refusal(listing.replace("listing", "sale"))
     == `1: "type": must be listing, release, translation or withdrawal`
   expect refusal(withdrawal(`"language":"../de"`))
-    == `1: "language": must be a lower-case tag, such as de or pt-br`
+    == `1: "language": must be a short lower-case tag, such as de or pt-br`
 }
 
 test "a damaged line is read or refused, without a panic" (position: u16, new_byte: u8?) {
@@ -51,4 +51,10 @@ test "a damaged line is read or refused, without a panic" (position: u16, new_by
     expect mistake.line_number == if source.starts_with("\n") { 2 } else { 1 }
     return
   }
+}
+
+test "a language that's too long for a file's name is refused before anything is published" {
+  expect refusal(withdrawal("\"language\":\"{"x".repeat(64)}\"")) == "accepted"
+  expect refusal(withdrawal("\"language\":\"{"x".repeat(65)}\""))
+    == `1: "language": must be a short lower-case tag, such as de or pt-br`
 }
