@@ -24,7 +24,7 @@ pub data Guide {
 }
 
 ChangesLink is Json
-pub Guide is Json
+pub Guide is Json { is_saved = true }
 
 pub data Current { edition: Edition, date: time.Date }
 

@@ -14,7 +14,7 @@ pub type Entry = listing(Listing) | release(Download)
 pub data Change { id: Text, entry: Entry? = none }
 
 pub Entry is Json { tag = :member("type") }
-pub Change is Json
+pub Change is Json { is_saved = true }
 
 pub data Edit { edition: Edition, change: Change }
 
