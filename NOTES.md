@@ -19,3 +19,22 @@
 4. A guide never names a file that isn't there, even if a build is cut short.
 5. A mistake in the history, or a budget that's too small, leaves what we published as it was.
 6. A build never removes a file that isn't one of the catalog's.
+
+## Other rules
+- An index is published for the listings' language and for each that has ever had a translation.
+- A field that isn't translated keeps the listing's words. `pt-br` doesn't fall back on `pt`.
+- A new listing keeps the app's releases and translations. Withdrawing the app drops them, so it
+  starts afresh if it's listed again.
+- It's a mistake for an event to be about an app that isn't listed, to withdraw what isn't there,
+  to have an unknown field or a blank text, or to be dated before the event above it. The first
+  mistake stops the build, and so does an empty history. Blank lines aren't events.
+- A date in the future doesn't hold an event back. The clock plays no part, so the same history and
+  options always give the same files.
+- An app's id has only ASCII letters, digits, `.`, `_` and `-`. A language tag starts with a letter,
+  and has at most 64 lower-case letters, digits and `-`, since it's part of a file's name.
+- The catalog's files are `TAG.guide.json`, `TAG.index.HASH.jsonl`, `TAG.changes.HASH.jsonl`, and
+  the hidden files that an interrupted save leaves. No other file counts toward the budget.
+- A phone may be sent to the index although changes would be smaller, if its span doesn't fit the
+  budget or would save phones too little on average.
+- A build waits for another that's using the same folder. It creates the folder even if it's then
+  refused. One that's cut short may leave some languages at the old edition.
