@@ -29,10 +29,13 @@ spec fn changes_catch_up(made: Bundle, edits: [Edit], current: Edition) -> Bool 
   }
 }
 
+// The index has one line for each current entry, in order, and no other line.
 spec fn index_is_current(made: Bundle, edits: [Edit], current: Edition) -> Bool {
-  every id: Text {
-    applied(made.index.changes, id, none) == entry_at(edits, current, id)
-  }
+  ledger.is_in_order(made.index.changes)
+    and (every line in made.index.changes { line.entry is not none })
+    and every id: Text {
+      applied(made.index.changes, id, none) == entry_at(edits, current, id)
+    }
 }
 
 proof fn one_id_catches_up(

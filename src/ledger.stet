@@ -20,8 +20,17 @@ pub spec fn still_stands(edits: [Edit], made: Edit) -> Bool {
   }
 }
 
-// The edits are sorted by id. Removals are kept, for the phones that still have those entries.
+// True if the ids are in the order of their bytes, and none is there twice. A phone sorts its lines
+// that way to check them against the index's hash.
+pub spec fn is_in_order(changes: [Change]) -> Bool {
+  every later in 0..changes.size {
+    every earlier in 0..later { changes[earlier].id.bytes < changes[later].id.bytes }
+  }
+}
+
+// Removals are kept, for the phones that still have those entries.
 pub type Ledger { pub readonly latest: List<Edit> }
+  claim is_in_order(@latest.map(last => last.change))
 
 // True if the ledger has an edit that still stands for each id that ever had an entry.
 pub spec fn Ledger.summarizes(self, edits: [Edit]) -> Bool {
@@ -60,6 +69,8 @@ pub fn Ledger.last_changed(self) -> Edition {
 }
 
 pub fn Ledger.index(self) -> List<Change> {
+  claim is_in_order(result)
+  claim every change in result { change.entry is not none }
   claim every change in result {
     any last in @latest { last.change == change }
   }

@@ -1,3 +1,4 @@
+import random
 import ./history
 import ./model { Step }
 
@@ -28,4 +29,18 @@ test "a repeated listing and another language's translation change nothing" {
   steps: List<Step> = [:list(:maps, :plain), :translate(:maps, :fr, :plain)]
   expect ledger_of(steps, "de").last_changed() == 2
   expect ledger_of(steps, "fr").last_changed() == 4
+}
+
+test "lines are in the order of their ids' bytes, however they were listed" (seed: u64) {
+  ids: List<Text> = [
+    "9", "Zoo", "a", "a-b", "a-b/1", "a.b", "a.b/1", "a/1", "a/1 b", "a/1.10", "a/1.9", "a/1/2",
+    "a/B", "a/a", "a/z", "a/é", "a/～", "a/😀", "a0", "aB", "a_b", "aa",
+  ]
+
+  var shuffled = copy ids, rng = random.new(seed)
+  rng.shuffle(edit shuffled)
+  entry = Entry.listing(history.Listing { name: "Name", summary: "Summary" })
+  ledger = Ledger(shuffled.map(id => Edit { edition: 1, change: Change { id, entry } }))
+  expect ledger.index().map(change => change.id) == ids
+  expect ledger.span(0, 1).map(change => change.id) == ids
 }

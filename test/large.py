@@ -22,11 +22,18 @@ def words(count):
     return " ".join(rng.choices(["free", "notes", "карта", "音楽", '"fast"', "sync\n"], k=count))
 
 
+def new_name(names, number):
+    """Some apps are named after another, so that they sort between it and its releases."""
+    if names and rng.random() < 0.2:
+        return f"{rng.choice(names)}{rng.choice('.-_')}Beta{number}"
+    return f"org.example.app{number}"
+
+
 def next_event(apps, names, number):
     """Returns an event that's valid for these apps, without its date."""
     roll = rng.random()
     if roll < 0.08 or not names:
-        name = f"org.example.app{number}" if roll < 0.06 or not names else rng.choice(names)
+        name = new_name(names, number) if roll < 0.06 or not names else rng.choice(names)
         return dict(type="listing", app=name, name=words(2), summary=words(6), description=words(60))
     name = rng.choice(names)
     releases, translations = apps[name]["release"], apps[name]["translation"]
@@ -110,7 +117,7 @@ def catch_up(edition, language, held):
                 lines.pop(change["id"], None)
                 if "entry" in change:
                     lines[change["id"]] = line
-    index = b"".join(lines[id] for id in sorted(lines))
+    index = b"".join(lines[id] for id in sorted(lines, key=str.encode))
     assert guide["index"]["file"] == f"{language}.index.{hashlib.sha256(index).hexdigest()}.jsonl"
     assert downloaded <= len(index)
     return downloaded / len(index)
