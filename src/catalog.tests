@@ -1,4 +1,4 @@
-import ./model { Dated, Step }
+import ./model { App, Dated, Step }
 
 fn replay(source: Str, language: Str) -> List<Edit> { edits(history.parse(source), language) }
 
@@ -29,6 +29,32 @@ test "an event about something that isn't there is refused" (steps: List<Step>, 
   expect replay(model.history_text(events), "en") fails Mistake { line_number: events.size, .. }
 }
 
+// Drawn steps seldom withdraw the same thing twice.
+test "any four events about one app are refused or give the model's index" {
+  choices: List<Step> = [
+    :list(:maps, :full),
+    :release(:maps, :v1, :plain),
+    :translate(:maps, :de, :brief),
+    :withdraw(:maps),
+    :withdraw_release(:maps, :v1),
+    :withdraw_translation(:maps, :de),
+  ]
+
+  var events = model.events_of([])
+  for _ in 0..4 {
+    step = choices[each(0..choices.size)]
+    is_allowed = model.is_allowed(events, step)
+    events.push(Dated { date: events[0].date, step })
+    source = model.history_text(events)
+    if not is_allowed {
+      expect replay(source, "de") fails Mistake { line_number: events.size, .. }
+      return
+    }
+
+    expect index_text(replay(source, "de"), events.size) == model.index_text(events, "de")
+  }
+}
+
 test "a translation replaces only the fields that it has, and replaces the one before it" {
   all = replay(
     """
@@ -51,4 +77,28 @@ test "a language is still published after its translations are withdrawn" {
     :withdraw(:maps),
   ])
   expect languages(history.parse(model.history_text(events)), "en") == ["de", "en", "fr"]
+}
+
+test "withdrawing an app takes all its releases, and none of an app with a longer id" {
+  var steps = List<Step>()
+  for app in App.all {
+    steps.extend([:release(app, :v1, :plain), :release(app, :v2, :plain)])
+  }
+
+  events = model.events_of(steps + [:withdraw(:maps)])
+  last = replay(model.history_text(events), "en").filter(made => made.edition == events.size)
+  expect last.all(made => made.change.entry is none)
+  expect last.map(made => made.change.id).sorted() == ["maps", "maps/v1", "maps/v2"]
+}
+
+test "an app that's listed again has none of its old releases or translations" {
+  events = model.events_of([
+    :release(:maps, :v1, :plain),
+    :translate(:maps, :de, :full),
+    :withdraw(:maps),
+    :list(:maps, :plain),
+  ])
+
+  all = replay(model.history_text(events), "de")
+  expect index_text(all, events.size) == index_text(all, 2)
 }

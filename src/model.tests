@@ -2,11 +2,27 @@
 import json
 import time
 
-// With so few values, random steps often name the same thing.
-pub type App = notes | maps
+// With so few values, random steps often name the same thing. The last two apps sort between maps
+// and its releases.
+pub table App | id: Str {
+  notes       | "notes"
+  maps        | "maps"
+  maps_beta   | "maps.beta"
+  maps_lite   | "maps-lite"
+}
+
 pub type Version = v1 | v2 | v3
 pub type Tag = de | fr
-pub type Wording = plain | odd
+
+// Which optional fields a listing or a translation has, and how its texts end.
+pub table Wording | ending: Str  | fields: [Str] {
+  plain           | ""           | ["name"]
+  odd             | " \"ö\"\n"   | ["name"]
+  brief           | " in brief"  | ["summary", "license"]
+  long            | " at length" | ["description"]
+  full            | " in full"   | ["name", "summary", "description", "license"]
+  bare            | " at least"  | []
+}
 
 pub type Step =
   | list(App, Wording)
@@ -20,8 +36,29 @@ pub type Step =
 // Each step that's kept is one event, so edition N is what the first N lead to.
 pub data Dated { date: time.Date, step: Step }
 
-fn quoted(wording: Wording, text: Str) -> Text {
-  json.quote(if wording is :odd { "{text} \"ö\"\n" } else { text })
+// A field's name and its text.
+type Field = (Text, Text)
+
+fn listing_fields(wording: Wording) -> List<Field> {
+  all: [(Str, Str)] = [
+    ("name", "Name"),
+    ("summary", "Summary"),
+    ("description", "About"),
+    ("license", "MIT"),
+  ]
+  all
+    .filter(((name, _)) => name is "name" | "summary" or wording.fields.has(name))
+    .map(((name, text)) => ("{name}", "{text}{wording.ending}"))
+}
+
+fn translation_fields(tag: Tag, wording: Wording) -> List<Field> {
+  wording.fields
+    .filter(name => name != "license")
+    .map(name => ("{name}", "{tag.name}{name[..1]}{wording.ending}"))
+}
+
+fn members(fields: [Field]) -> Text {
+  fields.map(((name, text)) => ",\"{name}\":{json.quote(text)}").join("")
 }
 
 // Returns the events that count for an app, which are those since it was last withdrawn.
@@ -68,11 +105,17 @@ pub fn is_allowed(events: [Dated], step: Step) -> Bool {
   }
 }
 
-// Lists both apps, so that there's something to change, and then takes the steps that are allowed.
+// Lists two apps, so that there's something to change, and then takes the steps that are allowed.
+// Any other app is listed when it first gets a release or a translation.
 pub fn events_of(steps: [Step]) -> List<Dated> {
   var date = time.Date.from_day_number(20_000)
-  var events = App.all.map(app => Dated { date, step: :list(app, :plain) })
+  var events = [App.notes, :maps].map(app => Dated { date, step: :list(app, :plain) })
   for step in steps {
+    if step is :release(app, _, _) | :translate(app, _, _)
+        and not events.any(event => event.step is :list(listed, _) and listed == app) {
+      events.push(Dated { date, step: :list(app, :full) })
+    }
+
     if step is :next_day {
       date = date.plus_days(1) else panic("the year is in range")
     } else if is_allowed(events, step) {
@@ -83,50 +126,59 @@ pub fn events_of(steps: [Step]) -> List<Dated> {
   events
 }
 
-fn download_fields(wording: Wording) -> Text {
-  `"url":` + quoted(wording, "app.apk") + `,"bytes":7,"sha256":"` + "0f".repeat(32) + `"`
+fn download_members(wording: Wording) -> Text {
+  members([("url", "app.apk{wording.ending}")])
+    + `,"bytes":7`
+    + members([("sha256", "0f".repeat(32))])
 }
 
 fn line_of(event: Dated) -> Text {
-  (kind, app, fields) = match event.step {
-    :list(app, wording) =>
-      ("listing", app, `,"name":"Name","summary":` + quoted(wording, "Summary"))
+  (kind, app, rest) = match event.step {
+    :list(app, wording) => ("listing", app, members(listing_fields(wording)))
     :release(app, version, wording) =>
-      ("release", app, ",\"version\":\"{version.name}\",{download_fields(wording)}")
-    :translate(app, tag, wording) =>
-      ("translation", app, ",\"language\":\"{tag.name}\",\"name\":{quoted(wording, tag.name)}")
+      ("release", app, members([("version", version.name)]) + download_members(wording))
+    :translate(app, tag, wording) => (
+      "translation",
+      app,
+      members([("language", tag.name)]) + members(translation_fields(tag, wording)),
+    )
     :withdraw(app) => ("withdrawal", app, "")
-    :withdraw_release(app, version) => ("withdrawal", app, ",\"version\":\"{version.name}\"")
-    :withdraw_translation(app, tag) => ("withdrawal", app, ",\"language\":\"{tag.name}\"")
+    :withdraw_release(app, version) => ("withdrawal", app, members([("version", version.name)]))
+    :withdraw_translation(app, tag) => ("withdrawal", app, members([("language", tag.name)]))
     :next_day => panic("that isn't an event")
   }
 
-  "\{\"date\":\"{event.date}\",\"type\":\"{kind}\",\"app\":\"{app.name}\"{fields}}\n"
+  "\{\"date\":\"{event.date}\",\"type\":\"{kind}\",\"app\":\"{app.id}\"{rest}}\n"
 }
 
 pub fn history_text(events: [Dated]) -> Text { events.map(event => line_of(event)).join("") }
 
-fn index_line(id: Str, fields: Str) -> Text { "\{\"id\":\"{id}\",\"entry\":\{{fields}}}\n" }
+fn index_line(id: Str, kind: Str, rest: Str) -> Text {
+  "\{\"id\":\"{id}\",\"entry\":\{\"type\":\"{kind}\"{rest}}}\n"
+}
+
+fn translated(listing: [Field], translation: [Field]) -> List<Field> {
+  names: [Str] = ["name", "summary", "description", "license"]
+  names.filter_map(name => (translation + listing).first_where(field => field.0 == name))
+}
 
 // Returns the bytes of a language's full index after these events.
 pub fn index_text(events: [Dated], language: Str) -> Text {
-  var text = ""
-  for app in App.all.sorted_by(app => app.name) {
-    wording = listing_of(events, app) else continue
-    var name = `"Name"`
-    if Tag.from_name(language) is some(tag)
-        and translation_of(events, app, tag) is some(translated) {
-      name = quoted(translated, tag.name)
+  var lines = List<(Text, Text)>()
+  for app in App.all {
+    var fields = listing_fields(listing_of(events, app) else continue)
+    if Tag.from_name(language) is some(tag) and translation_of(events, app, tag) is some(wording) {
+      fields = translated(fields, translation_fields(tag, wording))
     }
 
-    summary = quoted(wording, "Summary")
-    text.add(index_line(app.name, "\"type\":\"listing\",\"name\":{name},\"summary\":{summary}"))
+    lines.push((app.id, index_line(app.id, "listing", members(fields))))
     for version in Version.all {
-      (date, url) = release_of(events, app, version) else continue
-      fields = "\"type\":\"release\",\"date\":\"{date}\",{download_fields(url)}"
-      text.add(index_line("{app.name}/{version.name}", fields))
+      (date, wording) = release_of(events, app, version) else continue
+      id = "{app.id}/{version.name}"
+      rest = members([("date", "{date}")]) + download_members(wording)
+      lines.push((id, index_line(id, "release", rest)))
     }
   }
 
-  text
+  lines.sorted_by(((id, _)) => copy id.bytes).map(((_, line)) => line).join("")
 }

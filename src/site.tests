@@ -3,10 +3,10 @@ import ./phone { Mirror }
 
 const plenty = 1_000_000
 
-// With every release listed first, the index is large enough for change files to pay.
+// With six releases listed first, the index is large enough for change files to pay.
 fn stocked(steps: [Step]) -> List<Dated> {
   var first = List<Step>()
-  for app in App.all {
+  for app in [App.notes, :maps] {
     for version in Version.all { first.push(:release(app, version, :plain)) }
   }
 
