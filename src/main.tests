@@ -1,5 +1,4 @@
 // These tests run the real main on a simulated machine.
-import json
 import server/scenarios { CommandResult, check_concurrent, main_host, run_command, write_file }
 import ./model { Step }
 import ./phone { Mirror }
@@ -97,22 +96,12 @@ test "a build that's refused changes nothing" with scenarios {
   })
 }
 
-// Each guide may be the earlier build's or the later one's, but has to work for every phone.
-fn check_guides() {
-  mirror = folder("out")
-  expect mirror.has("de.guide.json")
-  for name, contents in mirror {
-    language = name.strip_suffix(".guide.json") else continue
-    edition = json.parse(contents).at("edition").int()
-    phone.check_every_edition(mirror, language, model.events_of(later)[..edition])
-  }
-}
-
 test "every guide works after a kill, a power loss or a failing disk" with scenarios {
   with_tool(() => {
     build("earlier out --language fr")
     simulate(() => { _ = run_command("later out --budget 1MB") })
-    check_guides()
+    expect folder("out").has("de.guide.json")
+    phone.check_every_guide(folder("out"), model.events_of(later))
 
     // The next build clears up, even if it publishes something else.
     build("earlier out --language fr")

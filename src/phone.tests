@@ -56,3 +56,12 @@ pub fn check_every_edition(mirror: Mirror, language: Str, events: [Dated]) {
     expect update.downloaded_bytes <= current.size
   }
 }
+
+// Each guide may be of any edition of these events, but has to work for every phone.
+pub fn check_every_guide(mirror: Mirror, events: [Dated]) {
+  expect mirror.any((name, _) => name.ends_with(".guide.json"))
+  for name, contents in mirror {
+    language = name.strip_suffix(".guide.json") else continue
+    check_every_edition(mirror, language, events[..json.parse(contents).at("edition").int()])
+  }
+}

@@ -36,10 +36,48 @@ fn remove_other_guides(folder: io.Folder, published: Site) {
   }
 }
 
+// True if the folder has been listed, and each guide in that list has been read.
+spec fn has_read_every_guide() -> Bool {
+  any io.Folder.list_names(_, _) returned names {
+    every name in names {
+      bundle.kind_of(name) != :guide or io.Folder.read(path: name) returned _
+    }
+  }
+}
+
+fn read_guides(folder: io.Folder) -> List<List<u8>> {
+  claim if succeeds { has_read_every_guide() }
+  claim if succeeds {
+    every io.Folder.read(_, _, _) returned guide { result.has(guide) }
+  }
+
+  var guides = List<List<u8>>()
+  names = folder.list_names()
+  for at, name in names {
+    invariant every done in names[..at] {
+      bundle.kind_of(done) != :guide or io.Folder.read(path: done) returned _
+    }
+
+    invariant every io.Folder.read(_, _, _) returned guide { guides.has(guide) }
+
+    if bundle.kind_of(name) == :guide { guides.push(folder.read(name)) }
+  }
+
+  guides
+}
+
 fn remove_unnamed_files(folder: io.Folder) {
   // A killed build may have left a guide that isn't on disk yet, and the old one mustn't come back.
+  claim before io.Folder.remove(_, _, _) { io.Folder.sync returned _ }
+
+  // A file is removed only if none of the guides names it.
+  claim before io.Folder.remove(_, _, _) { has_read_every_guide() }
+  claim before io.Folder.remove(_, name, _) {
+    every io.Folder.read(_, _, _) returned guide { not guide.contains(name) }
+  }
+
   folder.sync()
-  guides = names_of_kind(folder, :guide).map(name => folder.read(name))
+  guides = read_guides(folder)
   for name in names_of_kind(folder, :data) {
     if not guides.any(guide => guide.contains(name)) { folder.remove(name) }
   }
