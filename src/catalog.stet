@@ -2,6 +2,7 @@
 import json { Json }
 import time
 import ./history { Event, Listing, Mistake, Release, Translation, Withdrawal }
+import ./meaning { entry_of }
 
 // Edition N is the catalog after the first N events.
 pub type Edition = Size
@@ -17,6 +18,13 @@ pub Entry is Json { tag = :member("type") }
 pub Change is Json { is_saved = true }
 
 pub data Edit { edition: Edition, change: Change }
+
+// What the index had for an id at an edition, which is whatever the last edit until then left.
+pub spec fn entry_at(edits: [Edit], edition: Int, id: Str) -> Entry? {
+  last = edits.last() else return none
+  if last.edition <= edition and last.change.id == id { return last.change.entry }
+  entry_at(edits[..edits.size - 1], edition, id)
+}
 
 type App {
   listing: Listing,
@@ -43,11 +51,46 @@ fn release_id(app: Str, version: Str) -> Text { "{app}/{version}" }
 
 type Catalog { language: Text, apps: Map<Text, App> = Map() }
 
+// True if the catalog holds just what these events leave of an app.
+spec fn Catalog.reflects_app(self, events: [Event], id: Text) -> Bool {
+  app = @apps.get(id) else return meaning.listing_of(events, id) is none
+  meaning.listing_of(events, id) == app.listing
+    and (every version: Text {
+      app.versions.has(version) == (meaning.release_of(events, id, version) is not none)
+    })
+    and every language: Text {
+      app.translations.get(language) == meaning.translation_of(events, id, language)
+    }
+}
+
+spec fn Catalog.reflects(self, events: [Event]) -> Bool {
+  every id: Text { @reflects_app(events, id) }
+}
+
+// True if the changes are all right after the event, and it changes no other id.
+spec fn are_changes_of(changes: [Change], past: [Event], event: Event, language: Str) -> Bool {
+  (every change in changes {
+    change.entry == entry_of(past + [event], language, change.id)
+  })
+    and every id: Text {
+      entry_of(past + [event], language, id) == entry_of(past, language, id)
+        or any change in changes { change.id == id }
+    }
+}
+
 fn Catalog.listing_change(self, app: Str) -> Change {
   Change { id: app, entry: :listing(@apps[app].listing_in(@language)) }
 }
 
-fn Catalog.apply(edit self, event: Event) -> List<Change> {
+fn Catalog.apply(edit self, event: Event, past: ProofOnly<List<Event>>) -> List<Change> {
+  proved require @reflects(past) and meaning.is_valid(past)
+  claim @language == old @language
+  claim succeeds == meaning.is_allowed(past, event)
+  claim if succeeds { @reflects(past + [event]) }
+  claim if succeeds { are_changes_of(result, past, event, @language) }
+
+  proof meaning.id_has_no_slash(event.app)
+  proof meaning.unlisted_app_has_nothing(past, event.app)
   if event.action is not :listing(_) and not @apps.has(event.app) {
     fail mistake(event, "isn't listed")
   }
@@ -104,13 +147,44 @@ fn Catalog.withdraw(edit self, event: Event, withdrawal: Withdrawal) -> List<Cha
 
 // Returns all that has happened to a language's index, oldest first.
 pub fn edits(events: [Event], language: Str) -> List<Edit> {
+  claim succeeds == meaning.is_valid(events)
   claim if succeeds {
     every made in result { made.edition <= events.size }
   }
 
+  claim if succeeds {
+    every edition in 0..=events.size {
+      every id: Text {
+        entry_at(result, edition, id) == entry_of(events[..edition], language, id)
+      }
+    }
+  }
+
   var catalog = Catalog { language }, found = List<Edit>()
   for at, event in events {
-    for change in catalog.apply(event) { found.push(Edit { edition: at + 1, change }) }
+    invariant catalog.language == language
+      and catalog.reflects(events[..at])
+      and meaning.is_valid(events[..at])
+    invariant every made in found { made.edition <= at }
+    invariant every edition: Edition, id: Text {
+      entry_at(found, edition, id) == entry_of(events[..min(edition, at)], language, id)
+    }
+
+    changes = catalog.apply(event, proof_only(events[..at]))
+    prove events[..at + 1] == events[..at] + [event]
+    for done, change in changes {
+      invariant every made in found { made.edition <= at + 1 }
+      invariant every edition: Edition, id: Text {
+        entry_at(found, edition, id)
+          == if edition > at and (any known in changes[..done] { known.id == id }) {
+            entry_of(events[..at + 1], language, id)
+          } else {
+            entry_of(events[..min(edition, at)], language, id)
+          }
+      }
+
+      found.push(Edit { edition: at + 1, change })
+    }
   }
 
   found
@@ -118,9 +192,21 @@ pub fn edits(events: [Event], language: Str) -> List<Edit> {
 
 // A language stays after its last translation is withdrawn, since phones still ask for it.
 pub fn languages(events: [Event], listing_language: Str) -> List<Text> {
+  claim every language: Text {
+    result.has(language) == meaning.has_language(events, listing_language, language)
+  }
+
+  claim every later in 0..result.size {
+    every earlier in 0..later { result[earlier] != result[later] }
+  }
+
   var found = Set<Text>()
   found.add(listing_language)
-  for event in events {
+  for at, event in events {
+    invariant every language: Text {
+      found.has(language) == meaning.has_language(events[..at], listing_language, language)
+    }
+
     if event.action is :translation(translation) { found.add(translation.language) }
   }
 

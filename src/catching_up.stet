@@ -1,7 +1,7 @@
 // Makes a language's bundle from its edits, and proves that its guide leads to the current index.
 import ./bundle { Bundle, Current }
-import ./catalog { Change, Edit, Edition, Entry }
-import ./ledger { Ledger, entry_at }
+import ./catalog { Change, Edit, Edition, Entry, entry_at }
+import ./ledger { Ledger }
 
 // What a phone that held an entry for an id has once it has applied these lines.
 spec fn applied(lines: [Change], id: Str, held: Entry?) -> Entry? {

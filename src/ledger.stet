@@ -2,14 +2,7 @@
 // selections from these, so a change file holds nothing that a later edition has replaced, and
 // files for neighboring spans share no lines.
 import json
-import ./catalog { Change, Edit, Edition, Entry }
-
-// What the index had for an id at an edition, which is whatever the last edit until then left.
-pub spec fn entry_at(edits: [Edit], edition: Int, id: Str) -> Entry? {
-  last = edits.last() else return none
-  if last.edition <= edition and last.change.id == id { return last.change.entry }
-  entry_at(edits[..edits.size - 1], edition, id)
-}
+import ./catalog { Change, Edit, Edition, entry_at }
 
 // True if the id has had this edit's entry at every edition since the edit.
 pub spec fn still_stands(edits: [Edit], made: Edit) -> Bool {

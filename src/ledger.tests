@@ -39,7 +39,7 @@ test "lines are in the order of their ids' bytes, however they were listed" (see
 
   var shuffled = copy ids, rng = random.new(seed)
   rng.shuffle(edit shuffled)
-  entry = Entry.listing(history.Listing { name: "Name", summary: "Summary" })
+  entry = catalog.Entry.listing(history.Listing { name: "Name", summary: "Summary" })
   ledger = Ledger(shuffled.map(id => Edit { edition: 1, change: Change { id, entry } }))
   expect ledger.index().map(change => change.id) == ids
   expect ledger.span(0, 1).map(change => change.id) == ids
