@@ -33,12 +33,21 @@ spec fn download_bytes(guide: Guide, edition: Int) -> Int {
   guide.changes.sum(link => if link.until > edition { link.bytes } else { 0 })
 }
 
+// True if the file's bytes are the lines of its changes, and its name has their hash.
+spec fn is_data_file(file: File, language: Str, kind: Str) -> Bool {
+  ledger.spells_lines(file.contents, file.changes)
+    and file.name == "{language}.{kind}.{codec.hex_of(sha256.sha256_of(file.contents))}.jsonl"
+}
+
 pub type Bundle {
   pub readonly language: Text,
   pub readonly guide: Guide,
   pub readonly index: File,
   pub readonly change_files: List<File>,
 }
+  claim is_data_file(@index, @language, "index")
+  claim every file in @change_files { is_data_file(file, @language, "changes") }
+
   // The guide names just the bundle's files, with their true sizes.
   claim @guide.index.file == @index.name and @guide.index.bytes == @index.contents.size
   claim @guide.changes.size == @change_files.size and every at, link in @guide.changes {
@@ -51,7 +60,7 @@ pub type Bundle {
 // The name has the hash of the contents, so no cache can serve an old file for a new guide, and a
 // build never alters a file that the previous guide names.
 fn data_file(language: Str, kind: Str, changes: [Change]) -> File {
-  claim result.changes == changes and result.contents == ledger.text_of(changes)
+  claim result.changes == changes and is_data_file(result, language, kind)
 
   contents = ledger.text_of(changes)
   File {
@@ -112,7 +121,13 @@ pub fn Bundle.new(language: Str, current: Current, latest: Ledger, starts: [Edit
   Bundle { language, guide, index, change_files }
 }
 
+pub spec fn spells_guide(text: [u8], guide: Guide) -> Bool {
+  text.last() == '\n' and json.spells(text[..text.size - 1], guide)
+}
+
 pub fn Bundle.guide_file(self) -> File {
+  claim result.name == "{@language}.guide.json" and spells_guide(result.contents, @guide)
+
   File { name: "{@language}.guide.json", contents: json.encode(@guide) + "\n" }
 }
 

@@ -86,10 +86,48 @@ pub fn Ledger.span(self, after: Edition, until: Edition) -> List<Change> {
   @latest.filter(last => after < last.edition <= until).map(last => last.change)
 }
 
+// True if the text is a line of JSON for each of the changes, in order, and nothing else.
+pub spec fn spells_lines(text: [u8], changes: [Change]) -> Bool {
+  lines = text.parts('\n')
+  (text.size == 0 or text[text.size - 1] == '\n')
+    and lines.size == changes.size + 1
+    and lines[changes.size].size == 0
+    and every at, change in changes { json.spells(lines[at], change) }
+}
+
+proof fn one_more_line(text: [u8], changes: [Change], line: [u8], next: Change) {
+  require spells_lines(text, changes), json.spells(line, next)
+  claim spells_lines(text + line + ['\n'], changes + [next])
+
+  prove not line.has('\n')
+
+  parts_join(text + line, '\n', [])
+  parts_join(line, '\n', [])
+  if text.size > 0 {
+    prove text == text[..text.size - 1] + ['\n'] + []
+    parts_join(text[..text.size - 1], '\n', [])
+    parts_join(text[..text.size - 1], '\n', line)
+    prove text + line == text[..text.size - 1] + ['\n'] + line
+  }
+
+  prove (text + line + ['\n']).parts('\n') == text.parts('\n')[..changes.size] + [line, []]
+}
+
 pub fn line_of(change: Change) -> Text { json.encode(change) + "\n" }
 
 pub fn text_of(changes: [Change]) -> Text {
+  claim spells_lines(result, changes)
+
   var text = ""
-  for change in changes { text.add(line_of(change)) }
+  for at, change in changes {
+    invariant spells_lines(text, changes[..at])
+
+    line = line_of(change)
+    proof one_more_line(text, changes[..at], line.bytes[..line.size - 1], change)
+    prove changes[..at + 1] == changes[..at] + [change]
+    prove text.bytes + line.bytes == text.bytes + line.bytes[..line.size - 1] + ['\n']
+    text.add(line)
+  }
+
   text
 }
