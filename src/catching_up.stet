@@ -1,7 +1,9 @@
-// Makes a language's bundle from its edits, and proves that its guide leads to the current index.
+// Makes a language's bundle from the history, and proves that its guide leads to the current index.
 import ./bundle { Bundle, Current }
 import ./catalog { Change, Edit, Edition, Entry, entry_at }
+import ./history { Event }
 import ./ledger { Ledger }
+import ./meaning { entry_of }
 
 // What a phone that held an entry for an id has once it has applied these lines.
 spec fn applied(lines: [Change], id: Str, held: Entry?) -> Entry? {
@@ -20,22 +22,32 @@ spec fn is_downloaded(made: Bundle, edition: Int, line: Change) -> Bool {
 
 // Take a phone at any edition that the guide sends to change files. Whatever order it applies their
 // lines in, each id ends up as it is in the current edition.
-spec fn changes_catch_up(made: Bundle, edits: [Edit], current: Edition) -> Bool {
+spec fn changes_catch_up(made: Bundle, events: [Event]) -> Bool {
   every edition: Edition, lines: List<Change>, id: Text {
-    if edition >= made.guide.changes_since
+    if made.guide.changes_since <= edition <= events.size
         and every line: Change { lines.has(line) == is_downloaded(made, edition, line) } {
-      applied(lines, id, entry_at(edits, edition, id)) == entry_at(edits, current, id)
+      applied(lines, id, entry_of(events[..edition], made.language, id))
+        == entry_of(events, made.language, id)
     }
   }
 }
 
 // The index has one line for each current entry, in order, and no other line.
-spec fn index_is_current(made: Bundle, edits: [Edit], current: Edition) -> Bool {
+spec fn index_is_current(made: Bundle, events: [Event]) -> Bool {
   ledger.is_in_order(made.index.changes)
     and (every line in made.index.changes { line.entry is not none })
     and every id: Text {
-      applied(made.index.changes, id, none) == entry_at(edits, current, id)
+      applied(made.index.changes, id, none) == entry_of(events, made.language, id)
     }
+}
+
+// True if every phone that follows the guide gets what the history says, and learns its edition.
+pub spec fn serves(made: Bundle, events: [Event]) -> Bool {
+  opaque
+
+  made.guide.edition == events.size
+    and index_is_current(made, events)
+    and changes_catch_up(made, events)
 }
 
 proof fn one_id_catches_up(
@@ -83,26 +95,32 @@ proof fn one_id_is_indexed(
   claim applied(index, id, none) == entry_at(edits, current, id)
 }
 
-// The claims hold for any edits and any choice of spans, so a poor plan can only cost bytes.
-pub fn bundle_of(edits: [Edit], language: Str, current: Current, starts: [Edition]) -> Bundle {
-  proved require every past in edits { past.edition <= current.edition }
-  claim result.guide.edition == current.edition
-  claim changes_catch_up(result, edits, current.edition)
-  claim index_is_current(result, edits, current.edition)
+// The claims hold for any choice of spans, so a poor plan can only cost bytes.
+pub fn bundle_of(events: [Event], language: Str, current: Current, starts: [Edition]) -> Bundle {
+  proved require current.edition == events.size
+  claim succeeds == meaning.is_valid(events)
+  claim if succeeds { result.language == language and serves(result, events) }
 
+  edits = catalog.edits(events, language)
   latest = Ledger(edits)
   made = Bundle(language, current, latest, starts)
+  prove events[..events.size] == events
+  prove every id: Text {
+    entry_at(edits, events.size, id) == entry_of(events, language, id)
+  }
+
   prove every edition: Edition, lines: List<Change>, id: Text {
-    if edition >= made.guide.changes_since
+    if made.guide.changes_since <= edition <= events.size
         and every line: Change { lines.has(line) == is_downloaded(made, edition, line) } {
-      applied(lines, id, entry_at(edits, edition, id)) == entry_at(edits, current.edition, id)
+      applied(lines, id, entry_of(events[..edition], language, id))
+        == entry_of(events, language, id)
     }
   } by {
     one_id_catches_up(made, edits, latest, current.edition, edition, lines, id)
   }
 
   prove every id: Text {
-    applied(made.index.changes, id, none) == entry_at(edits, current.edition, id)
+    applied(made.index.changes, id, none) == entry_of(events, language, id)
   } by {
     one_id_is_indexed(made.index.changes, edits, latest, current.edition, id)
   }

@@ -5,6 +5,7 @@ import ./catalog
 import ./catching_up
 import ./history { Event }
 import ./ledger { Ledger }
+import ./meaning
 import ./planner { Demand, Plan }
 
 // This keeps a guide near a kilobyte, and a phone's catching up to a few requests.
@@ -13,16 +14,37 @@ const max_change_files = 8
 pub type Refusal = empty_history | budget_too_small(needed_bytes: Int)
 
 pub type Site { pub readonly current: Current, pub readonly bundles: List<Bundle> }
+  // No language's guide takes the place of another's.
+  claim every later in 0..@bundles.size {
+    every earlier in 0..later { @bundles[earlier].language != @bundles[later].language }
+  }
+
+// True if the site has a bundle for just the history's languages, and each brings phones up to
+// date.
+pub spec fn Site.serves(self, events: [Event], listing_language: Str) -> Bool {
+  (every made in @bundles { catching_up.serves(made, events) }) and every language: Text {
+    meaning.has_language(events, listing_language, language)
+      == any made in @bundles { made.language == language }
+  }
+}
 
 pub fn Site.bytes(self) -> Int { @bundles.sum(language => language.bytes()) }
 
 // Each language is replayed once to plan and again to build, so that only one ledger is in memory.
 pub fn build(events: [Event], listing_language: Str, budget_bytes: Size) -> Site {
   claim if succeeds { result.bytes() <= budget_bytes }
+  claim if succeeds { result.serves(events, listing_language) }
+
+  // A history is refused if it has a mistake, and a good one only for the budget's sake.
+  claim if succeeds { events.size > 0 and meaning.is_valid(events) }
+  claim if events.size > 0 and meaning.is_valid(events) {
+    succeeds or fails Refusal.budget_too_small(_)
+  }
 
   newest = events.last() else fail Refusal.empty_history
   current = Current { edition: events.size, date: newest.date }
   languages = catalog.languages(events, listing_language)
+  prove languages.has(listing_language)
   cohorts = planner.cohorts(events)
 
   var needed_bytes = 0, offers = List<List<Plan>>()
@@ -38,8 +60,12 @@ pub fn build(events: [Event], listing_language: Str, budget_bytes: Size) -> Site
 
   var bundles = List<Bundle>()
   for at, language in languages {
-    edits = catalog.edits(events, language)
-    bundles.push(catching_up.bundle_of(edits, language, current, plans[at].starts))
+    invariant at == 0 or meaning.is_valid(events)
+    invariant bundles.size == at and every done, made in bundles {
+      made.language == languages[done] and catching_up.serves(made, events)
+    }
+
+    bundles.push(catching_up.bundle_of(events, language, current, plans[at].starts))
   }
 
   site = Site { current, bundles }
