@@ -85,37 +85,61 @@ pub spec fn covers(latest: Ledger, since: Int, links: [ChangesLink], files: [Fil
   }
 }
 
-// Makes a change file for the span that follows each of the `starts`, which are newest first. It
-// stops at a span whose phones would be better off with the index.
-pub fn Bundle.new(language: Str, current: Current, latest: Ledger, starts: [Edition]) -> Bundle {
-  claim result.index.changes == latest.index()
-  claim every file in result.change_files { is_from(latest, file) }
-  claim covers(latest, result.guide.changes_since, result.guide.changes, result.change_files)
+fn guide_text(guide: Guide) -> Text { json.encode(guide) + "\n" }
 
+// The smallest bundle, which sends every phone that's behind to the index.
+pub fn Bundle.index_only(language: Str, current: Current, latest: Ledger) -> Bundle {
   index = data_file(language, "index", latest.index())
-  var since = latest.last_changed(), total_bytes = 0
-  var links = List<ChangesLink>(), change_files = List<File>()
-  for start in starts {
-    invariant total_bytes == links.sum(link => link.bytes) and total_bytes <= index.contents.size
-    invariant links.size == change_files.size and every at, link in links {
-      link.file == change_files[at].name and link.bytes == change_files[at].contents.size
-    }
-
-    if start >= since { panic("each span starts before the one that follows it") }
-    file = data_file(language, "changes", latest.span(start, since))
-    total_bytes += file.contents.size
-    if total_bytes > index.contents.size { break }
-    links.push(ChangesLink { until: since, file: file.name, bytes: file.contents.size })
-    change_files.push(file)
-    since = start
-  }
-
   guide = Guide {
     edition: current.edition,
     date: current.date,
     index: IndexLink { file: index.name, bytes: index.contents.size },
-    changes_since: since,
-    changes: links,
+    changes_since: latest.last_changed(),
+    changes: [],
+  }
+
+  Bundle { language, guide, index, change_files: [] }
+}
+
+// Makes a change file for the span that follows each of the `starts`, which are newest first. It
+// stops at a span whose phones would be better off with the index, or that doesn't fit the room.
+pub fn Bundle.new(
+  language: Str,
+  current: Current,
+  latest: Ledger,
+  starts: [Edition],
+  room: Size,
+) -> Bundle {
+  claim result.language == language and result.guide.edition == current.edition
+  claim result.index.changes == latest.index()
+  claim every file in result.change_files { is_from(latest, file) }
+  claim covers(latest, result.guide.changes_since, result.guide.changes, result.change_files)
+  claim result.bytes() <= Bundle.index_only(language, current, latest).bytes() + room
+
+  smallest = Bundle.index_only(language, current, latest)
+  max_bytes = smallest.bytes() + room
+  Bundle { index, guide: first_guide, .. } = take smallest
+  var guide = first_guide, change_files = List<File>(), total_bytes = 0
+  for start in starts {
+    invariant total_bytes == guide.changes.sum(link => link.bytes)
+      and total_bytes <= index.contents.size
+    invariant total_bytes == change_files.sum(file => file.contents.size)
+    invariant guide.changes.size == change_files.size and every at, link in guide.changes {
+      link.file == change_files[at].name and link.bytes == change_files[at].contents.size
+    }
+
+    invariant guide_text(guide).size + index.contents.size + total_bytes <= max_bytes
+
+    until = guide.changes_since
+    if start >= until { panic("each span starts before the one that follows it") }
+    file = data_file(language, "changes", latest.span(start, until))
+    link = ChangesLink { until, file: file.name, bytes: file.contents.size }
+    longer = Guide { ..guide, changes_since: start, changes: guide.changes + [link] }
+    total_bytes += file.contents.size
+    if total_bytes > index.contents.size { break }
+    if guide_text(longer).size + index.contents.size + total_bytes > max_bytes { break }
+    guide = longer
+    change_files.push(file)
   }
 
   Bundle { language, guide, index, change_files }
@@ -128,11 +152,11 @@ pub spec fn spells_guide(text: [u8], guide: Guide) -> Bool {
 pub fn Bundle.guide_file(self) -> File {
   claim result.name == "{@language}.guide.json" and spells_guide(result.contents, @guide)
 
-  File { name: "{@language}.guide.json", contents: json.encode(@guide) + "\n" }
+  File { name: "{@language}.guide.json", contents: guide_text(@guide) }
 }
 
 pub fn Bundle.bytes(self) -> Int {
-  @guide_file().contents.size + @index.contents.size + @change_files.sum(file => file.contents.size)
+  guide_text(@guide).size + @index.contents.size + @change_files.sum(file => file.contents.size)
 }
 
 // Returns the most that one more change file could add to the guide, with its comma.

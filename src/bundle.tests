@@ -7,9 +7,9 @@ fn ledger_of(events: [Dated]) -> Ledger {
   Ledger(catalog.edits(history.parse(model.history_text(events)), "de"))
 }
 
-fn bundle_of(events: [Dated], starts: [Edition]) -> Bundle {
+fn bundle_of(events: [Dated], starts: [Edition], room: Size = 1_000_000) -> Bundle {
   current = Current { edition: events.size, date: events[events.size - 1].date }
-  Bundle("de", current, ledger_of(events), starts)
+  Bundle("de", current, ledger_of(events), starts, room)
 }
 
 test "whichever spans are chosen, every phone catches up" (steps: List<Step>, chosen: List<Bool>) {
@@ -37,4 +37,14 @@ test "a span is dropped if its phones would download more than the index" {
 test "when all is withdrawn, phones get the empty index" {
   guide = bundle_of(model.events_of([:withdraw(:maps), :withdraw(:notes)]), [3]).guide
   expect guide.index.bytes == 0 and guide.changes_since == 4 and guide.changes.is_empty()
+}
+
+test "a span is kept just if it fits the room, to the byte" {
+  events = model.events_of([:release(:maps, :v1, :plain), :list(:maps, :odd), :list(:notes, :odd)])
+  smallest = bundle_of(events, []).bytes()
+  one = bundle_of(events, [4]).bytes() - smallest
+  two = bundle_of(events, [4, 3]).bytes() - smallest
+  for (room, spans) in [(0, 0), (one - 1, 0), (one, 1), (two - 1, 1), (two, 2)] {
+    expect bundle_of(events, [4, 3], room).change_files.size == spans
+  }
 }

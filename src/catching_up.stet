@@ -96,14 +96,25 @@ proof fn one_id_is_indexed(
 }
 
 // The claims hold for any choice of spans, so a poor plan can only cost bytes.
-pub fn bundle_of(events: [Event], language: Str, current: Current, starts: [Edition]) -> Bundle {
+pub fn bundle_of(
+  events: [Event],
+  language: Str,
+  current: Current,
+  starts: [Edition],
+  room: Size,
+) -> Bundle {
   proved require current.edition == events.size
   claim succeeds == meaning.is_valid(events)
   claim if succeeds { result.language == language and serves(result, events) }
+  claim if succeeds {
+    result.bytes()
+      <= Bundle.index_only(language, current, Ledger(catalog.edits(events, language))).bytes()
+        + room
+  }
 
   edits = catalog.edits(events, language)
   latest = Ledger(edits)
-  made = Bundle(language, current, latest, starts)
+  made = Bundle(language, current, latest, starts, room)
   prove events[..events.size] == events
   prove every id: Text {
     entry_at(edits, events.size, id) == entry_of(events, language, id)

@@ -57,7 +57,10 @@ pub fn Demand.new(latest: Ledger, all_cohorts: [Cohort]) -> Demand {
 
 // A choice of spans, by their starts, newest first. `bytes` is the storage that they take, and
 // `saving` is how many bytes less the average phone downloads.
-pub data Plan { starts: List<Edition> = [], bytes: Int = 0, saving: F64 = 0.0 }
+pub data Plan { starts: List<Edition> = [], bytes: Size = 0, saving: F64 = 0.0 }
+
+// True if the first plan takes no storage, so that any room will do.
+pub spec fn has_free_plan(plans: [Plan]) -> Bool { plans.size > 0 and plans[0].bytes == 0 }
 
 // `shares[n]` is the share of phones at the newest n starts, and each link makes the guide longer
 // by `link_bytes`.
@@ -99,11 +102,13 @@ fn Search.add_span(
 // Returns the plans that are worth considering. The first has no spans, and each of the others
 // takes more storage and saves more than the one before it.
 pub fn Demand.plans(self, max_spans: Size, link_bytes: Int) -> List<Plan> {
+  claim has_free_plan(result)
+
   var shares: List<F64> = [0.0]
   for at, start in @starts { shares.push(shares[at] + start.share) }
   search = Search { demand: self, shares, link_bytes }
 
-  var found: List<Plan> = [Plan {}], shorter: List<Plan> = [Plan {}]
+  var found = List<Plan>(), shorter: List<Plan> = [Plan {}]
   for spans in 1..=min(max_spans, @starts.size) {
     var longer = List.filled(@starts.size + 1, Plan {})
     search.add_span(shorter, edit longer, (spans, @starts.size), (spans - 1, shorter.size - 1))
@@ -114,12 +119,12 @@ pub fn Demand.plans(self, max_spans: Size, link_bytes: Int) -> List<Plan> {
   without_waste(found)
 }
 
+// Returns the empty plan, and those of the others that save more than any cheaper one.
 fn without_waste(take plans: List<Plan>) -> List<Plan> {
   plans.sort_by(plan => (plan.bytes, -plan.saving))
-  var kept = List<Plan>()
+  var kept: List<Plan> = [Plan {}]
   for plan in take plans {
-    if kept.last() is some(cheaper) and cheaper.saving >= plan.saving { continue }
-    kept.push(plan)
+    if plan.saving > kept[kept.size - 1].saving { kept.push(plan) }
   }
 
   kept

@@ -1,3 +1,6 @@
+import time
+import ./bundle { Bundle, Current }
+import ./catalog { Change, Edit }
 import ./model { Step }
 
 fn events_of(steps: [Step]) -> List<Event> {
@@ -68,5 +71,43 @@ test "no choice of spans beats the plans" (
     if chosen.size > max_spans { continue }
     rival = priced(demand, chosen, link_bytes)
     expect plans.any(plan => plan.bytes <= rival.bytes and plan.saving >= rival.saving)
+  }
+}
+
+type Power = Int where 0 <= it <= 15
+type LinePower = Int where 0 <= it <= 4
+type LineSizes = List<(LinePower, u8)> where it.size <= 10
+
+// Makes a listing at each of the editions around a power of ten, in lines of up to 10 kB.
+fn edits_around(power: Power, sizes: LineSizes) -> List<Edit> {
+  var edits = List<Edit>()
+  for at, (line_power, extra) in sizes {
+    listing = history.Listing { name: "x".repeat(10.pow(line_power) + extra), summary: "Summary" }
+    edition = max(10.pow(power) - sizes.size / 2, 1) + at
+    edits.push(Edit { edition, change: Change { id: "app{at}", entry: :listing(listing) } })
+  }
+
+  edits
+}
+
+// A plan that counted too few bytes would lose its oldest span, and one that counted too many would
+// waste the budget.
+test "a plan's bytes are enough, however many digits the guide's numbers have" (
+  power: Power,
+  sizes: LineSizes,
+  has_long_tag: Bool,
+) {
+  edits = edits_around(power, sizes)
+  latest = Ledger(edits)
+  language = if has_long_tag { "x".repeat(64) } else { "de" }
+  current = Current { edition: latest.last_changed(), date: time.Date.from_day_number(20_000) }
+  smallest = Bundle.index_only(language, current, latest)
+  phones = edits.reversed().map(made => Cohort { edition: made.edition - 1, share: 100.0 })
+  for plan in Demand(latest, phones).plans(8, smallest.max_link_bytes()) {
+    made = Bundle(language, current, latest, plan.starts, plan.bytes)
+    expect made.change_files.size == plan.starts.size
+
+    // A link's numbers may be a few digits shorter than the plan supposes.
+    expect plan.bytes - (made.bytes() - smallest.bytes()) <= 6 * plan.starts.size
   }
 }

@@ -47,28 +47,42 @@ pub fn build(events: [Event], listing_language: Str, budget_bytes: Size) -> Site
   prove languages.has(listing_language)
   cohorts = planner.cohorts(events)
 
-  var needed_bytes = 0, offers = List<List<Plan>>()
-  for language in languages {
+  var smallest = List<Int>(), offers = List<List<Plan>>()
+  for at, language in languages {
+    invariant at == 0 or meaning.is_valid(events)
+    invariant smallest.size == at and offers.size == at
+    invariant every done, bytes in smallest {
+      bytes
+        == Bundle.index_only(
+          languages[done],
+          current,
+          Ledger(catalog.edits(events, languages[done])),
+        ).bytes()
+    }
+
     latest = Ledger(catalog.edits(events, language))
-    index_only = Bundle(language, current, latest, [])
-    needed_bytes += index_only.bytes()
+    index_only = Bundle.index_only(language, current, latest)
+    smallest.push(index_only.bytes())
     offers.push(Demand(latest, cohorts).plans(max_change_files, index_only.max_link_bytes()))
   }
 
+  needed_bytes = smallest.sum()
   if needed_bytes > budget_bytes { fail Refusal.budget_too_small(needed_bytes) }
   plans = budget.choose(offers, budget_bytes - needed_bytes)
 
   var bundles = List<Bundle>()
   for at, language in languages {
-    invariant at == 0 or meaning.is_valid(events)
     invariant bundles.size == at and every done, made in bundles {
       made.language == languages[done] and catching_up.serves(made, events)
     }
 
-    bundles.push(catching_up.bundle_of(events, language, current, plans[at].starts))
+    invariant bundles.sum(made => made.bytes())
+      <= smallest[..at].sum() + plans[..at].sum(plan => plan.bytes)
+
+    bundles.push(
+      catching_up.bundle_of(events, language, current, plans[at].starts, plans[at].bytes)
+    )
   }
 
-  site = Site { current, bundles }
-  if site.bytes() > budget_bytes { panic("no plan takes more storage than it says") }
-  site
+  Site { current, bundles }
 }
