@@ -7,6 +7,33 @@ import ./history
 import ./publish
 import ./site { Site }
 
+// A refused build leaves the published files alone, since only a site that's been built is
+// published. It's built from the history that was read, with the user's language and budget.
+claim before publish.publish(_, published) {
+  any site.build(events, language, budget_bytes) returned built {
+    identical(built, published)
+      and (any history.parse(source) returned parsed {
+        parsed == events and io.read returned source
+      })
+      and any cli.read<Options>(_, _, _, _, _) returned options {
+        language == options.language and budget_bytes == options.budget.bytes
+      }
+  }
+}
+
+claim before file_changes.remove_temps(_) { site.build returned _ }
+
+claim never uses files except [
+  files.read,
+  io.Folder.open_or_create,
+  io.Folder.lock,
+  file_changes.remove_temps,
+  publish.publish,
+]
+
+// The history is read under the lock, so that a slow build can't put back an older edition.
+claim before io.read(_, _) { io.Folder.lock returned _ }
+
 data Budget { bytes: Size }
 
 Budget is Shown {
@@ -35,7 +62,6 @@ Options is cli.Cli {
 }
 
 fn build_and_publish(options: Options) -> Site {
-  // The history is read under the lock, so that a slow build can't put back an older edition.
   folder = io.Folder.open_or_create(options.folder.path())
   _lock = folder.lock()
   events = history.parse(io.read(options.history.path()))

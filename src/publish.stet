@@ -1,35 +1,48 @@
 // Puts a site in a folder, in an order that keeps every guide's files there at every moment.
 import io
-import ./bundle { Bundle }
+import ./bundle { Bundle, File }
 import ./site { Site }
 
 fn names_of_kind(folder: io.Folder, kind: bundle.FileKind) -> List<Text> {
   folder.list_names().filter(name => bundle.kind_of(name) == kind)
 }
 
-fn save_guide(folder: io.Folder, made: Bundle) {
+spec fn is_saved(file: File) -> Bool {
+  any io.Folder.save(_, name, contents, _, durable) returned _ {
+    name == file.name and contents == file.contents.bytes and durable
+  }
+}
+
+spec fn is_guide_saved(made: Bundle) -> Bool {
+  any io.Folder.save(_, name, contents, _, durable) returned _ {
+    name == "{made.language}.guide.json" and bundle.spells_guide(contents, made.guide) and durable
+  }
+}
+
+fn save_bundle(folder: io.Folder, made: Bundle) {
+  // Only the bundle's files are saved, and its guide only once the others are safely on disk.
+  claim before io.Folder.save(_, name, contents, _, _) {
+    files = [made.index] + made.change_files
+    if name == "{made.language}.guide.json" {
+      bundle.spells_guide(contents, made.guide) and every file in files { is_saved(file) }
+    } else {
+      any file in files { name == file.name and contents == file.contents.bytes }
+    }
+  }
+
+  claim if succeeds { is_guide_saved(made) }
+
+  folder.save(made.index.name, made.index.contents)
+  for file in made.change_files { folder.save(file.name, file.contents) }
   guide = made.guide_file()
   folder.save(guide.name, guide.contents)
 }
 
-fn save_bundle(folder: io.Folder, made: Bundle) {
-  // The guide is saved only after every file that it names has been.
-  claim before save_guide(_, _) {
-    any io.Folder.save(_, name, _, _, _) returned _ { name == made.guide.index.file }
-  }
-
-  claim before save_guide(_, _) {
-    every link in made.guide.changes {
-      any io.Folder.save(_, name, _, _, _) returned _ { name == link.file }
-    }
-  }
-
-  folder.save(made.index.name, made.index.contents)
-  for file in made.change_files { folder.save(file.name, file.contents) }
-  save_guide(folder, made)
-}
-
 fn remove_other_guides(folder: io.Folder, published: Site) {
+  claim before io.Folder.remove(_, name, _) {
+    every made in published.bundles { name != "{made.language}.guide.json" }
+  }
+
   kept = published.bundles.map(made => made.guide_file().name)
   for name in names_of_kind(folder, :guide) {
     if not kept.has(name) { folder.remove(name) }
@@ -88,6 +101,16 @@ pub fn publish(folder: io.Folder, published: Site) {
   // Only files with the catalog's own kinds of name are ever removed.
   claim before io.Folder.remove(_, name, _) { bundle.kind_of(name) != :foreign }
   claim never uses files except [files.read, io.Folder.save, io.Folder.remove, io.Folder.sync]
+
+  // Nothing is saved but the site's own files, and every language's guide is.
+  claim never uses io.Folder.save except [save_bundle]
+  claim before save_bundle(_, made) {
+    any own in published.bundles { identical(own, made) }
+  }
+
+  claim if succeeds {
+    every made in published.bundles { is_guide_saved(made) }
+  }
 
   remove_unnamed_files(folder)  // What failed builds left could otherwise fill the disk.
   for made in published.bundles { save_bundle(folder, made) }
