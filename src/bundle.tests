@@ -48,3 +48,16 @@ test "a span is kept just if it fits the room, to the byte" {
     expect bundle_of(events, [4, 3], room).change_files.size == spans
   }
 }
+
+// A guide that wasn't known as one would lose its files, and any other file would never be removed.
+test "a bundle's files are known as the catalog's, and its guide has their names as they are" {
+  language = each("x", "pt-br", "es-419", "guide", "index", "a-", "x".repeat(64))
+  events = model.events_of([:release(:maps, :v1, :plain)])
+  current = Current { edition: 3, date: events[2].date }
+  made = Bundle(language, current, ledger_of(events), [2], 1000)
+  guide = made.guide_file()
+  expect kind_of(guide.name) == :guide
+  for file in [made.index, made.change_files[0]] {
+    expect kind_of(file.name) == :data and guide.contents.contains(file.name)
+  }
+}

@@ -67,7 +67,31 @@ test "nothing of an earlier build stays, even a language that's gone" with scena
 }
 
 test "other files in the folder are left alone" with scenarios {
-  others = ["app.apk", "en.index.jsonl", "en.index.old.jsonl", "en.guide.json.bak", "My.guide.json"]
+  hash = "0f".repeat(32)
+  others: List<Text> = [
+    "app.apk",
+    "en.index.jsonl",
+    "en.index.old.jsonl",
+    "en.guide.json.bak",
+    "My.guide.json",
+    "en.guide.jsonl",
+    "en.notes.json",
+    "1.guide.json",
+    ".guide.json",
+    "old.en.guide.json",
+    "en.index.{hash}.json",
+    "en.index.{hash}.jsonl.asc",
+    "en.index.{hash[1..]}.jsonl",
+    "en.index.{hash.upper_ascii()}.jsonl",
+    "EN.index.{hash}.jsonl",
+    "en.icons.{hash}.jsonl",
+    "old/fr.guide.json",
+    "old/en.index.{hash}.jsonl",
+    ".htaccess",
+    ".app.apk.Xy12Zq",
+    ".partial-app.apk",
+  ]
+
   with_tool(() => {
     build("earlier out")
     for name in others { write_file("out/{name}", "mine") }

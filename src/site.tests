@@ -1,3 +1,4 @@
+import time
 import ./model { App, Dated, Step, Version }
 import ./phone { Mirror }
 
@@ -63,4 +64,13 @@ test "a tight budget serves the phones that are least behind" {
 
 test "an empty history is refused, since it would wipe every phone's catalog" {
   expect build([], "en", plenty) fails Refusal.empty_history
+}
+
+test "dates far in the past and the future hold nothing back" {
+  var events = stocked([:release(:maps, :v1, :odd), :withdraw(:notes)])
+  events[0].date = time.Date.from_day_number(-700_000)
+  events[events.size - 1].date = time.Date.from_day_number(2_900_000)
+  site = site_of(events, plenty)
+  expect site.bundles[0].change_files.size > 0
+  phone.check_every_edition(mirror_of(site), "en", events)
 }
