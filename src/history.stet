@@ -61,6 +61,10 @@ EventLine is Json
 pub data Mistake { line_number: Int, reason: Text }
 
 pub fn parse(source: [u8]) -> List<Event> {
+  claim if succeeds {
+    every at in 1..result.size { result[at - 1].date <= result[at].date }
+  }
+
   var events = List<Event>(), line_number = 0
   for line in source.split('\n') {
     line_number += 1

@@ -21,6 +21,9 @@ test "dates can repeat but can't go back" {
   expect refusal("{listing}\n{listing}") == "accepted"
   expect refusal("{listing}\n{listing.replace("01-02", "01-01")}")
     == "2: 2027-01-01 is before the previous event's date"
+  expect refusal(
+    "{listing}\n{listing.replace("01-02", "01-04")}\n{listing.replace("01-02", "01-03")}"
+  ) == "3: 2027-01-03 is before the previous event's date"
 }
 
 test "a slip in a withdrawal isn't taken to mean the whole app" {
@@ -28,6 +31,7 @@ test "a slip in a withdrawal isn't taken to mean the whole app" {
     == "1: verison isn't allowed here. Did you mean version?"
   expect refusal(withdrawal(`"version":null`)) == `1: "version": is null`
   expect refusal(withdrawal(`"version":""`)) == `1: "version": can't be blank`
+  expect refusal(withdrawal(`"version":" \t"`)) == `1: "version": can't be blank`
   expect refusal(withdrawal(`"version":"1.0","language":"de"`))
     == "1: can name a version or a language, but not both"
 }

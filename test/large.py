@@ -129,6 +129,7 @@ def check_mirror(budget):
         path = MIRROR / f"{language}.guide.json"
         guide = json.loads(path.read_bytes())
         assert path.stat().st_size < 1500
+        assert len(guide["changes"]) <= 8
         assert guide["changes"], f"{language} got none of the room"
         named |= {path.name} | {link["file"] for link in [guide["index"]] + guide["changes"]}
     assert {path.name for path in MIRROR.iterdir()} == named
