@@ -123,7 +123,6 @@ pub fn Bundle.new(
   for start in starts {
     invariant total_bytes == guide.changes.sum(link => link.bytes)
       and total_bytes <= index.contents.size
-    invariant total_bytes == change_files.sum(file => file.contents.size)
     invariant guide.changes.size == change_files.size and every at, link in guide.changes {
       link.file == change_files[at].name and link.bytes == change_files[at].contents.size
     }

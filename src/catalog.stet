@@ -82,6 +82,7 @@ fn Catalog.listing_change(self, app: Str) -> Change {
   Change { id: app, entry: :listing(@apps[app].listing_in(@language)) }
 }
 
+// For the proof, `past` is the events that have been applied so far.
 fn Catalog.apply(edit self, event: Event, past: ProofOnly<List<Event>>) -> List<Change> {
   proved require @reflects(past) and meaning.is_valid(past)
   claim @language == old @language
@@ -162,18 +163,14 @@ pub fn edits(events: [Event], language: Str) -> List<Edit> {
 
   var catalog = Catalog { language }, found = List<Edit>()
   for at, event in events {
-    invariant catalog.language == language
-      and catalog.reflects(events[..at])
-      and meaning.is_valid(events[..at])
-    invariant every made in found { made.edition <= at }
+    // The catalog and the edits both stand for the events so far.
+    invariant catalog.reflects(events[..at])
     invariant every edition: Edition, id: Text {
       entry_at(found, edition, id) == entry_of(events[..min(edition, at)], language, id)
     }
 
     changes = catalog.apply(event, proof_only(events[..at]))
-    prove events[..at + 1] == events[..at] + [event]
     for done, change in changes {
-      invariant every made in found { made.edition <= at + 1 }
       invariant every edition: Edition, id: Text {
         entry_at(found, edition, id)
           == if edition > at and (any known in changes[..done] { known.id == id }) {

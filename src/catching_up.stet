@@ -79,22 +79,6 @@ proof fn one_id_catches_up(
   prove every last in latest.latest { last.edition <= edition or lines.has(last.change) }
 }
 
-proof fn one_id_is_indexed(
-  index: [Change],
-  edits: [Edit],
-  latest: Ledger,
-  current: Edition,
-  id: Text,
-) {
-  require latest.summarizes(edits), every past in edits { past.edition <= current }
-  require every line in index {
-    any last in latest.latest { last.change == line }
-  }
-
-  require every last in latest.latest { last.change.entry is none or index.has(last.change) }
-  claim applied(index, id, none) == entry_at(edits, current, id)
-}
-
 // The claims hold for any choice of spans, so a poor plan can only cost bytes.
 pub fn bundle_of(
   events: [Event],
@@ -115,7 +99,6 @@ pub fn bundle_of(
   edits = catalog.edits(events, language)
   latest = Ledger(edits)
   made = Bundle(language, current, latest, starts, room)
-  prove events[..events.size] == events
   prove every id: Text {
     entry_at(edits, events.size, id) == entry_of(events, language, id)
   }
@@ -132,8 +115,6 @@ pub fn bundle_of(
 
   prove every id: Text {
     applied(made.index.changes, id, none) == entry_of(events, language, id)
-  } by {
-    one_id_is_indexed(made.index.changes, edits, latest, current.edition, id)
   }
 
   made

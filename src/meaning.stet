@@ -1,5 +1,5 @@
-// Says what a history means, one app at a time. Only claims use this, and it shares no code with
-// the replay that it's the measure of.
+// Says what a history means, one app at a time. Only claims use this. It shares no code with the
+// replay in catalog.stet, so that one slip can't change both.
 import ./catalog { Download, Entry }
 import ./history { Event, Listing, Translation }
 
@@ -111,8 +111,6 @@ pub proof fn withdrawal_is_exact(events: [Event], next: Event, language: Str, id
   } else {
     entry_of(events + [next], language, id) == entry_of(events, language, id)
   }
-
-  id_has_no_slash(next.app)
 }
 
 // No index offers a release of an app that it doesn't list.
@@ -124,7 +122,4 @@ pub proof fn no_release_without_listing(
 ) {
   require is_valid(events), id.bytes.starts_with(app.bytes + ['/'])
   claim entry_of(events, language, id) is none or entry_of(events, language, app) is not none
-
-  id_has_no_slash(app)
-  unlisted_app_has_nothing(events, app)
 }

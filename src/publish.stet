@@ -71,8 +71,6 @@ fn read_guides(folder: io.Folder) -> List<List<u8>> {
       bundle.kind_of(done) != :guide or io.Folder.read(path: done) returned _
     }
 
-    invariant every io.Folder.read(_, _, _) returned guide { guides.has(guide) }
-
     if bundle.kind_of(name) == :guide { guides.push(folder.read(name)) }
   }
 
