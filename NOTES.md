@@ -10,6 +10,8 @@
   of phones that are at least d days behind were 1/d, and every language had as many phones.
 - **What is an edition?** Edition N is the catalog after the first N events, and not a date, so
   that a catalog can be published twice in a day. That takes a history that only grows at its end.
+- **Is any file that's named like a guide ours?** It's taken to be, so a build removes a
+  `user.guide.json` that someone else put in the folder, as the guide of a language that's gone.
 
 ## Rules that must always hold
 1. Whichever earlier edition my phone has, following the guide gives it exactly the current index.

@@ -64,21 +64,37 @@ Ten years of history (73,000 events, 11 languages, indexes of 3.8 MB) take about
 With 5% more storage than the indexes need, a phone that's a week behind downloads under 1% of one.
 
 ## What's proved, checked and tested
-**Proved**
-- For any edits to a language's index and any choice of spans, a phone at any edition that follows
-  the guide ends up with just the current entries, removals included. This is about the entries
-  that go into each file. Turning events into edits, and entries and guides into JSON, is only
-  tested.
-- The change files that a phone is sent to never add up to more bytes than the index.
-- A guide gives its files' true sizes, and is saved only after all of them have been. That they
-  aren't removed while it still names them is only tested.
+The proofs start from the events once they've been read, and end at the calls that save and remove
+files. They don't rule out a panic. [src/meaning.stet](src/meaning.stet) says what a history means.
 
-**Checked on every build,** before anything is saved: the files add up to no more than the budget.
+**Proved**
+- For any history and budget, each language that has been used gets a guide, and a phone at any
+  edition that follows it ends up with just the entries that the history gives, in whatever order it
+  applies the lines. A withdrawn app leaves no release behind, and takes nothing of another app's.
+- An index has one line for each current entry, in the order of the ids' bytes. Each line of an
+  index or a change file is the JSON of its change, and the file's name has the hash of its bytes.
+  The names of the JSON fields, and that a line is spelled alike in every file, are only tested.
+- A guide gives its files' true names and sizes. The change files that a phone is sent to never add
+  up to more bytes than the index, and a build's files never add up to more than the budget. Both
+  are checked on every build, as each change file is measured and left out if it's too large. That
+  the planner counts well enough for none to be left out is only tested.
+- A history is refused if it's empty, if its dates go back, or if an event is about an app that
+  isn't listed or withdraws what isn't there. Once it's been read, only the budget can refuse any
+  other. Reading its lines is only tested, and so is that the smallest possible budget is accepted.
+- Nothing is saved or removed until the whole site has been built, and then only its files are
+  saved. A build that succeeds has saved every guide, each one after all the files that it names.
+- An index or a change file is removed only after the folder has been synced, and its guides have
+  been read and don't have that name in them. Nothing is removed unless its name is of one of the
+  catalog's kinds. Telling those names from others is only tested, and so is clearing away the
+  hidden files of interrupted saves, which is left to Stet's library.
 
 **Tested**
-- Phones at every edition of generated histories get a simple model's index, byte for byte, and
-  the files fit the budget. Sample phones do so on the ten-year catalog.
-- No choice of spans beats the planner's, on small cases. The split among languages is a heuristic.
-- Every guide still works after a kill, a power loss or a failing disk, and the next build clears
-  up. Two builds at once take turns.
+- Phones at every edition of generated histories get a simple model's index, byte for byte. Those
+  have every field, and ids such as `maps.beta` beside `maps/v1`. Sample phones do so on the
+  ten-year catalog.
+- A finished build leaves none of its old files, so the folder itself fits the budget.
+- No choice of spans beats the planner's, on small cases, and its count of bytes is enough for
+  editions of up to 16 digits. The split among languages is a heuristic.
+- Every guide still works after a kill, a power loss or a failing disk, or a kill and then a power
+  loss in the next build. A later build clears up. Two builds at once take turns.
 - A refused build leaves the published files as they were, and other people's files are left alone.

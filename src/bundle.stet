@@ -155,6 +155,8 @@ pub fn Bundle.guide_file(self) -> File {
 }
 
 pub fn Bundle.bytes(self) -> Int {
+  claim result == ([@guide_file(), @index] + @change_files).sum(file => file.contents.size)
+
   guide_text(@guide).size + @index.contents.size + @change_files.sum(file => file.contents.size)
 }
 
