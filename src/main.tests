@@ -100,6 +100,36 @@ test "other files in the folder are left alone" with scenarios {
   })
 }
 
+test "a file that's only named like a guide is left alone, even the history" with scenarios {
+  with_tool(() => {
+    history_text = model.history_text(model.events_of(later))
+    write_file("out/apps.guide.json", history_text)
+    write_file("out/user.guide.json", `{"title":"How to install"}`)
+    build("out/apps.guide.json out")
+    expect folder("out").get("user.guide.json") == `{"title":"How to install"}`
+    expect folder("out").get("apps.guide.json") == history_text
+  })
+}
+
+test "a folder that's named like a guide doesn't stop a build" with scenarios {
+  with_tool(() => {
+    write_file("out/user.guide.json/page", "mine")
+    build("later out")
+    expect folder("out").get("user.guide.json/page") == "mine"
+  })
+}
+
+test "a build is refused if a guide would replace someone else's file" with scenarios {
+  with_tool(() => {
+    build("earlier out --language fr")
+    write_file("out/en.guide.json", `{"title":"How to install"}`)
+    before = folder("out")
+    expect run_command("later out --budget 1MB")
+      == refusal(3, "en.guide.json isn't a catalog's guide, so move it out of the way")
+    expect folder("out") == before
+  })
+}
+
 test "a build that's refused changes nothing" with scenarios {
   with_tool(() => {
     build("earlier out")
