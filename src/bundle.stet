@@ -148,6 +148,12 @@ pub spec fn spells_guide(text: [u8], guide: Guide) -> Bool {
   text.last() == '\n' and json.spells(text[..text.size - 1], guide)
 }
 
+// True if the bytes are the JSON of some guide, however it's laid out.
+pub spec fn holds_a_guide(contents: [u8]) -> Bool {
+  is_utf8(json.unmarked(contents))
+    and any guide: Guide { json.means(json.unmarked(contents), guide) }
+}
+
 pub fn Bundle.guide_file(self) -> File {
   claim result.name == "{@language}.guide.json" and spells_guide(result.contents, @guide)
 

@@ -1,5 +1,7 @@
 // These tests run the real main on a simulated machine.
-import server/scenarios { CommandResult, check_concurrent, main_host, run_command, write_file }
+import server/scenarios {
+  CommandResult, check_concurrent, main_host, read_file, remove_file, run_command, write_file,
+}
 import ./model { Step }
 import ./phone { Mirror }
 
@@ -127,6 +129,48 @@ test "a build is refused if a guide would replace someone else's file" with scen
     expect run_command("later out --budget 1MB")
       == refusal(3, "en.guide.json isn't a catalog's guide, so move it out of the way")
     expect folder("out") == before
+  })
+}
+
+// The build below publishes de and en, and drops fr.
+type Tag = de | en | fr | user
+
+type Stranger = text(Text) | json_file | cut_guide(size: u8) | names_old_index | folder
+
+// Puts something that isn't a guide at a guide's name.
+fn plant(stranger: Stranger, path: Str) {
+  guide = folder("out")["fr.guide.json"]
+  if read_file(path) is not none { remove_file(path) }
+  match stranger {
+    :text(text) => write_file(path, text)
+    :json_file => write_file(path, `{"edition":2,"date":"2027-01-01","index":"contents.html"}`)
+    :cut_guide(size) => write_file(path, guide.first_bytes(size % (guide.size - 1)))
+    :names_old_index => write_file(path, "Here's a sample: {guide}")
+    :folder => write_file("{path}/page", "mine")
+  }
+}
+
+test "whatever else is named like a guide is kept, and only stops a build that needs its name" (
+  tag: Tag,
+  stranger: Stranger,
+) with scenarios {
+  with_tool(() => {
+    build("later fresh")
+    build("earlier out --language fr")
+    name = "{tag.name}.guide.json"
+    plant(stranger, "out/{name}")
+    before = folder("out")
+    exit_code = run_command("later out --budget 1MB").exit_code
+    if tag is :de | :en {
+      expect exit_code == 3 and folder("out") == before
+    } else {
+      var expected = folder("fresh")
+      for path, contents in before {
+        if path.starts_with(name) { expected[path] = contents }
+      }
+
+      expect exit_code == 0 and folder("out") == expected
+    }
   })
 }
 

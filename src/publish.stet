@@ -94,10 +94,27 @@ fn remove_unnamed_files(folder: io.Folder) {
   }
 }
 
+spec fn was_read_as_guide(name: Str) -> Bool {
+  any io.Folder.read(_, path, _) returned contents {
+    path == name and bundle.holds_a_guide(contents)
+  }
+}
+
 // The caller holds the folder's lock.
 pub fn publish(folder: io.Folder, published: Site) {
   // Only files with the catalog's own kinds of name are ever removed.
   claim before io.Folder.remove(_, name, _) { bundle.kind_of(name) != :foreign }
+
+  // Anyone might use a name like a guide's, so only a real guide is removed or replaced.
+  claim before io.Folder.remove(_, name, _) {
+    bundle.kind_of(name) != :guide or was_read_as_guide(name)
+  }
+
+  claim before save_bundle(_, made) {
+    was_read_as_guide("{made.language}.guide.json")
+      or io.Folder.exists(path: "{made.language}.guide.json") returned false
+  }
+
   claim never uses files except [files.read, io.Folder.save, io.Folder.remove, io.Folder.sync]
 
   // Nothing is saved but the site's own files, and every language's guide is.
