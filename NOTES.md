@@ -10,8 +10,6 @@
   of phones that are at least d days behind were 1/d, and every language had as many phones.
 - **What is an edition?** Edition N is the catalog after the first N events, and not a date, so
   that a catalog can be published twice in a day. That takes a history that only grows at its end.
-- **Is any file that's named like a guide ours?** It's taken to be, so a build removes a
-  `user.guide.json` that someone else put in the folder, as the guide of a language that's gone.
 
 ## Rules that must always hold
 1. Whichever earlier edition my phone has, following the guide gives it exactly the current index.
@@ -20,7 +18,7 @@
 3. A finished build never takes more of our mirror than the budget.
 4. A guide never names a file that isn't there, even if a build is cut short.
 5. A mistake in the history, or a budget that's too small, leaves what we published as it was.
-6. A build never removes a file that isn't one of the catalog's.
+6. A build never removes or replaces a file that isn't one of the catalog's.
 
 ## Other rules
 - An index is published for the listings' language and for each that has ever had a translation.
@@ -34,8 +32,11 @@
   options always give the same files.
 - An app's id has only ASCII letters, digits, `.`, `_` and `-`. A language tag starts with a letter,
   and has at most 64 lower-case letters, digits and `-`, since it's part of a file's name.
-- The catalog's files are `TAG.guide.json`, `TAG.index.HASH.jsonl`, `TAG.changes.HASH.jsonl`, and
-  the hidden files that an interrupted save leaves. No other file counts toward the budget.
+- The catalog's files are any `TAG.guide.json` that holds a guide, even a copy of one, anything
+  named `TAG.index.HASH.jsonl` or `TAG.changes.HASH.jsonl`, and the hidden files that an interrupted
+  save leaves. No other file counts toward the budget.
+- If a guide's name is taken by something else, even a link or a damaged guide, the build is refused
+  until that's been moved away.
 - A phone may be sent to the index although changes would be smaller, if its span doesn't fit the
   budget or would save phones too little on average.
 - A build waits for another that's using the same folder. It creates the folder even if it's then

@@ -16,7 +16,7 @@ prints
 `--budget` is in bytes, or has a unit such as `20MB` or `1.5GiB`. `--language` names the language
 that the listings are written in, and is `en` by default. The exit code is 1 for a mistake in the
 history or a budget that the indexes and guides alone exceed, 2 for a wrong command line, and 3 if
-a file can't be read or written.
+a file can't be read or written, or something else has a guide's name.
 
 Run it again on the same folder whenever the history grows. It removes its old files and leaves
 yours alone. When you copy the folder to a mirror, send the `.jsonl` files first, then the guides,
@@ -84,9 +84,11 @@ files. They don't rule out a panic. [src/meaning.stet](src/meaning.stet) says wh
 - Nothing is saved or removed until the whole site has been built, and then only its files are
   saved. A build that succeeds has saved every guide, each one after all the files that it names.
 - An index or a change file is removed only after the folder has been synced, and its guides have
-  been read and don't have that name in them. Nothing is removed unless its name is of one of the
-  catalog's kinds. Telling those names from others is only tested, and so is clearing away the
-  hidden files of interrupted saves, which is left to Stet's library.
+  been read and don't have that name in them.
+- Nothing is removed unless its name is of one of the catalog's kinds, and a file with a guide's
+  name is removed or replaced only if it was read and held a guide. Telling those names from others
+  is only tested, and so is clearing away the hidden files of interrupted saves, which is left to
+  Stet's library.
 
 **Tested**
 - Phones at every edition of generated histories get a simple model's index, byte for byte. Those

@@ -154,7 +154,15 @@ pub spec fn holds_a_guide(contents: [u8]) -> Bool {
     and any guide: Guide { json.means(json.unmarked(contents), guide) }
 }
 
+pub fn is_guide(contents: [u8]) -> Bool {
+  claim result == holds_a_guide(contents)
+
+  _ = json.decode<Guide>(contents) catch _ { return false }
+  true
+}
+
 pub fn Bundle.guide_file(self) -> File {
+  claim holds_a_guide(result.contents)
   claim result.name == "{@language}.guide.json" and spells_guide(result.contents, @guide)
 
   File { name: "{@language}.guide.json", contents: guide_text(@guide) }
@@ -174,7 +182,8 @@ pub fn Bundle.max_link_bytes(self) -> Int {
 
 pub type FileKind = guide | data | foreign
 
-// Tells the names that this module makes from those of the other files on a mirror.
+// Tells the names that this module makes from those of the other files on a mirror. A name alone
+// doesn't make a file a guide.
 pub fn kind_of(name: Str) -> FileKind {
   match name.split('.').list() {
     [language, "guide", "json"] if history.is_language(language) => :guide

@@ -100,6 +100,8 @@ fn main() -> u8 {
       site.Refusal(:empty_history) => report(1, "the history has no events")
       site.Refusal(:budget_too_small(needed)) =>
         report(1, "the budget is too small: the indexes and guides need {needed} bytes")
+      publish.NameTaken(taken) =>
+        report(3, "{taken.name} isn't a catalog's guide, so move it out of the way")
       io.Error(error) => report(3, "{error}")
     }
   }

@@ -3,6 +3,9 @@ import io
 import ./bundle { Bundle, File }
 import ./site { Site }
 
+// Something that isn't a guide has the name that one needs.
+pub data NameTaken { name: Text }
+
 fn names_of_kind(folder: io.Folder, kind: bundle.FileKind) -> List<Text> {
   folder.list_names().filter(name => bundle.kind_of(name) == kind)
 }
@@ -38,6 +41,37 @@ fn save_bundle(folder: io.Folder, made: Bundle) {
   folder.save(guide.name, guide.contents)
 }
 
+spec fn was_read_as_guide(name: Str) -> Bool {
+  any io.Folder.read(_, path, _) returned contents {
+    path == name and bundle.holds_a_guide(contents)
+  }
+}
+
+// Returns none for someone else's file, folder or link that's only named like a guide.
+fn read_guide(folder: io.Folder, name: Str) -> List<u8>? {
+  claim if succeeds { (result is not none) == was_read_as_guide(name) }
+  claim if succeeds and result is some(guide) { io.Folder.read(path: name) returned guide }
+
+  // A guide that can't be read mustn't pass for someone else's, or its files would be removed.
+  claim if succeeds {
+    io.Folder.read(path: name) returned _
+      or io.Folder.read(path: name) failed io.Error { reason: :is_folder | :link | :not_file, .. }
+  }
+
+  contents = folder.read(name) catch io.Error { reason: :is_folder | :link | :not_file, .. } {
+    return none
+  }
+
+  if bundle.is_guide(contents) { contents } else { none }
+}
+
+fn check_guide_names(folder: io.Folder, published: Site) {
+  for made in published.bundles {
+    name = made.guide_file().name
+    if folder.exists(name) and read_guide(folder, name) is none { fail NameTaken { name } }
+  }
+}
+
 fn remove_other_guides(folder: io.Folder, published: Site) {
   claim before io.Folder.remove(_, name, _) {
     every made in published.bundles { name != "{made.language}.guide.json" }
@@ -45,7 +79,7 @@ fn remove_other_guides(folder: io.Folder, published: Site) {
 
   kept = published.bundles.map(made => made.guide_file().name)
   for name in names_of_kind(folder, :guide) {
-    if not kept.has(name) { folder.remove(name) }
+    if not kept.has(name) and read_guide(folder, name) is not none { folder.remove(name) }
   }
 }
 
@@ -53,7 +87,7 @@ fn remove_other_guides(folder: io.Folder, published: Site) {
 spec fn has_read_every_guide() -> Bool {
   any io.Folder.list_names(_, _) returned names {
     every name in names {
-      bundle.kind_of(name) != :guide or io.Folder.read(path: name) returned _
+      bundle.kind_of(name) != :guide or read_guide(name: name) returned _
     }
   }
 }
@@ -61,17 +95,19 @@ spec fn has_read_every_guide() -> Bool {
 fn read_guides(folder: io.Folder) -> List<List<u8>> {
   claim if succeeds { has_read_every_guide() }
   claim if succeeds {
-    every io.Folder.read(_, _, _) returned guide { result.has(guide) }
+    every read_guide(_, _) returned found { found is not some(guide) or result.has(guide) }
   }
 
   var guides = List<List<u8>>()
   names = folder.list_names()
   for at, name in names {
     invariant every done in names[..at] {
-      bundle.kind_of(done) != :guide or io.Folder.read(path: done) returned _
+      bundle.kind_of(done) != :guide or read_guide(name: done) returned _
     }
 
-    if bundle.kind_of(name) == :guide { guides.push(folder.read(name)) }
+    if bundle.kind_of(name) == :guide and read_guide(folder, name) is some(guide) {
+      guides.push(guide)
+    }
   }
 
   guides
@@ -84,19 +120,13 @@ fn remove_unnamed_files(folder: io.Folder) {
   // A file is removed only if none of the guides names it.
   claim before io.Folder.remove(_, _, _) { has_read_every_guide() }
   claim before io.Folder.remove(_, name, _) {
-    every io.Folder.read(_, _, _) returned guide { not guide.contains(name) }
+    every read_guide(_, _) returned found { found is not some(guide) or not guide.contains(name) }
   }
 
   folder.sync()
   guides = read_guides(folder)
   for name in names_of_kind(folder, :data) {
     if not guides.any(guide => guide.contains(name)) { folder.remove(name) }
-  }
-}
-
-spec fn was_read_as_guide(name: Str) -> Bool {
-  any io.Folder.read(_, path, _) returned contents {
-    path == name and bundle.holds_a_guide(contents)
   }
 }
 
@@ -127,6 +157,7 @@ pub fn publish(folder: io.Folder, published: Site) {
     every made in published.bundles { is_guide_saved(made) }
   }
 
+  check_guide_names(folder, published)
   remove_unnamed_files(folder)  // What failed builds left could otherwise fill the disk.
   for made in published.bundles { save_bundle(folder, made) }
   remove_other_guides(folder, published)

@@ -1,3 +1,4 @@
+import file_details
 import system { FakeDisk }
 import ./history
 import ./model { Step }
@@ -52,4 +53,32 @@ test "a guide that a killed build removed can't come back without its files" {
   save_bundle(folder, next.bundles[0])
   folder.remove("fr.guide.json", durable: false)
   check_power_loss(folder, next)
+}
+
+test "a link that's named like a guide is kept, wherever it leads" {
+  folder = io.Folder.open_or_create("out")
+  publish(folder, site_of(earlier, "en"))
+  target: Path = if each(true, false) { "en.guide.json" } else { "nowhere" }
+  file_details.make_symlink(target, "out/en-us.guide.json")
+  publish(folder, site_of(later, "en"))
+  expect publish(folder, site_of(later, "en-us")) fails NameTaken { name: "en-us.guide.json" }
+  expect folder.stat("en-us.guide.json")?.kind == :link
+}
+
+test "a copy of an old guide is removed, since its files are" {
+  folder = io.Folder.open_or_create("out")
+  publish(folder, site_of(earlier, "en"))
+  folder.copy_file("en.guide.json", "old.guide.json")
+  publish(folder, site_of(later, "en"))
+  expect not folder.exists("old.guide.json")
+}
+
+test "a guide that can't be read stops the build, and keeps its files" {
+  folder = io.Folder.open_or_create("out")
+  publish(folder, site_of(earlier, "fr"))
+  before = mirror()
+  Fs.denied = ["out/fr.guide.json"]
+  expect publish(folder, site_of(later, "en")) fails io.Error { reason: :denied, .. }
+  Fs.denied = []
+  expect mirror() == before
 }
