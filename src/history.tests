@@ -17,6 +17,11 @@ test "blank lines and CR LF are allowed, and lines keep their numbers" {
   expect events[1].action == :withdrawal(Withdrawal { version: "1.0" })
 }
 
+test "a line is blank even if an editor put a byte-order mark on it" {
+  expect parse("\u{feff}\r\n{listing}\r\n").map(event => event.line_number) == [2]
+  expect parse("\u{feff}").is_empty()
+}
+
 test "dates can repeat but can't go back" {
   expect refusal("{listing}\n{listing}") == "accepted"
   expect refusal("{listing}\n{listing.replace("01-02", "01-01")}")
