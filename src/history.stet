@@ -68,7 +68,7 @@ pub fn parse(source: [u8]) -> List<Event> {
   var events = List<Event>(), line_number = 0
   for line in source.split('\n') {
     line_number += 1
-    if line.trim().is_empty() { continue }
+    if line.utf8() is some(text) and text.is_blank() { continue }
     parsed = json.decode_strict<EventLine>(line) catch e {
       // The decoder sees one line at a time, so its own line number would mislead.
       fail Mistake { line_number, reason: "{e}".trim_prefix("line 1: ") }
