@@ -62,6 +62,9 @@ Options is cli.Cli {
 }
 
 fn build_and_publish(options: Options) -> Site {
+  // A build that couldn't publish isn't reported as done.
+  claim if succeeds { publish.publish returned _ }
+
   folder = io.Folder.open_or_create(options.folder.path())
   _lock = folder.lock()
   events = history.parse(io.read(options.history.path()))

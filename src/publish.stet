@@ -73,9 +73,7 @@ fn check_guide_names(folder: io.Folder, published: Site) {
 }
 
 fn remove_other_guides(folder: io.Folder, published: Site) {
-  claim before io.Folder.remove(_, name, _) {
-    every made in published.bundles { name != "{made.language}.guide.json" }
-  }
+  claim before io.Folder.remove(_, name, _) { bundle.kind_of(name) == :guide }
 
   kept = published.bundles.map(made => made.guide_file().name)
   for name in names_of_kind(folder, :guide) {
@@ -134,6 +132,14 @@ fn remove_unnamed_files(folder: io.Folder) {
 pub fn publish(folder: io.Folder, published: Site) {
   // Only files with the catalog's own kinds of name are ever removed.
   claim before io.Folder.remove(_, name, _) { bundle.kind_of(name) != :foreign }
+
+  // An index or a change file is only removed under the rules of remove_unnamed_files, and nothing
+  // removes the guide of a language that's being published.
+  claim never uses io.Folder.remove except [remove_other_guides, remove_unnamed_files]
+  claim before io.Folder.remove(_, name, _) {
+    bundle.kind_of(name) == :data
+      or every made in published.bundles { name != "{made.language}.guide.json" }
+  }
 
   // Anyone might use a name like a guide's, so only a real guide is removed or replaced.
   claim before io.Folder.remove(_, name, _) {
