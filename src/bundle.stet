@@ -112,6 +112,8 @@ pub fn Bundle.new(
 ) -> Bundle {
   claim result.language == language and result.guide.edition == current.edition
   claim result.index.changes == latest.index()
+  claim result.guide.changes_since <= latest.last_changed()
+  claim every link in result.guide.changes { link.until <= latest.last_changed() }
   claim every file in result.change_files { is_from(latest, file) }
   claim covers(latest, result.guide.changes_since, result.guide.changes, result.change_files)
   claim result.bytes() <= Bundle.index_only(language, current, latest).bytes() + room

@@ -1,5 +1,5 @@
 // Makes a language's bundle from the history, and proves that its guide leads to the current index.
-import ./bundle { Bundle, Current }
+import ./bundle { Bundle, Current, Guide }
 import ./catalog { Change, Edit, Edition, Entry, entry_at }
 import ./history { Event }
 import ./ledger { Ledger }
@@ -41,6 +41,12 @@ spec fn index_is_current(made: Bundle, events: [Event]) -> Bool {
     }
 }
 
+// A phone at the current edition is sent neither to the index nor to a change file.
+spec fn spares_current_phones(guide: Guide) -> Bool {
+  guide.changes_since <= guide.edition
+    and every link in guide.changes { link.until <= guide.edition }
+}
+
 // True if every phone that follows the guide gets what the history says, and learns its edition.
 pub spec fn serves(made: Bundle, events: [Event]) -> Bool {
   opaque
@@ -48,6 +54,7 @@ pub spec fn serves(made: Bundle, events: [Event]) -> Bool {
   made.guide.edition == events.size
     and index_is_current(made, events)
     and changes_catch_up(made, events)
+    and spares_current_phones(made.guide)
 }
 
 proof fn one_id_catches_up(

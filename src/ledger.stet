@@ -55,6 +55,7 @@ pub fn Ledger.new(edits: [Edit]) -> Ledger {
 // A phone at this edition or a later one already has the current index.
 pub fn Ledger.last_changed(self) -> Edition {
   claim every last in @latest { last.edition <= result }
+  claim result == 0 or any last in @latest { last.edition == result }
 
   var newest: Edition = 0
   for last in @latest { newest = max(newest, last.edition) }
