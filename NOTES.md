@@ -4,12 +4,21 @@
 - **Does the budget have to hold in the middle of a build?** The old files can't go until the new
   guides are in place, or a guide would name a missing file. So the folder holds both sets for a
   moment, or after a crash until the next build ends. The budget holds once a build has succeeded.
+  With a budget of 50 MB, a rebuild of 26 languages reached 98 MB, so a quota of just the budget
+  stops it. Clearing up after each language would lower that peak, though not to the budget.
 - **Does the budget cover the full indexes?** It's taken to cover all that the program publishes:
   indexes, change files and guides, counted by their sizes in bytes.
 - **How far behind are the phones?** Plain mirrors can't tell us. Spans are chosen as if the share
   of phones that are at least d days behind were 1/d, and every language had as many phones.
 - **What is an edition?** Edition N is the catalog after the first N events, and not a date, so
   that a catalog can be published twice in a day. That takes a history that only grows at its end.
+- **Should a history that's shorter than the published edition be refused?** Today it's published
+  with no warning, which allows a rollback. But a stale or cut-off copy then brings back withdrawn
+  apps and drops newer languages, and phones that are ahead wait until the history has caught up.
+  The alternative is to refuse it unless an option asks for a rollback.
+- **Should a span be able to start in the middle of a day?** Today spans start only where a day
+  ends. So if 4,000 apps are published in the morning and one release that evening, the morning's
+  phones download the whole index, whatever the budget. The planner could also try such editions.
 
 ## Rules that must always hold
 1. Whichever earlier edition my phone has, following the guide gives it exactly the current index.
@@ -26,7 +35,7 @@
 - A new listing keeps the app's releases and translations. Withdrawing the app drops them, so it
   starts afresh if it's listed again.
 - It's a mistake for an event to be about an app that isn't listed, to withdraw what isn't there,
-  to have an unknown field or a blank text, or to be dated before the event above it. The first
+  to have an unknown field or a blank text, or to be dated before the event above it. Any
   mistake stops the build, and so does an empty history. Blank lines aren't events.
 - A date in the future doesn't hold an event back. The clock plays no part, so the same history and
   options always give the same files.
