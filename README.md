@@ -16,8 +16,8 @@ prints
 `--budget` is in bytes, or has a unit such as `20MB` or `1.5GiB`. `--language` names the language
 that the listings are written in, and is `en` by default. The exit code is 1 for a mistake in the
 history or a budget that the indexes and guides alone exceed, 2 for a wrong command line, and 3 if
-a file can't be read or written, or something else has a guide's name. It's 101 if the catalog was
-published but the summary couldn't be printed.
+a file can't be read or written, or something else has a guide's name. It's 101 for a panic, or if
+the catalog was published but the summary couldn't be printed.
 
 Run it again on the same folder whenever the history grows. It removes its old files and leaves
 yours alone. The old files go last, so a build can need twice the budget while it runs. When you
@@ -73,8 +73,8 @@ files. They don't rule out a panic. [src/meaning.stet](src/meaning.stet) says wh
 - For any history and budget, each language that has been used gets a guide, and a phone at any
   edition that follows it ends up with just the entries that the history gives, in whatever order it
   applies the lines. A withdrawn app leaves no release behind, and takes nothing of another app's.
-- A phone that's up to date downloads only the guide. That one that's behind gets change files, and
-  not the whole index, is only tested.
+- A phone that's up to date downloads only the guide. It's only tested that phones that are behind
+  get change files in place of the whole index.
 - An index has one line for each current entry, in the order of the ids' bytes. Each line of an
   index or a change file is the JSON of its change, and the file's name has the hash of its bytes.
   The names of the JSON fields, and that a line is spelled alike in every file, are only tested.
