@@ -1,24 +1,7 @@
 # Notes
 
 ## Open questions
-- **Does the budget have to hold in the middle of a build?** The old files can't go until the new
-  guides are in place, or a guide would name a missing file. So the folder holds both sets for a
-  moment, or after a crash until the next build ends. The budget holds once a build has succeeded.
-  With a budget of 50 MB, a rebuild of 26 languages reached 98 MB, so a quota of just the budget
-  stops it. Clearing up after each language would lower that peak, though not to the budget.
-- **Does the budget cover the full indexes?** It's taken to cover all that the program publishes:
-  indexes, change files and guides, counted by their sizes in bytes.
-- **How far behind are the phones?** Plain mirrors can't tell us. Spans are chosen as if the share
-  of phones that are at least d days behind were 1/d, and every language had as many phones.
-- **What is an edition?** Edition N is the catalog after the first N events, and not a date, so
-  that a catalog can be published twice in a day. That takes a history that only grows at its end.
-- **Should a history that's shorter than the published edition be refused?** Today it's published
-  with no warning, which allows a rollback. But a stale or cut-off copy then brings back withdrawn
-  apps and drops newer languages, and phones that are ahead wait until the history has caught up.
-  The alternative is to refuse it unless an option asks for a rollback.
-- **Should a span be able to start in the middle of a day?** Today spans start only where a day
-  ends. So if 4,000 apps are published in the morning and one release that evening, the morning's
-  phones download the whole index, whatever the budget. The planner could also try such editions.
+None.
 
 ## Rules that must always hold
 1. Whichever earlier edition my phone has, following the guide gives it exactly the current index.
@@ -30,6 +13,12 @@
 6. A build never removes or replaces a file that isn't one of the catalog's.
 
 ## Other rules
+- The budget covers indexes, change files and guides, by their sizes in bytes. It binds a finished
+  build, and not one that's running or was cut short.
+- Edition N is the catalog after the first N events, and not a date, so that a catalog can be
+  published twice in a day.
+- Spans are chosen as if the share of phones that are at least d days behind were 1/d, and every
+  language had as many phones. They start only where a day ends.
 - An index is published for the listings' language and for each that has ever had a translation.
 - A field that isn't translated keeps the listing's words. `pt-br` doesn't fall back on `pt`.
 - A new listing keeps the app's releases and translations. Withdrawing the app drops them, so it
@@ -44,8 +33,8 @@
 - The catalog's files are any `TAG.guide.json` that holds a guide, even a copy of one, anything
   named `TAG.index.HASH.jsonl` or `TAG.changes.HASH.jsonl`, and the hidden files that an interrupted
   save leaves. No other file counts toward the budget.
-- If a guide's name is taken by something else, even a link or a damaged guide, the build is refused
-  until that's been moved away.
+- A file that only has a guide's name is someone else's, and so is a link or a damaged guide. A
+  build that needs that name is refused until it's been moved away, and any other leaves it alone.
 - A phone may be sent to the index although changes would be smaller, if its span doesn't fit the
   budget or would save phones too little on average.
 - A build waits for another that's using the same folder. It creates the folder even if it's then

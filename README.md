@@ -61,6 +61,9 @@ two of them. For each language and amount of storage, the planner finds the span
 average phone's download smallest, supposing that most phones are only a few days behind. The
 budget then goes to the languages where a byte saves the most. Some may be left unspent.
 
+Spans start only where a day ends. So a phone that updated during a day downloads that day's changes
+again, or the index if they're too large.
+
 Ten years of history (73,000 events, 11 languages, indexes of 3.8 MB) take about 1.5 s and 150 MB.
 With 5% more storage than the indexes need, a phone that's a week behind downloads under 1% of one.
 The time grows with events times languages, so 400,000 events in 100 languages take about 30 s.
