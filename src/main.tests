@@ -194,6 +194,43 @@ test "a build that's refused changes nothing" with scenarios {
   })
 }
 
+const example: Str = embed "../example/history.jsonl"
+
+fn example_until(edition: Size) -> Text { example.lines()[..edition].join("\n") + "\n" }
+
+fn release_line(app: Str, version: Str) -> Text {
+  "\{\"date\":\"2027-01-09\",\"type\":\"release\",\"app\":\"{app}\",\"version\":\"{version}\","
+    + "\"url\":\"apks/{app}-{version}.apk\",\"bytes\":1048576,\"sha256\":\"{"0f".repeat(32)}\"}\n"
+}
+
+fn run_history(history_text: Str, options: Str = "") -> CommandResult {
+  write_file("history", history_text)
+  run_command("history out --budget 5kB {options}")
+}
+
+fn conflict(message: Str) -> CommandResult {
+  refusal(1, "{message} (use --force to publish anyway)")
+}
+
+test "a stale or different history, or a wrong language, doesn't undo the example" with scenarios {
+  forked = example_until(11)
+    + release_line("maps", "3.3")
+    + release_line("radio", "1.0")
+    + release_line("notes", "1.2")
+  mismatch = conflict("the history doesn't match edition 13 in de.guide.json")
+  with_tool(() => {
+    expect run_history(example).exit_code == 0
+    before = folder("out")
+    expect run_history(example_until(9))
+      == conflict("the history ends at edition 9, but edition 13 is published")
+    expect run_history(forked) == mismatch
+    expect run_history(example.replace("Notizen", "Notizblock")) == mismatch
+    expect run_history(example + release_line("radio", "1.0"), "--language fr")
+      == conflict("en.guide.json would be removed")
+    expect folder("out") == before
+  })
+}
+
 test "every guide works after a kill, a power loss or a failing disk" with scenarios {
   with_tool(() => {
     build("earlier out --language fr")
