@@ -2,7 +2,7 @@
 import server/scenarios {
   CommandResult, check_concurrent, main_host, read_file, remove_file, run_command, write_file,
 }
-import ./model { Step }
+import ./model { Dated, Step }
 import ./phone { Mirror }
 
 const earlier: List<Step> = [
@@ -228,6 +228,86 @@ test "a stale or different history, or a wrong language, doesn't undo the exampl
     expect run_history(example + release_line("radio", "1.0"), "--language fr")
       == conflict("en.guide.json would be removed")
     expect folder("out") == before
+  })
+}
+
+// A guide that was built for `language` from some of the steps, and perhaps one more. It's under
+// its own name, unless it's a copy.
+data Published { language: Tag, steps_dropped: u8, other_step: Step?, copied_to: Tag? }
+
+type SomePublished = List<Published> where it.size <= 3
+
+// What a guide has told the phones of its language.
+data Promise { edition: Int, index: Text }
+
+// Puts the guide and its files in the folder, and returns its name's language and its promise.
+fn put_guide(steps: [Step], published: Published) -> (Text, Promise) {
+  var own_steps = copy steps[..steps.size - published.steps_dropped % (steps.size + 1)]
+  if published.other_step is some(step) { own_steps.push(step) }
+  events = model.events_of(own_steps)
+  language = published.language.name
+  write_file("other", model.history_text(events))
+  for name, _ in folder("source") { remove_file("source/{name}") }
+  build("other source --language {language}")
+
+  name = (published.copied_to else published.language).name
+  for file, contents in folder("source") {
+    if file == "{language}.guide.json" {
+      write_file("out/{name}.guide.json", contents)
+    } else if file.starts_with("{language}.") {
+      write_file("out/{file}", contents)
+    }
+  }
+
+  (name, Promise { edition: events.size, index: model.index_text(events, language) })
+}
+
+// A slow model of the refusals, for a build that publishes these languages.
+fn broken_promise(
+  promises: Map<Text, Promise>,
+  events: [Dated],
+  is_built: fn(Str) -> Bool,
+) -> Text? {
+  languages = promises.keys().sorted_by(language => "{language}.guide.json")
+  for language in languages {
+    edition = promises[language].edition
+    if edition > events.size {
+      return "the history ends at edition {events.size}, but edition {edition} is published"
+    }
+  }
+
+  for language in languages {
+    Promise { edition, index } = promises[language]
+    if is_built(language) and model.index_text(events[..edition], language) != index {
+      return "the history doesn't match edition {edition} in {language}.guide.json"
+    }
+  }
+
+  "{try languages.first_where(language => not is_built(language))}.guide.json would be removed"
+}
+
+test "a build goes ahead just if it carries on from every guide in the folder" (
+  steps: List<Step>,
+  listing_language: Tag,
+  guides: SomePublished,
+) with scenarios {
+  with_tool(() => {
+    events = model.events_of(steps)
+    options = "--language {listing_language.name} --budget 1MB"
+    write_file("history", model.history_text(events))
+    fresh = run_command("history fresh {options}")
+    promises = Map.of(guides, published => put_guide(steps, published))
+    before = folder("out")
+
+    result = run_command("history out {options}")
+    match broken_promise(
+      promises,
+      events,
+      language => folder("fresh").has("{language}.guide.json"),
+    ) {
+      some(message) => expect result == conflict(message) and folder("out") == before
+      none => expect result == fresh and folder("out") == folder("fresh")
+    }
   })
 }
 
