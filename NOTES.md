@@ -9,8 +9,10 @@ None.
 2. My phone never downloads more bytes of changes than the full index would have cost.
 3. A finished build never takes more of our mirror than the budget.
 4. A guide never names a file that isn't there, even if a build is cut short.
-5. A mistake in the history, or a budget that's too small, leaves what we published as it was.
+5. A refused build leaves what we published as it was.
 6. A build never removes or replaces a file that isn't one of the catalog's.
+7. Unless I force it, a build never takes a language back to an earlier edition, removes it, or
+   carries on from a different catalog than the one it published.
 
 ## Other rules
 - The budget covers indexes, change files and guides, by their sizes in bytes. It binds a finished
@@ -35,6 +37,8 @@ None.
   save leaves. No other file counts toward the budget.
 - A file that only has a guide's name is someone else's, and so is a link or a damaged guide. A
   build that needs that name is refused until it's been moved away, and any other leaves it alone.
+- A copy of a guide at a name that the build needs is judged as that language's guide, by the hash
+  that it names.
 - A phone may be sent to the index although changes would be smaller, if its span doesn't fit the
   budget or would save phones too little on average.
 - A build waits for another that's using the same folder. It creates the folder even if it's then

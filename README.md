@@ -15,9 +15,10 @@ prints
 
 `--budget` is in bytes, or has a unit such as `20MB` or `1.5GiB`. `--language` names the language
 that the listings are written in, and is `en` by default. The exit code is 1 for a mistake in the
-history or a budget that the indexes and guides alone exceed, 2 for a wrong command line, and 3 if
-a file can't be read or written, or something else has a guide's name. It's 101 for a panic, or if
-the catalog was published but the summary couldn't be printed.
+history, a budget that the indexes and guides alone exceed, or a build that would undo what's
+published. It's 2 for a wrong command line, and 3 if a file can't be read or written, or something
+else has a guide's name. It's 101 for a panic, or if the catalog was published but the summary
+couldn't be printed.
 
 Run it again on the same folder whenever the history grows. It removes its old files and leaves
 yours alone. The old files go last, so a build can need twice the budget while it runs. When you
@@ -34,6 +35,25 @@ a `date`, a `type` and an `app`, and the fields in brackets may be left out.
 | `release` | `version`, `url`, `bytes`, `sha256` | Adds a release, or replaces that version |
 | `translation` | `language`, [`name`], [`summary`], [`description`] | Adds or replaces the app's translation |
 | `withdrawal` | [`version`] or [`language`] | Removes that release or translation, or with neither, the whole app |
+
+## Undoing what's published
+Before it changes anything, a build holds the history against each guide in the folder. If nothing
+else has stopped it, it's refused for the first of these that applies, and names the first such guide.
+
+1. A guide's edition is after the history's last.
+2. It would replace a guide of edition N, and the first N events don't give that guide's index.
+3. It would remove a guide, as with a wrong `--language`, or a copy of a guide under another name.
+
+Each guide is judged by its own edition, so a build that was cut short can simply be run again. Only
+the guides count, and a missing or damaged index is published anew. An edit to an old event isn't
+noticed if it leaves those indexes the same, such as one to an app that has since been withdrawn.
+A phone that's behind may then fail its check of the hash, and download the index.
+
+**The usual way to undo an event is to add another,** such as a withdrawal or the old listing again.
+`--force` skips these three checks and no others. After a forced rollback, phones that are ahead
+take the mirror to be behind, and keep what they have until the history reaches their edition again.
+Then they download the whole index if their lines don't match its hash. Phones whose language was
+removed find no guide.
 
 ## What a phone does
 An index has a line `{"id":…,"entry":{…}}` for each listing and release, sorted by the bytes of the

@@ -156,11 +156,18 @@ pub spec fn holds_a_guide(contents: [u8]) -> Bool {
     and any guide: Guide { json.means(json.unmarked(contents), guide) }
 }
 
-pub fn is_guide(contents: [u8]) -> Bool {
-  claim result == holds_a_guide(contents)
+// A file that was found to hold a guide.
+pub data FoundGuide { name: Text, contents: List<u8>, guide: Guide }
 
-  _ = json.decode<Guide>(contents) catch _ { return false }
-  true
+pub fn parse_guide(contents: [u8]) -> Guide? {
+  claim (result is not none) == holds_a_guide(contents)
+
+  json.decode<Guide>(contents) catch _ { return none }
+}
+
+// The language in the index's name plays no part, since a phone only checks the hash.
+pub fn Guide.has_hash_of(self, index: Str) -> Bool {
+  @index.file.ends_with(".index.{codec.hex(sha256.sha256(index))}.jsonl")
 }
 
 pub fn Bundle.guide_file(self) -> File {

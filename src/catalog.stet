@@ -49,7 +49,7 @@ fn mistake(event: Event, problem: Str) -> Mistake {
 
 fn release_id(app: Str, version: Str) -> Text { "{app}/{version}" }
 
-type Catalog { language: Text, apps: Map<Text, App> = Map() }
+pub type Catalog { language: Text, apps: Map<Text, App> = Map() }
 
 // True if the catalog holds just what these events leave of an app.
 spec fn Catalog.reflects_app(self, events: [Event], id: Text) -> Bool {
@@ -63,7 +63,7 @@ spec fn Catalog.reflects_app(self, events: [Event], id: Text) -> Bool {
     }
 }
 
-spec fn Catalog.reflects(self, events: [Event]) -> Bool {
+pub spec fn Catalog.reflects(self, events: [Event]) -> Bool {
   every id: Text { @reflects_app(events, id) }
 }
 
@@ -146,17 +146,27 @@ fn Catalog.withdraw(edit self, event: Event, withdrawal: Withdrawal) -> List<Cha
   removals
 }
 
-// Returns all that has happened to a language's index, oldest first.
-pub fn edits(events: [Event], language: Str) -> List<Edit> {
+// Turns any language's index into this language's. Only the listings differ.
+pub fn Catalog.translate(self, edit index: [Change], language: Str) {
+  for edit line in index {
+    if @apps.get(line.id) is some(app) { line.entry = :listing(app.listing_in(language)) }
+  }
+}
+
+// The catalog that some events lead to, and all that they did to a language's index, oldest first.
+pub data Replay { catalog: Catalog, edits: List<Edit> }
+
+pub fn Replay.new(events: [Event], language: Str) -> Replay {
   claim succeeds == meaning.is_valid(events)
+  claim if succeeds { result.catalog.reflects(events) }
   claim if succeeds {
-    every made in result { made.edition <= events.size }
+    every made in result.edits { made.edition <= events.size }
   }
 
   claim if succeeds {
     every edition in 0..=events.size {
       every id: Text {
-        entry_at(result, edition, id) == entry_of(events[..edition], language, id)
+        entry_at(result.edits, edition, id) == entry_of(events[..edition], language, id)
       }
     }
   }
@@ -184,8 +194,10 @@ pub fn edits(events: [Event], language: Str) -> List<Edit> {
     }
   }
 
-  found
+  Replay { catalog, edits: found }
 }
+
+pub fn edits(events: [Event], language: Str) -> List<Edit> { Replay(events, language).edits }
 
 // A language stays after its last translation is withdrawn, since phones still ask for it.
 pub fn languages(events: [Event], listing_language: Str) -> List<Text> {

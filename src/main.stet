@@ -3,6 +3,7 @@ import file_changes
 import io
 import settings
 import system
+import ./continuity
 import ./history
 import ./publish
 import ./site { Site }
@@ -22,6 +23,12 @@ claim before publish.publish(_, published) {
 }
 
 claim before file_changes.remove_temps(_) { site.build returned _ }
+
+// Anyone might use a name like a guide's, so only a real guide is replaced, even by force.
+claim before publish.save_bundle(_, made) {
+  publish.was_read_as_guide("{made.language}.guide.json")
+    or io.Folder.exists(path: "{made.language}.guide.json") returned false
+}
 
 claim never uses files except [
   files.read,
@@ -55,6 +62,7 @@ data Options {
   folder: cli.File,                   // where to publish
   budget: Budget,                     // the most that the published files may take, such as 20MB
   language: history.Language = "en",  // the language that the listings are written in
+  force: Bool,                        // publish even if that undoes what's in the folder
 }
 
 Options is cli.Cli {
@@ -69,6 +77,8 @@ fn build_and_publish(options: Options) -> Site {
   _lock = folder.lock()
   events = history.parse(io.read(options.history.path()))
   built = site.build(events, options.language, options.budget.bytes)
+  publish.check_guide_names(folder, built)
+  if not options.force { continuity.check(publish.read_guides(folder), events, built) }
 
   _ = file_changes.remove_temps(options.folder.path())
   publish.publish(folder, built)
@@ -95,6 +105,15 @@ fn report(exit_code: u8, message: Str) -> u8 {
   io.report(exit_code, "catchup: {system.unquoted_line(message)}")
 }
 
+fn describe(conflict: continuity.Conflict) -> Text {
+  match conflict {
+    :ends_early(last, published) =>
+      "the history ends at edition {last}, but edition {published} is published"
+    :mismatch(name, edition) => "the history doesn't match edition {edition} in {name}"
+    :would_remove(name) => "{name} would be removed"
+  }
+}
+
 fn main() -> u8 {
   options = cli.read<Options>("catchup") catch e { return cli.report(e) }
   built = build_and_publish(options) catch failure {
@@ -105,6 +124,8 @@ fn main() -> u8 {
         report(1, "the budget is too small: the indexes and guides need {needed} bytes")
       publish.NameTaken(taken) =>
         report(3, "{taken.name} isn't a catalog's guide, so move it out of the way")
+      continuity.Conflict(conflict) =>
+        report(1, "{describe(conflict)} (use --force to publish anyway)")
       io.Error(error) => report(3, "{error}")
     }
   }

@@ -62,7 +62,7 @@ test "a build publishes each language, and says what it took" with scenarios {
 test "nothing of an earlier build stays, even a language that's gone" with scenarios {
   with_tool(() => {
     build("earlier out --language fr")
-    build("later out")
+    build("later out --force")
     build("later fresh")
     expect folder("out") == folder("fresh")
   })
@@ -126,8 +126,11 @@ test "a build is refused if a guide would replace someone else's file" with scen
     build("earlier out --language fr")
     write_file("out/en.guide.json", `{"title":"How to install"}`)
     before = folder("out")
-    expect run_command("later out --budget 1MB")
-      == refusal(3, "en.guide.json isn't a catalog's guide, so move it out of the way")
+    for options in ["", "--force"] {
+      expect run_command("later out --budget 1MB {options}")
+        == refusal(3, "en.guide.json isn't a catalog's guide, so move it out of the way")
+    }
+
     expect folder("out") == before
   })
 }
@@ -160,7 +163,7 @@ test "whatever else is named like a guide is kept, and only stops a build that n
     name = "{tag.name}.guide.json"
     plant(stranger, "out/{name}")
     before = folder("out")
-    exit_code = run_command("later out --budget 1MB").exit_code
+    exit_code = run_command("later out --budget 1MB --force").exit_code
     if tag is :de | :en {
       expect exit_code == 3 and folder("out") == before
     } else {
@@ -175,17 +178,19 @@ test "whatever else is named like a guide is kept, and only stops a build that n
 }
 
 test "a build that's refused changes nothing" with scenarios {
+  force = each("", "--force")
   with_tool(() => {
-    build("earlier out")
+    build("earlier out --language fr")
     before = folder("out")
     write_file("empty", "\n")
     write_file("typo", `{"date":"2027-01-01","type":"withdrawal","app":"mpas"}`)
 
-    expect run_command("typo out --budget 1MB") == refusal(1, "line 1: mpas isn't listed")
-    expect run_command("empty out --budget 1MB") == refusal(1, "the history has no events")
-    expect run_command("later out --budget 100")
+    expect run_command("typo out --budget 1MB {force}") == refusal(1, "line 1: mpas isn't listed")
+    expect run_command("empty out --budget 1MB {force}") == refusal(1, "the history has no events")
+    expect run_command("later out --budget 100 {force}")
       == refusal(1, "the budget is too small: the indexes and guides need 1506 bytes")
-    expect run_command("lost out --budget 1MB") == refusal(3, `"lost": no such file or folder`)
+    expect run_command("lost out --budget 1MB {force}")
+      == refusal(3, `"lost": no such file or folder`)
     for options in ["", "--budget lots", "--budget=-1", "--budget 1MB --language ../x"] {
       expect run_command("later out {options}").exit_code == 2
     }
@@ -228,6 +233,58 @@ test "a stale or different history, or a wrong language, doesn't undo the exampl
     expect run_history(example + release_line("radio", "1.0"), "--language fr")
       == conflict("en.guide.json would be removed")
     expect folder("out") == before
+  })
+}
+
+test "an edit that leaves the index alike is accepted, and a rollback is if it's forced"
+    with scenarios {
+  edited = example.replace("Light the way", "Lights the way") + release_line("radio", "1.0")
+  with_tool(() => {
+    first = run_history(example)
+    expect first.stdout.lines() == [
+      "edition 13 of 2027-01-08: 2,822 of 5,000 bytes",
+      "de: index of 1,066 bytes, 1 change file, catches up from edition 11",
+      "en: index of 1,064 bytes, 1 change file, catches up from edition 11",
+    ]
+
+    expect run_history(edited).stdout.lines() == [
+      "edition 14 of 2027-01-09: 3,564 of 5,000 bytes",
+      "de: index of 1,251 bytes, 1 change file, catches up from edition 11",
+      "en: index of 1,249 bytes, 1 change file, catches up from edition 11",
+    ]
+
+    expect run_history(example_until(9), "--force").stdout.lines() == [
+      "edition 9 of 2027-01-02: 1,529 of 5,000 bytes",
+      "en: index of 1,352 bytes, 0 change files, catches up from edition 9",
+    ]
+
+    expect run_history(example) == first
+  })
+}
+
+test "a missing or damaged index is published anew" with scenarios {
+  with_tool(() => {
+    build("later out")
+    before = folder("out")
+    for name, _ in before {
+      if name.starts_with("de.index.") { remove_file("out/{name}") }
+      if name.starts_with("en.index.") { write_file("out/{name}", "damaged") }
+    }
+
+    build("later out")
+    expect folder("out") == before
+  })
+}
+
+test "a copy of a guide is only removed by force, and guides go by their whole names"
+    with scenarios {
+  with_tool(() => {
+    build("later out")
+    for tag in ["pt", "pt-br"] {
+      write_file("out/{tag}.guide.json", folder("out")["en.guide.json"])
+    }
+
+    expect run_command("later out --budget 1MB") == conflict("pt-br.guide.json would be removed")
   })
 }
 
@@ -308,19 +365,32 @@ test "a build goes ahead just if it carries on from every guide in the folder" (
       some(message) => expect result == conflict(message) and folder("out") == before
       none => expect result == fresh and folder("out") == folder("fresh")
     }
+
+    expect run_command("--force history out {options}") == fresh
+    expect folder("out") == folder("fresh")
   })
 }
 
 test "every guide works after a kill, a power loss or a failing disk" with scenarios {
   with_tool(() => {
     build("earlier out --language fr")
-    simulate(() => { _ = run_command("later out --budget 1MB") })
+    simulate(() => { _ = run_command("later out --budget 1MB --force") })
     expect folder("out").has("de.guide.json")
     phone.check_every_guide(folder("out"), model.events_of(later))
 
     // The next build clears up, even if it publishes something else.
-    build("earlier out --language fr")
+    build("earlier out --language fr --force")
     build("earlier fresh --language fr")
+    expect folder("out") == folder("fresh")
+  })
+}
+
+test "a build that was cut short can be run again without force" with scenarios {
+  with_tool(() => {
+    build("earlier out")
+    simulate(() => { _ = run_command("later out --budget 1MB") })
+    build("later out")
+    build("later fresh")
     expect folder("out") == folder("fresh")
   })
 }
@@ -335,7 +405,8 @@ test "a build first clears what a failed one left, so that can't fill the disk" 
 }
 
 test "two builds at once act as if one ran after the other" (swapped: Bool) with scenarios {
-  commands = ["earlier out --budget 1MB", "later out --budget 1MB --language fr"]
+  options = each("--language fr --force", "--language fr", "")
+  commands: List<Text> = ["earlier out --budget 1MB", "later out --budget 1MB {options}"]
   (first, second) = if swapped { (commands[1], commands[0]) } else { (commands[0], commands[1]) }
   with_tool(() => check_concurrent(first, second))
 }

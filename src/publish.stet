@@ -1,6 +1,6 @@
 // Puts a site in a folder, in an order that keeps every guide's files there at every moment.
 import io
-import ./bundle { Bundle, File }
+import ./bundle { Bundle, File, FoundGuide }
 import ./site { Site }
 
 // Something that isn't a guide has the name that one needs.
@@ -41,16 +41,18 @@ fn save_bundle(folder: io.Folder, made: Bundle) {
   folder.save(guide.name, guide.contents)
 }
 
-spec fn was_read_as_guide(name: Str) -> Bool {
+pub spec fn was_read_as_guide(name: Str) -> Bool {
   any io.Folder.read(_, path, _) returned contents {
     path == name and bundle.holds_a_guide(contents)
   }
 }
 
 // Returns none for someone else's file, folder or link that's only named like a guide.
-fn read_guide(folder: io.Folder, name: Str) -> List<u8>? {
+fn read_guide(folder: io.Folder, name: Str) -> FoundGuide? {
   claim if succeeds { (result is not none) == was_read_as_guide(name) }
-  claim if succeeds and result is some(guide) { io.Folder.read(path: name) returned guide }
+  claim if succeeds and result is some(found) {
+    found.name == name and io.Folder.read(path: name) returned found.contents
+  }
 
   // A guide that can't be read mustn't pass for someone else's, or its files would be removed.
   claim if succeeds {
@@ -62,10 +64,11 @@ fn read_guide(folder: io.Folder, name: Str) -> List<u8>? {
     return none
   }
 
-  if bundle.is_guide(contents) { contents } else { none }
+  guide = try bundle.parse_guide(contents)
+  FoundGuide { name, contents, guide }
 }
 
-fn check_guide_names(folder: io.Folder, published: Site) {
+pub fn check_guide_names(folder: io.Folder, published: Site) {
   for made in published.bundles {
     name = made.guide_file().name
     if folder.exists(name) and read_guide(folder, name) is none { fail NameTaken { name } }
@@ -90,13 +93,14 @@ spec fn has_read_every_guide() -> Bool {
   }
 }
 
-fn read_guides(folder: io.Folder) -> List<List<u8>> {
+// Returns the guides in the order of their names.
+pub fn read_guides(folder: io.Folder) -> List<FoundGuide> {
   claim if succeeds { has_read_every_guide() }
   claim if succeeds {
     every read_guide(_, _) returned found { found is not some(guide) or result.has(guide) }
   }
 
-  var guides = List<List<u8>>()
+  var guides = List<FoundGuide>()
   names = folder.list_names()
   for at, name in names {
     invariant every done in names[..at] {
@@ -118,17 +122,19 @@ fn remove_unnamed_files(folder: io.Folder) {
   // A file is removed only if none of the guides names it.
   claim before io.Folder.remove(_, _, _) { has_read_every_guide() }
   claim before io.Folder.remove(_, name, _) {
-    every read_guide(_, _) returned found { found is not some(guide) or not guide.contains(name) }
+    every read_guide(_, _) returned found {
+      found is not some(guide) or not guide.contents.contains(name)
+    }
   }
 
   folder.sync()
   guides = read_guides(folder)
   for name in names_of_kind(folder, :data) {
-    if not guides.any(guide => guide.contains(name)) { folder.remove(name) }
+    if not guides.any(guide => guide.contents.contains(name)) { folder.remove(name) }
   }
 }
 
-// The caller holds the folder's lock.
+// The caller holds the folder's lock, and has checked the guides' names.
 pub fn publish(folder: io.Folder, published: Site) {
   // Only files with the catalog's own kinds of name are ever removed.
   claim before io.Folder.remove(_, name, _) { bundle.kind_of(name) != :foreign }
@@ -141,14 +147,9 @@ pub fn publish(folder: io.Folder, published: Site) {
       or every made in published.bundles { name != "{made.language}.guide.json" }
   }
 
-  // Anyone might use a name like a guide's, so only a real guide is removed or replaced.
+  // Anyone might use a name like a guide's, so only a real guide is removed.
   claim before io.Folder.remove(_, name, _) {
     bundle.kind_of(name) != :guide or was_read_as_guide(name)
-  }
-
-  claim before save_bundle(_, made) {
-    was_read_as_guide("{made.language}.guide.json")
-      or io.Folder.exists(path: "{made.language}.guide.json") returned false
   }
 
   claim never uses files except [files.read, io.Folder.save, io.Folder.remove, io.Folder.sync]
@@ -163,7 +164,6 @@ pub fn publish(folder: io.Folder, published: Site) {
     every made in published.bundles { is_guide_saved(made) }
   }
 
-  check_guide_names(folder, published)
   remove_unnamed_files(folder)  // What failed builds left could otherwise fill the disk.
   for made in published.bundles { save_bundle(folder, made) }
   remove_other_guides(folder, published)

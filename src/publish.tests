@@ -61,7 +61,10 @@ test "a link that's named like a guide is kept, wherever it leads" {
   target: Path = if each(true, false) { "en.guide.json" } else { "nowhere" }
   file_details.make_symlink(target, "out/en-us.guide.json")
   publish(folder, site_of(later, "en"))
-  expect publish(folder, site_of(later, "en-us")) fails NameTaken { name: "en-us.guide.json" }
+  expect check_guide_names(folder, site_of(later, "en-us")) fails NameTaken {
+    name: "en-us.guide.json",
+  }
+
   expect folder.stat("en-us.guide.json")?.kind == :link
 }
 
