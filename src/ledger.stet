@@ -36,7 +36,7 @@ pub spec fn Ledger.summarizes(self, edits: [Edit]) -> Bool {
 pub fn Ledger.new(edits: [Edit]) -> Ledger {
   claim result.summarizes(edits)
 
-  var latest = Map<Text, Edit>()
+  var latest = Map<Str, read Edit>()
   for at, next in edits {
     invariant every id, last in latest { last.change.id == id and still_stands(edits[..at], last) }
     invariant every _, last in latest { edits.has(last) }
@@ -49,7 +49,7 @@ pub fn Ledger.new(edits: [Edit]) -> Ledger {
     latest[next.change.id] = next
   }
 
-  Ledger { latest: latest.values().sorted_by(last => last.change.id[..]) }
+  Ledger { latest: latest.values().sorted_by(last => last.change.id[..]).map(last => copy last) }
 }
 
 // A phone at this edition or a later one already has the current index.
