@@ -404,6 +404,25 @@ test "a build first clears what a failed one left, so that can't fill the disk" 
   })
 }
 
+test "a rebuild of 21 languages needs room for just one more" with scenarios {
+  var translated = example_until(13)
+  for number in 1..=19 {
+    translated.add(
+      `{"date":"2027-01-08","type":"translation","app":"maps","language":"` + "l{number}\"}\n"
+    )
+  }
+
+  with_tool(() => {
+    write_file("today", translated)
+    write_file("tomorrow", translated + release_line("radio", "1.0"))
+    expect run_command("today out --budget 44kB").exit_code == 0
+    used = folder("out").values().sum(contents => contents.size)
+    main_host().edit_disk(disk => { disk.free_bytes = 46_500 - used })
+    result = run_command("tomorrow out --budget 44kB")
+    expect result.stderr == "" and result.stdout.lines().size == 1 + 21
+  })
+}
+
 test "two builds at once act as if one ran after the other" (swapped: Bool) with scenarios {
   options = each("--language fr --force", "--language fr", "")
   commands: List<Text> = ["earlier out --budget 1MB", "later out --budget 1MB {options}"]
