@@ -1,4 +1,5 @@
 import file_details
+import json
 import system { FakeDisk }
 import ./history
 import ./model { Step }
@@ -84,4 +85,112 @@ test "a guide that can't be read stops the build, and keeps its files" {
   expect publish(folder, site_of(later, "en")) fails io.Error { reason: :denied, .. }
   Fs.denied = []
   expect mirror() == before
+}
+
+// The first two are always translated, and the others are only there as the listings' language.
+type Tag = de | fr | ar | en
+
+fn translated_site(steps: [Step], language: Tag) -> Site {
+  first: List<Step> = [:translate(:maps, :de, :plain), :translate(:notes, :fr, :plain)]
+  site_of(first + earlier + [:next_day] + steps, language.name)
+}
+
+fn files_of(made: Bundle) -> List<Text> {
+  (made.change_files + [made.index]).map(file => file.name)
+}
+
+fn data_files(language: Str) -> List<Text> {
+  Fs.files.filter_map((path, _) => {
+    name = try path.strip_prefix("out/")
+    if name.starts_with("{language}.") and name.ends_with(".jsonl") { "{name}" } else { none }
+  })
+}
+
+// Counts the languages whose indexes and change files aren't all from the same build.
+fn doubled_languages(builds: [Site]) -> Int {
+  Tag.all.count(tag => {
+    names = data_files(tag.name)
+    names.size > 0 and not builds.any(built => {
+      built.bundles.any(made => names.all(name => files_of(made).has(name)))
+    })
+  })
+}
+
+fn has_every_named_file() -> Bool {
+  Fs.files.all((path, contents) => {
+    if not path.ends_with(".guide.json") { return true }
+    guide = json.decode<bundle.Guide>(contents) catch _ { return false }
+    Fs.files.has("out/{guide.index.file}")
+      and guide.changes.all(link => Fs.files.has("out/{link.file}"))
+  })
+}
+
+// Gives each guide's name the guide that another language had.
+fn copy_guides(folder: io.Folder, copies: [(Tag, Tag)]) {
+  before = mirror()
+  for (from, to) in copies {
+    if before.get("{from.name}.guide.json") is some(guide) {
+      folder.save("{to.name}.guide.json", guide)
+    }
+  }
+}
+
+// Publishes the first build, kills the second after some changes to the disk, and runs the third.
+fn check_rebuilds(builds: [Site], copies: [(Tag, Tag)], changes: Int) {
+  folder = io.Folder.open_or_create("out")
+  publish(folder, builds[0])
+  copy_guides(folder, copies)
+  always(
+    () => doubled_languages(builds) <= 1 and has_every_named_file(),
+    () => {
+      Disk.power_loss_after = changes
+      publish(folder, builds[1]) catch _ {}
+      Disk.restart(changes)
+      publish(io.Folder.open_to_edit("out"), builds[2])
+    },
+  )
+
+  expect doubled_languages(builds[2..]) == 0
+}
+
+data Rebuild { steps: List<Step>, language: Tag }
+
+test "at most one language ever has old and new files, and no guide's file is missing" (
+  rebuilds: [Rebuild; 3],
+  copies: List<(Tag, Tag)>,
+  changes: u8,
+) {
+  builds = rebuilds.map(rebuild => translated_site(rebuild.steps, rebuild.language))
+  check_rebuilds(builds, copies, changes)
+}
+
+fn folder_bytes() -> Int { Fs.files.values().sum(contents => contents.size) }
+
+fn bytes_of(built: Site, language: Str) -> Int {
+  built.bundles.sum(made => if made.language == language { made.bytes() } else { 0 })
+}
+
+test "a build needs room for its files, its largest language again, and what the others shrink by" (
+  first: Rebuild,
+  second: Rebuild,
+) {
+  before = translated_site(first.steps, first.language)
+  after = translated_site(second.steps, second.language)
+  largest = after.bundles.map(made => made.bytes()).max() else panic("there's a language")
+  shrinkage = after.bundles.sum(made => max(bytes_of(before, made.language) - made.bytes(), 0))
+  room = max(before.bytes(), after.bytes() + largest + shrinkage)
+
+  folder = io.Folder.open_or_create("out")
+  publish(folder, before)
+  always(() => folder_bytes() <= room, () => publish(folder, after))
+}
+
+test "a language that's dropped is gone before any new file is written" {
+  folder = io.Folder.open_or_create("out")
+  publish(folder, site_of(earlier, "fr"))
+  next = site_of(later, "en")
+  always(
+    () => data_files("fr").is_empty() or data_files("en").is_empty(),
+    () => { publish(folder, next) },
+  )
 }
