@@ -1,7 +1,10 @@
 # Notes
 
 ## Open questions
-None.
+- **Should the languages that shrink be published first?** They go in the order of their tags, as
+  they always have. So when room moves between languages, as when one is added, the early ones take
+  it before the later ones give it up. Another order would keep a build within the budget plus one
+  language even then.
 
 ## Rules that must always hold
 1. Whichever earlier edition my phone has, following the guide gives it exactly the current index.
@@ -13,6 +16,8 @@ None.
 6. A build never removes or replaces a file that isn't one of the catalog's.
 7. Unless I force it, a build never takes a language back to an earlier edition, removes it, or
    carries on from a different catalog than the one it published.
+8. The folder never holds both the old and the new files of more than one language, even if a build
+   is cut short.
 
 ## Other rules
 - The budget covers indexes, change files and guides, by their sizes in bytes. It binds a finished
@@ -38,8 +43,9 @@ None.
 - A file that only has a guide's name is someone else's, and so is a link or a damaged guide. A
   build that needs that name is refused until it's been moved away, and any other leaves it alone.
 - A copy of a guide at a name that the build needs is judged as that language's guide, by the hash
-  that it names.
+  that it names. That language is published first, since the copy keeps another's old files.
 - A phone may be sent to the index although changes would be smaller, if its span doesn't fit the
   budget or would save phones too little on average.
 - A build waits for another that's using the same folder. It creates the folder even if it's then
-  refused. One that's cut short may leave some languages at the old edition.
+  refused. One that's cut short may leave some languages at the old edition, and a forced one may
+  have removed a language before it has published any other.

@@ -21,8 +21,19 @@ else has a guide's name. It's 101 for a panic, or if the catalog was published b
 couldn't be printed.
 
 Run it again on the same folder whenever the history grows. It removes its old files and leaves
-yours alone. The old files go last, so a build can need twice the budget while it runs. When you
-copy the folder to a mirror, send the `.jsonl` files first, then the guides, and delete last.
+yours alone.
+
+## Room for a build, and copying to a mirror
+A build replaces one language at a time, and removes that one's old files before it starts the next.
+Languages that `--force` removes go first. So **leave room beyond the budget for your largest
+language's files:** its index, change files and guide, which is at most about twice its index. With
+21 languages in 44 MB, that's a little over 2 MB. If some languages shrink, as when a new one takes
+part of their room or you lower the budget, add what they shrink by, since they may come last.
+
+To copy the folder to a mirror in as little room, go in the same order:
+1. For each language that's gone, delete its guide, and then its `.jsonl` files.
+2. For one language at a time, send its new `.jsonl` files, then its guide, and then delete its
+   `.jsonl` files that the folder no longer has.
 
 ## The history
 One JSON event on each line, oldest first, as in [example/history.jsonl](example/history.jsonl).

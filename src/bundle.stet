@@ -165,6 +165,13 @@ pub fn parse_guide(contents: [u8]) -> Guide? {
   json.decode<Guide>(contents) catch _ { return none }
 }
 
+pub fn Guide.names(self, file: Str) -> Bool {
+  @index.file == file or @changes.any(link => link.file == file)
+}
+
+// Returns the name that the guide was published under, going by its index's.
+pub fn Guide.own_name(self) -> Text { "{@index.file.cut('.').0}.guide.json" }
+
 // The language in the index's name plays no part, since a phone only checks the hash.
 pub fn Guide.has_hash_of(self, index: Str) -> Bool {
   @index.file.ends_with(".index.{codec.hex(sha256.sha256(index))}.jsonl")

@@ -134,14 +134,81 @@ fn remove_unnamed_files(folder: io.Folder) {
   }
 }
 
+// A guide that was copied to another language's name keeps its own language's old files in the
+// folder, even once that has new ones. This returns the names of such copies, each one after the
+// copies that keep its language's files, unless they form a ring.
+fn copies_in_order(guides: [FoundGuide]) -> List<Text> {
+  var waiting = guides.filter(found => found.name != found.guide.own_name())
+  var names = List<Text>()
+  while not waiting.is_empty() {
+    at = waiting.find_where(found => waiting.all(other => other.guide.own_name() != found.name))
+    names.push(waiting.remove(at else 0).name)
+  }
+
+  names
+}
+
+// Returns the bundles' positions, with those first that replace a copy of a guide.
+fn saving_order(published: Site, guides: [FoundGuide]) -> List<Int> {
+  copies = copies_in_order(guides)
+  List.filled_by(published.bundles.size, at => at).sorted_by(at => {
+    copies.find("{published.bundles[at].language}.guide.json") else copies.size
+  })
+}
+
+spec fn was_replaced(name: Str) -> Bool {
+  any save_bundle(_, made) returned _ { name == "{made.language}.guide.json" }
+}
+
+// Saves each language, and removes its old files before the next. The folder is only listed at the
+// start, since a mirror may have many other files.
+fn replace_bundles(folder: io.Folder, published: Site) {
+  // An old file is removed only once each guide that names it has been replaced on the disk.
+  claim before io.Folder.remove(_, _, _) { has_read_every_guide() }
+  claim before io.Folder.remove(_, name, _) {
+    every read_guide(_, _) returned found {
+      found is not some(guide) or not guide.contents.contains(name) or was_replaced(guide.name)
+    }
+  }
+
+  // No new guide names it either.
+  claim before io.Folder.remove(_, name, _) {
+    every made in published.bundles { not made.guide.names(name) }
+  }
+
+  old_files = names_of_kind(folder, :data)
+  var standing = read_guides(folder)
+  for at in saving_order(published, standing) {
+    made = published.bundles[at]
+    save_bundle(folder, made)
+    guide_name = made.guide_file().name
+    replaced = standing.remove(standing.find_where(guide => guide.name == guide_name) else continue)
+    for name in old_files {
+      if replaced.contents.contains(name)
+          and not standing.any(guide => guide.contents.contains(name))
+          and not published.bundles.any(kept => kept.guide.names(name)) {
+        folder.remove(name)
+      }
+    }
+  }
+}
+
 // The caller holds the folder's lock, and has checked the guides' names.
 pub fn publish(folder: io.Folder, published: Site) {
   // Only files with the catalog's own kinds of name are ever removed.
   claim before io.Folder.remove(_, name, _) { bundle.kind_of(name) != :foreign }
 
-  // An index or a change file is only removed under the rules of remove_unnamed_files, and nothing
-  // removes the guide of a language that's being published.
-  claim never uses io.Folder.remove except [remove_other_guides, remove_unnamed_files]
+  // An index or a change file is only removed under the rules of remove_unnamed_files or
+  // replace_bundles, and nothing removes the guide of a language that's being published.
+  claim never uses io.Folder.remove except [
+    remove_other_guides,
+    remove_unnamed_files,
+    replace_bundles,
+  ]
+  claim before replace_bundles(_, _) {
+    remove_unnamed_files returned _ and io.Folder.sync returned _
+  }
+
   claim before io.Folder.remove(_, name, _) {
     bundle.kind_of(name) == :data
       or every made in published.bundles { name != "{made.language}.guide.json" }
@@ -164,8 +231,7 @@ pub fn publish(folder: io.Folder, published: Site) {
     every made in published.bundles { is_guide_saved(made) }
   }
 
-  remove_unnamed_files(folder)  // What failed builds left could otherwise fill the disk.
-  for made in published.bundles { save_bundle(folder, made) }
   remove_other_guides(folder, published)
-  remove_unnamed_files(folder)
+  remove_unnamed_files(folder)  // What failed builds left could otherwise fill the disk.
+  replace_bundles(folder, published)
 }

@@ -164,6 +164,20 @@ test "at most one language ever has old and new files, and no guide's file is mi
   check_rebuilds(builds, copies, changes)
 }
 
+test "guides that were copied over each other don't double a second language" {
+  copies = each<List<(Tag, Tag)>>(
+    [(:ar, :fr)],
+    [(:ar, :de), (:de, :fr)],
+    [(:de, :fr), (:fr, :de)],
+    [(:ar, :de), (:de, :fr), (:fr, :ar)],
+    [(:de, :ar), (:fr, :de), (:ar, :fr)],
+  )
+
+  steps: List<Step> = [:release(:maps, :v2, :plain), :release(:maps, :v3, :plain)]
+  builds = List.filled_by(3, count => translated_site(steps[..count], :ar))
+  check_rebuilds(builds, copies, each(0..90))
+}
+
 fn folder_bytes() -> Int { Fs.files.values().sum(contents => contents.size) }
 
 fn bytes_of(built: Site, language: Str) -> Int {
