@@ -119,10 +119,13 @@ files. They don't rule out a panic. [src/meaning.stet](src/meaning.stet) says wh
 - A history is refused if it's empty, if its dates go back, or if an event is about an app that
   isn't listed or withdraws what isn't there. Once it's been read, only the budget can refuse any
   other. Reading its lines is only tested, and so is that the smallest possible budget is accepted.
+- Without `--force`, nothing is saved or removed unless each guide in the folder is for one of the
+  build's languages, isn't of a later edition, and has the hash of the index that the history gives
+  at its edition. It's only tested that such a build goes ahead, and which refusal is given.
 - Nothing is saved or removed until the whole site has been built, and then only its files are
   saved. A build that succeeds has saved every guide, each one after all the files that it names.
-- An index or a change file is removed only after the folder has been synced, and its guides have
-  been read and don't have that name in them.
+- An index or a change file is removed only after the folder has been synced and its guides have
+  been read. Each of them that had that name in it has been replaced by then, by one that doesn't.
 - Nothing is removed unless its name is of one of the catalog's kinds, and a file with a guide's
   name is removed or replaced only if it was read and held a guide. Telling those names from others
   is only tested, and so is clearing away the hidden files of interrupted saves, which is left to
@@ -133,8 +136,11 @@ files. They don't rule out a panic. [src/meaning.stet](src/meaning.stet) says wh
   have every field, and ids such as `maps.beta` beside `maps/v1`. Sample phones do so on the
   ten-year catalog.
 - A finished build leaves none of its old files, so the folder itself fits the budget.
+- At every moment of a build, at most one language has both old and new files, even after a power
+  loss or with guides copied over each other. A rebuild needs no more room than is given above.
 - No choice of spans beats the planner's, on small cases, and its count of bytes is enough for
   editions of up to 16 digits. The split among languages is a heuristic.
 - Every guide still works after a kill, a power loss or a failing disk, or a kill and then a power
-  loss in the next build. A later build clears up. Two builds at once take turns.
+  loss in the next build. A later build clears up, and running the same one again needs no
+  `--force`. Two builds at once take turns.
 - A refused build leaves the published files as they were, and other people's files are left alone.

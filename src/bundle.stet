@@ -150,10 +150,13 @@ pub spec fn spells_guide(text: [u8], guide: Guide) -> Bool {
   text.last() == '\n' and json.spells(text[..text.size - 1], guide)
 }
 
-// True if the bytes are the JSON of some guide, however it's laid out.
+// True if the bytes are the guide's JSON, however it's laid out.
+pub spec fn holds(contents: [u8], guide: Guide) -> Bool {
+  is_utf8(json.unmarked(contents)) and json.means(json.unmarked(contents), guide)
+}
+
 pub spec fn holds_a_guide(contents: [u8]) -> Bool {
-  is_utf8(json.unmarked(contents))
-    and any guide: Guide { json.means(json.unmarked(contents), guide) }
+  any guide: Guide { holds(contents, guide) }
 }
 
 // A file that was found to hold a guide.
@@ -161,6 +164,7 @@ pub data FoundGuide { name: Text, contents: List<u8>, guide: Guide }
 
 pub fn parse_guide(contents: [u8]) -> Guide? {
   claim (result is not none) == holds_a_guide(contents)
+  claim if result is some(guide) { holds(contents, guide) }
 
   json.decode<Guide>(contents) catch _ { return none }
 }

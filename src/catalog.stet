@@ -146,9 +146,39 @@ fn Catalog.withdraw(edit self, event: Event, withdrawal: Withdrawal) -> List<Cha
   removals
 }
 
+// True if there's a line for just the ids that a language's index has after these events.
+pub spec fn is_index(lines: [Change], events: [Event], language: Str) -> Bool {
+  (every line in lines {
+    line.entry is not none and line.entry == entry_of(events, language, line.id)
+  })
+    and every id: Text {
+      entry_of(events, language, id) is none or any line in lines { line.id == id }
+    }
+}
+
 // Turns any language's index into this language's. Only the listings differ.
-pub fn Catalog.translate(self, edit index: [Change], language: Str) {
-  for edit line in index {
+pub fn Catalog.translate(
+  self,
+  edit index: [Change],
+  language: Str,
+  events: ProofOnly<List<Event>>,
+) {
+  proved require @reflects(events) and any other: Text { is_index(index, events, other) }
+  claim is_index(index, events, language)
+  claim index.size == (old index).size and every at, line in index { line.id == (old index)[at].id }
+
+  for at, edit line in index {
+    invariant every done in 0..at {
+      index[done].entry == entry_of(events, language, index[done].id)
+    }
+
+    invariant every later in at..index.size { index[later] == (old index)[later] }
+    invariant every each in 0..index.size {
+      index[each].id == (old index)[each].id and index[each].entry is not none
+    }
+
+    proof meaning.listed_id_has_no_slash(events, line.id)
+    prove @reflects_app(events, line.id)
     if @apps.get(line.id) is some(app) { line.entry = :listing(app.listing_in(language)) }
   }
 }

@@ -1,5 +1,7 @@
 // Holds a history against the guides that are already published, so that a build doesn't undo them.
-import ./bundle { FoundGuide }
+import codec
+import sha256
+import ./bundle { FoundGuide, Guide }
 import ./catalog { Catalog, Change, Edition, Replay }
 import ./history { Event }
 import ./ledger { Ledger }
@@ -10,18 +12,50 @@ pub type Conflict =
   | mismatch(name: Text, edition: Edition)
   | would_remove(name: Text)
 
+spec fn spells_index(text: Str, events: [Event], language: Str) -> Bool {
+  any lines: List<Change> {
+    catalog.is_index(lines, events, language)
+      and ledger.is_in_order(lines)
+      and ledger.spells_lines(text, lines)
+  }
+}
+
+// True if the guide has the hash of the index that the history gives at the guide's edition.
+spec fn is_edition_of(guide: Guide, events: [Event], language: Str) -> Bool {
+  guide.edition <= events.size and any index: Text {
+    spells_index(index, events[..guide.edition], language)
+      and guide.index.file.ends_with(".index.{codec.hex_of(sha256.sha256_of(index))}.jsonl")
+  }
+}
+
+// True if each guide's language is in the site, and the guide is an edition of the site's history.
+pub spec fn carries_on(guides: [FoundGuide], events: [Event], built: Site) -> Bool {
+  every found in guides {
+    any made in built.bundles {
+      found.name == "{made.language}.guide.json"
+        and is_edition_of(found.guide, events, made.language)
+    }
+  }
+}
+
 // A past edition, from which each language's index can be made without another replay. A replay for
 // each guide would make a large build half as slow again.
-type Snapshot { catalog: Catalog, lines: List<Change> }
+type Snapshot { catalog: Catalog, lines: List<Change>, events: ProofOnly<List<Event>> }
+  claim @catalog.reflects(@events) and ledger.is_in_order(@lines)
+  claim any language: Text { catalog.is_index(@lines, @events, language) }
 
 fn Snapshot.new(events: [Event]) -> Snapshot {
+  claim if succeeds { result.events == events }
+
   replay = Replay(events, "")  // No translation is to this language.
   lines = Ledger(replay.edits).index()
-  Snapshot { catalog: replay.catalog, lines }
+  Snapshot { catalog: replay.catalog, lines, events: proof_only(events) }
 }
 
 fn Snapshot.index(edit self, language: Str) -> Text {
-  @catalog.translate(edit @lines, language)
+  claim @events == old @events and spells_index(result, @events, language)
+
+  @catalog.translate(edit @lines, language, @events)
   ledger.text_of(@lines)
 }
 
@@ -34,6 +68,8 @@ fn language_at(built: Site, name: Str) -> Str? {
 // Each guide is judged by its own edition, since a build that was cut short leaves a mix of them.
 // Of those that break a rule, the first is reported.
 pub fn check(guides: [FoundGuide], events: [Event], built: Site) {
+  claim if succeeds { carries_on(guides, events, built) }
+
   for found in guides {
     if found.guide.edition > events.size {
       fail Conflict.ends_early(events.size, found.guide.edition)
@@ -41,7 +77,13 @@ pub fn check(guides: [FoundGuide], events: [Event], built: Site) {
   }
 
   var edition: Edition = 0, past = Snapshot([])
-  for found in guides {
+  for at, found in guides {
+    invariant edition <= events.size and past.events == events[..edition]
+    invariant every done in guides[..at] {
+      language_at(built, done.name) is not some(language)
+        or is_edition_of(done.guide, events, language)
+    }
+
     language = language_at(built, found.name) else continue
     if found.guide.edition != edition {
       edition = found.guide.edition

@@ -22,13 +22,29 @@ claim before publish.publish(_, published) {
   }
 }
 
-claim before file_changes.remove_temps(_) { site.build returned _ }
+spec fn is_forced() -> Bool {
+  any cli.read<Options>(_, _, _, _, _) returned options { options.force }
+}
+
+// Unless it's forced, a build never takes a language back, removes it, or carries on from another
+// catalog than the one in its guide.
+claim before publish.publish(_, published) {
+  is_forced() or any publish.read_guides(_) returned guides {
+    any site.build(events, _, _) returned built {
+      identical(built, published) and continuity.carries_on(guides, events, published)
+    }
+  }
+}
+
+// Not even a leftover is removed until every check has passed.
+claim before file_changes.remove_temps(_) {
+  site.build returned _
+    and publish.check_guide_names returned _
+    and (is_forced() or continuity.check returned _)
+}
 
 // Anyone might use a name like a guide's, so only a real guide is replaced, even by force.
-claim before publish.save_bundle(_, made) {
-  publish.was_read_as_guide("{made.language}.guide.json")
-    or io.Folder.exists(path: "{made.language}.guide.json") returned false
-}
+claim before publish.save_bundle(_, made) { publish.is_name_free(made.language) }
 
 claim never uses files except [
   files.read,

@@ -91,6 +91,16 @@ pub spec fn has_language(events: [Event], listing_language: Str, language: Str) 
 
 pub proof fn id_has_no_slash(app: history.AppId) { claim not app.bytes.has('/') }
 
+// A release's id is never taken for a listed app's.
+pub proof fn listed_id_has_no_slash(events: [Event], id: Text) {
+  claim listing_of(events, id) is none or not id.bytes.has('/')
+
+  if events.last() is some(last) {
+    id_has_no_slash(last.app)
+    listed_id_has_no_slash(events[..events.size - 1], id)
+  }
+}
+
 // Nothing of an app is left unless it's listed.
 pub proof fn unlisted_app_has_nothing(events: [Event], app: Text) {
   require is_valid(events)

@@ -41,7 +41,7 @@ fn save_bundle(folder: io.Folder, made: Bundle) {
   folder.save(guide.name, guide.contents)
 }
 
-pub spec fn was_read_as_guide(name: Str) -> Bool {
+spec fn was_read_as_guide(name: Str) -> Bool {
   any io.Folder.read(_, path, _) returned contents {
     path == name and bundle.holds_a_guide(contents)
   }
@@ -51,7 +51,9 @@ pub spec fn was_read_as_guide(name: Str) -> Bool {
 fn read_guide(folder: io.Folder, name: Str) -> FoundGuide? {
   claim if succeeds { (result is not none) == was_read_as_guide(name) }
   claim if succeeds and result is some(found) {
-    found.name == name and io.Folder.read(path: name) returned found.contents
+    found.name == name
+      and io.Folder.read(path: name) returned found.contents
+      and bundle.holds(found.contents, found.guide)
   }
 
   // A guide that can't be read mustn't pass for someone else's, or its files would be removed.
@@ -68,7 +70,17 @@ fn read_guide(folder: io.Folder, name: Str) -> FoundGuide? {
   FoundGuide { name, contents, guide }
 }
 
+// True if the name of the language's guide was found to hold a real guide, or nothing.
+pub spec fn is_name_free(language: Str) -> Bool {
+  was_read_as_guide("{language}.guide.json")
+    or io.Folder.exists(path: "{language}.guide.json") returned false
+}
+
 pub fn check_guide_names(folder: io.Folder, published: Site) {
+  claim if succeeds {
+    every made in published.bundles { is_name_free(made.language) }
+  }
+
   for made in published.bundles {
     name = made.guide_file().name
     if folder.exists(name) and read_guide(folder, name) is none { fail NameTaken { name } }
@@ -150,6 +162,8 @@ fn copies_in_order(guides: [FoundGuide]) -> List<Text> {
 
 // Returns the bundles' positions, with those first that replace a copy of a guide.
 fn saving_order(published: Site, guides: [FoundGuide]) -> List<Int> {
+  claim every at in 0..published.bundles.size { result.has(at) }
+
   copies = copies_in_order(guides)
   List.filled_by(published.bundles.size, at => at).sorted_by(at => {
     copies.find("{published.bundles[at].language}.guide.json") else copies.size
@@ -171,14 +185,26 @@ fn replace_bundles(folder: io.Folder, published: Site) {
     }
   }
 
-  // No new guide names it either.
+  // Nor is it a file that a new guide names.
   claim before io.Folder.remove(_, name, _) {
-    every made in published.bundles { not made.guide.names(name) }
+    every made in published.bundles {
+      name != made.index.name and every file in made.change_files { name != file.name }
+    }
+  }
+
+  claim if succeeds {
+    every made in published.bundles { is_guide_saved(made) }
   }
 
   old_files = names_of_kind(folder, :data)
   var standing = read_guides(folder)
-  for at in saving_order(published, standing) {
+  order = saving_order(published, standing)
+  for turn, at in order {
+    invariant every done in order[..turn] { is_guide_saved(published.bundles[done]) }
+    invariant every read_guide(_, _) returned found {
+      found is not some(guide) or standing.has(guide) or was_replaced(guide.name)
+    }
+
     made = published.bundles[at]
     save_bundle(folder, made)
     guide_name = made.guide_file().name
