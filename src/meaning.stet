@@ -95,10 +95,7 @@ pub proof fn id_has_no_slash(app: history.AppId) { claim not app.bytes.has('/') 
 pub proof fn listed_id_has_no_slash(events: [Event], id: Text) {
   claim listing_of(events, id) is none or not id.bytes.has('/')
 
-  if events.last() is some(last) {
-    id_has_no_slash(last.app)
-    listed_id_has_no_slash(events[..events.size - 1], id)
-  }
+  if events.size > 0 { listed_id_has_no_slash(events[..events.size - 1], id) }
 }
 
 // Nothing of an app is left unless it's listed.
