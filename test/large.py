@@ -98,8 +98,8 @@ def write_history():
     return phones
 
 
-def build(budget):
-    command = [os.environ["PROGRAM"], "history.jsonl", MIRROR, "--budget", str(budget)]
+def build(budget, history="history.jsonl"):
+    command = [os.environ["PROGRAM"], history, MIRROR, "--budget", str(budget)]
     return subprocess.run(command, capture_output=True, text=True)
 
 
@@ -139,6 +139,9 @@ def check_mirror(budget):
 def main():
     phones = write_history()
     smallest = int(re.search(r"need (\d+) bytes", build(0).stderr)[1])
+    events = Path("history.jsonl").read_bytes().splitlines(keepends=True)
+    Path("yesterday.jsonl").write_bytes(b"".join(events[:-EVENTS_PER_DAY]))
+    assert build(smallest * 3, "yesterday.jsonl").returncode == 0
     for budget in [smallest * 3, smallest * 21 // 20]:
         result = build(budget)
         if result.returncode != 0:
@@ -150,6 +153,10 @@ def main():
             days_behind = DAYS - edition / EVENTS_PER_DAY
             print(f"{language}, {days_behind:.2f} days behind: {share:.2%} of the index")
             assert days_behind > 7 or share < 0.02
+
+    stale = build(smallest * 3, "yesterday.jsonl")
+    assert stale.returncode == 1 and "but edition 73000 is published" in stale.stderr
+    check_mirror(budget)
 
 
 main()
