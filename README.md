@@ -49,7 +49,8 @@ a `date`, a `type` and an `app`, and the fields in brackets may be left out.
 
 ## Undoing what's published
 Before it changes anything, a build holds the history against each guide in the folder. If nothing
-else has stopped it, it's refused for the first of these that applies, and names the first such guide.
+else has stopped it, it's refused for the first of these that applies, and among guides for the one
+whose name sorts first.
 
 1. A guide's edition is after the history's last.
 2. It would replace a guide of edition N, and the first N events don't give that guide's index.
@@ -98,6 +99,7 @@ again, or the index if they're too large.
 Ten years of history (73,000 events, 11 languages, indexes of 3.8 MB) take about 1.5 s and 150 MB.
 With 5% more storage than the indexes need, a phone that's a week behind downloads under 1% of one.
 The time grows with events times languages, so 400,000 events in 100 languages take about 30 s.
+Checking the published guides adds up to about 40% with one language, and much less with many.
 
 ## What's proved, checked and tested
 The proofs start from the events once they've been read, and end at the calls that save and remove
