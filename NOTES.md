@@ -1,33 +1,39 @@
 # Notes
 
 ## Open questions
-- **Should the languages that shrink be published first?** They go in the order of their tags, as
-  they always have. So when room moves between languages, as when one is added, the early ones take
-  it before the later ones give it up. Another order would keep a build within the budget plus one
-  language even then.
+None.
 
 ## Rules that must always hold
 1. Whichever earlier edition my phone has, following the guide gives it exactly the current index.
-   Nothing that was withdrawn stays behind.
-2. My phone never downloads more bytes of changes than the full index would have cost.
+   A two-part guide gives it, byte for byte, the index that it would get without `--shared`. Nothing
+   that was withdrawn stays behind, not even a translation.
+2. My phone never downloads more bytes of changes than the full index would have cost. With a
+   two-part guide, that goes for each part and its own index.
 3. A finished build never takes more of our mirror than the budget.
-4. A guide never names a file that isn't there, even if a build is cut short.
+4. A guide never names a file that isn't there, even if a build is cut short, and even one that
+   changes a language's form or is forced.
 5. A refused build leaves what we published as it was.
 6. A build never removes or replaces a file that isn't one of the catalog's.
 7. Unless I force it, a build never takes a language back to an earlier edition, removes it, or
    carries on from a different catalog than the one it published.
-8. The folder never holds both the old and the new files of more than one language, even if a build
-   is cut short.
+8. Shared files aside, the folder never holds both the old and the new files of more than one
+   language, even if a build is cut short. Old shared files stay while any guide names them, and a
+   finished build leaves none.
 
 ## Other rules
-- The budget covers indexes, change files and guides, by their sizes in bytes. It binds a finished
-  build, and not one that's running or was cut short.
+- The budget covers indexes, change files and guides, by their sizes in bytes. A shared file counts
+  once, and every guide in full. It binds a finished build, and not one that's running or was cut
+  short.
 - Edition N is the catalog after the first N events, and not a date, so that a catalog can be
   published twice in a day.
 - Spans are chosen as if the share of phones that are at least d days behind were 1/d, and every
-  language had as many phones. They start only where a day ends.
+  language had as many phones. They start only where a day ends. What a shared span saves counts for
+  the listings' language and each two-part one, and its link takes room in each of their guides.
 - An index is published for the listings' language and for each that has ever had a translation.
 - A field that isn't translated keeps the listing's words. `pt-br` doesn't fall back on `pt`.
+- The shared part has the translations to the listings' language. Any other language that keeps the
+  listing's words there has that line in its own part.
+- `--whole` may be given more than once, and its lists are joined. An empty tag is malformed.
 - A new listing keeps the app's releases and translations. Withdrawing the app drops them, so it
   starts afresh if it's listed again.
 - It's a mistake for an event to be about an app that isn't listed, to withdraw what isn't there,
@@ -42,8 +48,11 @@
   save leaves. No other file counts toward the budget.
 - A file that only has a guide's name is someone else's, and so is a link or a damaged guide. A
   build that needs that name is refused until it's been moved away, and any other leaves it alone.
-- A copy of a guide at a name that the build needs is judged as that language's guide, by the hash
-  that it names. That language is published first, since the copy keeps another's old files.
+- A copy of a guide at a name that the build needs is judged as that language's guide, by the hashes
+  that it names.
+- The listings' language is published first if another shares its files. Then comes any language
+  whose name holds a copy of a guide, since the copy keeps another's old files. The rest go in the
+  order of their tags, whether they grow or shrink.
 - A phone may be sent to the index although changes would be smaller, if its span doesn't fit the
   budget or would save phones too little on average.
 - A build waits for another that's using the same folder. It creates the folder even if it's then
