@@ -227,7 +227,35 @@ pub fn Replay.new(events: [Event], language: Str) -> Replay {
   Replay { catalog, edits: found }
 }
 
-pub fn edits(events: [Event], language: Str) -> List<Edit> { Replay(events, language).edits }
+// Returns a language's entry for an id if it differs from the base language's. Only a translated
+// listing can.
+fn Catalog.own_entry(self, id: Str, language: Str, base: Str) -> Entry? {
+  app = try @apps.get(id)
+  if not app.translations.has(language) and not app.translations.has(base) { return none }
+  listing = app.listing_in(language)
+  if listing == app.listing_in(base) { none } else { :listing(listing) }
+}
+
+// A translation to the base language changes the own part too, so every event is looked at.
+fn own_edits(events: [Event], language: Str, base: Str) -> List<Edit> {
+  var catalog = Catalog { language }, found = List<Edit>()
+  for at, event in events {
+    before = catalog.own_entry(event.app, language, base)
+    _ = catalog.apply(event, proof_only(events[..at]))
+    entry = catalog.own_entry(event.app, language, base)
+    if entry != before {
+      found.push(Edit { edition: at + 1, change: Change { id: event.app, entry } })
+    }
+  }
+
+  found
+}
+
+// Returns the edits to a language's whole index, or to its own part if it has a base language.
+pub fn edits(events: [Event], language: Str, base: Str? = none) -> List<Edit> {
+  other = base else return Replay(events, language).edits
+  own_edits(events, language, other)
+}
 
 // A language stays after its last translation is withdrawn, since phones still ask for it.
 pub fn languages(events: [Event], listing_language: Str) -> List<Text> {

@@ -22,11 +22,49 @@ test "the edits up to each edition make the model's index" (steps: List<Step>) {
   }
 }
 
+test "an own part has the lines that differ, and an edit only when one changes" (
+  steps: List<Step>,
+) {
+  events = model.events_of(steps)
+  for (language, base) in [("de", "en"), ("de", "fr"), ("en", "de")] {
+    all = edits(history.parse(model.history_text(events)), language, base)
+    var before = ""
+    for edition in 0..=events.size {
+      own = model.own_text(events[..edition], language, base)
+      expect index_text(all, edition) == own
+      expect all.any(made => made.edition == edition) == (own != before)
+      before = own
+    }
+  }
+}
+
+test "a line leaves the own part however it stops differing" {
+  last =
+    each<Step>(:withdraw_translation(:maps, :de), :translate(:maps, :de, :bare), :withdraw(:maps))
+
+  events = model.events_of([:translate(:maps, :de, :plain), last])
+  all = edits(history.parse(model.history_text(events)), "de", "en")
+  expect all.size == 2 and all[1] == Edit { edition: 4, change: Change { id: "maps" } }
+}
+
+test "a line leaves the own part when the listing takes the translation's words" {
+  source = """
+    \{"date":"2027-01-01","type":"listing","app":"a","name":"N","summary":"S"}
+    \{"date":"2027-01-02","type":"translation","app":"a","language":"de","name":"N2"}
+    \{"date":"2027-01-03","type":"listing","app":"a","name":"N2","summary":"S"}
+    """
+
+  all = edits(history.parse(source), "de", "en")
+  expect all.map(made => (made.edition, made.change.entry is none)) == [(2, false), (3, true)]
+}
+
 test "an event about something that isn't there is refused" (steps: List<Step>, last: Step) {
   var events = model.events_of(steps)
   if model.is_allowed(events, last) { return }
   events.push(Dated { date: events[events.size - 1].date, step: last })
-  expect replay(model.history_text(events), "en") fails Mistake { line_number: events.size, .. }
+  source = model.history_text(events)
+  expect replay(source, "en") fails Mistake { line_number: events.size, .. }
+  expect edits(history.parse(source), "de", "en") fails Mistake { line_number: events.size, .. }
 }
 
 // Drawn steps seldom withdraw the same thing twice.

@@ -62,6 +62,13 @@ pub spec fn entry_of(events: [Event], language: Str, id: Str) -> Entry? {
   })
 }
 
+// What a part's index has for an id. A language's own part has just the entries that differ from
+// those of the `base` language. With no base, the part is the whole index.
+pub spec fn entry_in_part(events: [Event], language: Str, base: Str?, id: Str) -> Entry? {
+  entry = entry_of(events, language, id)
+  if base is some(other) and entry == entry_of(events, other, id) { none } else { entry }
+}
+
 // True unless the next event is about an app that isn't listed, or withdraws what isn't there.
 pub spec fn is_allowed(events: [Event], next: Event) -> Bool {
   if next.action is :listing(_) { return true }
