@@ -15,7 +15,12 @@ pub data ChangesLink { until: Edition, file: Text, bytes: Size }
 
 // A phone at an edition before `changes_since` downloads the index. Any other phone downloads each
 // change file whose `until` is after its edition, and applies them in any order.
-pub data Guide {
+pub data Part { index: IndexLink, changes_since: Edition, changes: List<ChangesLink> }
+
+pub data Guide { edition: Edition, date: time.Date, own: Part }
+
+// A guide as it's written, with its part's fields beside the others.
+data WholeGuide {
   edition: Edition,
   date: time.Date,
   index: IndexLink,
@@ -24,13 +29,23 @@ pub data Guide {
 }
 
 ChangesLink is Json
-pub Guide is Json { is_saved = true }
+WholeGuide is Json { is_saved = true }
+
+fn WholeGuide.of(guide: Guide) -> WholeGuide {
+  Part { index, changes_since, changes } = guide.own
+  WholeGuide { edition: guide.edition, date: guide.date, index, changes_since, changes }
+}
+
+fn WholeGuide.guide(self) -> Guide {
+  own = Part { index: @index, changes_since: @changes_since, changes: @changes }
+  Guide { edition: @edition, date: @date, own }
+}
 
 pub data Current { edition: Edition, date: time.Date }
 
-spec fn download_bytes(guide: Guide, edition: Int) -> Int {
-  if edition < guide.changes_since { return guide.index.bytes }
-  guide.changes.sum(link => if link.until > edition { link.bytes } else { 0 })
+spec fn download_bytes(links: Part, edition: Int) -> Int {
+  if edition < links.changes_since { return links.index.bytes }
+  links.changes.sum(link => if link.until > edition { link.bytes } else { 0 })
 }
 
 // True if the file's bytes are the lines of its changes, and its name has their hash.
@@ -49,13 +64,13 @@ pub type Bundle {
   claim every file in @change_files { is_data_file(file, @language, "changes") }
 
   // The guide names just the bundle's files, with their true sizes.
-  claim @guide.index.file == @index.name and @guide.index.bytes == @index.contents.size
-  claim @guide.changes.size == @change_files.size and every at, link in @guide.changes {
+  claim @guide.own.index.file == @index.name and @guide.own.index.bytes == @index.contents.size
+  claim @guide.own.changes.size == @change_files.size and every at, link in @guide.own.changes {
     link.file == @change_files[at].name and link.bytes == @change_files[at].contents.size
   }
 
   // No phone is sent to more bytes than the index has.
-  claim every edition: Int { download_bytes(@guide, edition) <= @index.contents.size }
+  claim every edition: Int { download_bytes(@guide.own, edition) <= @index.contents.size }
 
 // The name has the hash of the contents, so no cache can serve an old file for a new guide, and a
 // build never alters a file that the previous guide names.
@@ -85,19 +100,18 @@ pub spec fn covers(latest: Ledger, since: Int, links: [ChangesLink], files: [Fil
   }
 }
 
-fn guide_text(guide: Guide) -> Text { json.encode(guide) + "\n" }
+fn guide_text(guide: Guide) -> Text { json.encode(WholeGuide.of(guide)) + "\n" }
 
 // The smallest bundle, which sends every phone that's behind to the index.
 pub fn Bundle.index_only(language: Str, current: Current, latest: Ledger) -> Bundle {
   index = data_file(language, "index", latest.index())
-  guide = Guide {
-    edition: current.edition,
-    date: current.date,
+  own = Part {
     index: IndexLink { file: index.name, bytes: index.contents.size },
     changes_since: latest.last_changed(),
     changes: [],
   }
 
+  guide = Guide { edition: current.edition, date: current.date, own }
   Bundle { language, guide, index, change_files: [] }
 }
 
@@ -112,10 +126,12 @@ pub fn Bundle.new(
 ) -> Bundle {
   claim result.language == language and result.guide.edition == current.edition
   claim result.index.changes == latest.index()
-  claim result.guide.changes_since <= latest.last_changed()
-  claim every link in result.guide.changes { link.until <= latest.last_changed() }
+  claim result.guide.own.changes_since <= latest.last_changed()
+  claim every link in result.guide.own.changes { link.until <= latest.last_changed() }
   claim every file in result.change_files { is_from(latest, file) }
-  claim covers(latest, result.guide.changes_since, result.guide.changes, result.change_files)
+  claim covers(
+    latest, result.guide.own.changes_since, result.guide.own.changes, result.change_files,
+  )
   claim result.bytes() <= Bundle.index_only(language, current, latest).bytes() + room
 
   smallest = Bundle.index_only(language, current, latest)
@@ -123,19 +139,20 @@ pub fn Bundle.new(
   Bundle { index, guide: first_guide, .. } = take smallest
   var guide = first_guide, change_files = List<File>(), total_bytes = 0
   for start in starts {
-    invariant total_bytes == guide.changes.sum(link => link.bytes)
+    invariant total_bytes == guide.own.changes.sum(link => link.bytes)
       and total_bytes <= index.contents.size
-    invariant guide.changes.size == change_files.size and every at, link in guide.changes {
+    invariant guide.own.changes.size == change_files.size and every at, link in guide.own.changes {
       link.file == change_files[at].name and link.bytes == change_files[at].contents.size
     }
 
     invariant guide_text(guide).size + index.contents.size + total_bytes <= max_bytes
 
-    until = guide.changes_since
+    until = guide.own.changes_since
     if start >= until { panic("each span starts before the one that follows it") }
     file = data_file(language, "changes", latest.span(start, until))
     link = ChangesLink { until, file: file.name, bytes: file.contents.size }
-    longer = Guide { ..guide, changes_since: start, changes: guide.changes + [link] }
+    own = Part { ..guide.own, changes_since: start, changes: guide.own.changes + [link] }
+    longer = Guide { ..guide, own }
     total_bytes += file.contents.size
     if total_bytes > index.contents.size { break }
     if guide_text(longer).size + index.contents.size + total_bytes > max_bytes { break }
@@ -147,12 +164,12 @@ pub fn Bundle.new(
 }
 
 pub spec fn spells_guide(text: [u8], guide: Guide) -> Bool {
-  text.last() == '\n' and json.spells(text[..text.size - 1], guide)
+  text.last() == '\n' and json.spells(text[..text.size - 1], WholeGuide.of(guide))
 }
 
 // True if the bytes are the guide's JSON, however it's laid out.
 pub spec fn holds(contents: [u8], guide: Guide) -> Bool {
-  is_utf8(json.unmarked(contents)) and json.means(json.unmarked(contents), guide)
+  is_utf8(json.unmarked(contents)) and json.means(json.unmarked(contents), WholeGuide.of(guide))
 }
 
 pub spec fn holds_a_guide(contents: [u8]) -> Bool {
@@ -166,18 +183,19 @@ pub fn parse_guide(contents: [u8]) -> Guide? {
   claim (result is not none) == holds_a_guide(contents)
   claim if result is some(guide) { holds(contents, guide) }
 
-  json.decode<Guide>(contents) catch _ { return none }
+  whole = json.decode<WholeGuide>(contents) catch _ { return none }
+  whole.guide()
 }
 
-pub fn Guide.names(self, file: Str) -> Bool {
+pub fn Part.names(self, file: Str) -> Bool {
   @index.file == file or @changes.any(link => link.file == file)
 }
 
 // Returns the name that the guide was published under, going by its index's.
-pub fn Guide.own_name(self) -> Text { "{@index.file.cut('.').0}.guide.json" }
+pub fn Guide.own_name(self) -> Text { "{@own.index.file.cut('.').0}.guide.json" }
 
 // The language in the index's name plays no part, since a phone only checks the hash.
-pub fn Guide.has_hash_of(self, index: Str) -> Bool {
+pub fn Part.has_hash_of(self, index: Str) -> Bool {
   @index.file.ends_with(".index.{codec.hex(sha256.sha256(index))}.jsonl")
 }
 
@@ -197,7 +215,7 @@ pub fn Bundle.bytes(self) -> Int {
 // Returns the most that one more change file could add to the guide, with its comma.
 pub fn Bundle.max_link_bytes(self) -> Int {
   file = data_file(@language, "changes", []).name
-  json.encode(ChangesLink { until: @guide.edition, file, bytes: @guide.index.bytes }).size + 1
+  json.encode(ChangesLink { until: @guide.edition, file, bytes: @guide.own.index.bytes }).size + 1
 }
 
 pub type FileKind = guide | data | foreign

@@ -29,14 +29,14 @@ test "a span is dropped if its phones would download more than the index" {
   events = model.events_of([:withdraw(:maps), :list(:notes, :odd)])
 
   // The last event's line is the whole index, and the removal before it would add to that.
-  guide = bundle_of(events, [3, 2]).guide
-  expect guide.changes_since == 3
-  expect guide.changes.map(link => (link.until, link.bytes)) == [(4, guide.index.bytes)]
+  own = bundle_of(events, [3, 2]).guide.own
+  expect own.changes_since == 3
+  expect own.changes.map(link => (link.until, link.bytes)) == [(4, own.index.bytes)]
 }
 
 test "when all is withdrawn, phones get the empty index" {
-  guide = bundle_of(model.events_of([:withdraw(:maps), :withdraw(:notes)]), [3]).guide
-  expect guide.index.bytes == 0 and guide.changes_since == 4 and guide.changes.is_empty()
+  own = bundle_of(model.events_of([:withdraw(:maps), :withdraw(:notes)]), [3]).guide.own
+  expect own.index.bytes == 0 and own.changes_since == 4 and own.changes.is_empty()
 }
 
 test "a span is kept just if it fits the room, to the byte" {

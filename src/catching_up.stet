@@ -16,7 +16,7 @@ spec fn applied(lines: [Change], id: Str, held: Entry?) -> Entry? {
 
 spec fn is_downloaded(made: Bundle, edition: Int, line: Change) -> Bool {
   any at in 0..made.change_files.size {
-    made.guide.changes[at].until > edition and made.change_files[at].changes.has(line)
+    made.guide.own.changes[at].until > edition and made.change_files[at].changes.has(line)
   }
 }
 
@@ -24,7 +24,7 @@ spec fn is_downloaded(made: Bundle, edition: Int, line: Change) -> Bool {
 // lines in, each id ends up as it is in the current edition.
 spec fn changes_catch_up(made: Bundle, events: [Event]) -> Bool {
   every edition: Edition, lines: List<Change>, id: Text {
-    if made.guide.changes_since <= edition <= events.size
+    if made.guide.own.changes_since <= edition <= events.size
         and every line: Change { lines.has(line) == is_downloaded(made, edition, line) } {
       applied(lines, id, entry_of(events[..edition], made.language, id))
         == entry_of(events, made.language, id)
@@ -43,8 +43,8 @@ spec fn index_is_current(made: Bundle, events: [Event]) -> Bool {
 
 // A phone at the current edition is sent neither to the index nor to a change file.
 spec fn spares_current_phones(guide: Guide) -> Bool {
-  guide.changes_since <= guide.edition
-    and every link in guide.changes { link.until <= guide.edition }
+  guide.own.changes_since <= guide.edition
+    and every link in guide.own.changes { link.until <= guide.edition }
 }
 
 // True if every phone that follows the guide gets what the history says, and learns its edition.
@@ -68,8 +68,10 @@ proof fn one_id_catches_up(
 ) {
   require latest.summarizes(edits), every past in edits { past.edition <= current }
   require every file in made.change_files { bundle.is_from(latest, file) }
-  require bundle.covers(latest, made.guide.changes_since, made.guide.changes, made.change_files)
-  require edition >= made.guide.changes_since
+  require bundle.covers(
+    latest, made.guide.own.changes_since, made.guide.own.changes, made.change_files,
+  )
+  require edition >= made.guide.own.changes_since
   require every line: Change { lines.has(line) == is_downloaded(made, edition, line) }
   claim applied(lines, id, entry_at(edits, edition, id)) == entry_at(edits, current, id)
 
@@ -111,7 +113,7 @@ pub fn bundle_of(
   }
 
   prove every edition: Edition, lines: List<Change>, id: Text {
-    if made.guide.changes_since <= edition <= events.size
+    if made.guide.own.changes_since <= edition <= events.size
         and every line: Change { lines.has(line) == is_downloaded(made, edition, line) } {
       applied(lines, id, entry_of(events[..edition], language, id))
         == entry_of(events, language, id)

@@ -24,7 +24,7 @@ spec fn spells_index(text: Str, events: [Event], language: Str) -> Bool {
 spec fn is_edition_of(guide: Guide, events: [Event], language: Str) -> Bool {
   guide.edition <= events.size and any index: Text {
     spells_index(index, events[..guide.edition], language)
-      and guide.index.file.ends_with(".index.{codec.hex_of(sha256.sha256_of(index))}.jsonl")
+      and guide.own.index.file.ends_with(".index.{codec.hex_of(sha256.sha256_of(index))}.jsonl")
   }
 }
 
@@ -90,7 +90,7 @@ pub fn check(guides: [FoundGuide], events: [Event], built: Site) {
       past = Snapshot(events[..edition])
     }
 
-    if not found.guide.has_hash_of(past.index(language)) {
+    if not found.guide.own.has_hash_of(past.index(language)) {
       fail Conflict.mismatch(found.name, edition)
     }
   }

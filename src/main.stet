@@ -108,11 +108,11 @@ fn print_summary(built: Site, budget: Budget) {
   )
 
   for made in built.bundles {
-    guide = made.guide
+    own = made.guide.own
     Console.print(
-      "{made.language}: index of {guide.index.bytes.with_noun("byte", "bytes")}, "
-        + "{guide.changes.size.with_noun("change file", "change files")}, "
-        + "catches up from edition {guide.changes_since}"
+      "{made.language}: index of {own.index.bytes.with_noun("byte", "bytes")}, "
+        + "{own.changes.size.with_noun("change file", "change files")}, "
+        + "catches up from edition {own.changes_since}"
     )
   }
 }

@@ -212,7 +212,7 @@ fn replace_bundles(folder: io.Folder, published: Site) {
     for name in old_files {
       if replaced.contents.contains(name)
           and not standing.any(guide => guide.contents.contains(name))
-          and not published.bundles.any(kept => kept.guide.names(name)) {
+          and not published.bundles.any(kept => kept.guide.own.names(name)) {
         folder.remove(name)
       }
     }

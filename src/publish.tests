@@ -1,5 +1,4 @@
 import file_details
-import json
 import system { FakeDisk }
 import ./history
 import ./model { Step }
@@ -119,9 +118,9 @@ fn doubled_languages(builds: [Site]) -> Int {
 fn has_every_named_file() -> Bool {
   Fs.files.all((path, contents) => {
     if not path.ends_with(".guide.json") { return true }
-    guide = json.decode<bundle.Guide>(contents) catch _ { return false }
-    Fs.files.has("out/{guide.index.file}")
-      and guide.changes.all(link => Fs.files.has("out/{link.file}"))
+    guide = bundle.parse_guide(contents) else return false
+    Fs.files.has("out/{guide.own.index.file}")
+      and guide.own.changes.all(link => Fs.files.has("out/{link.file}"))
   })
 }
 

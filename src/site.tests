@@ -57,9 +57,9 @@ test "each budget near the smallest is met, down to the byte" {
 test "a tight budget serves the phones that are least behind" {
   events = stocked([:release(:maps, :v1, :odd), :next_day, :withdraw_release(:notes, :v1)])
   smallest = smallest_budget(events)
-  expect site_of(events, smallest).bundles[0].guide.changes_since == 10
-  expect site_of(events, smallest + 200).bundles[0].guide.changes_since == 9
-  expect site_of(events, plenty).bundles[0].guide.changes_since == 8
+  expect site_of(events, smallest).bundles[0].guide.own.changes_since == 10
+  expect site_of(events, smallest + 200).bundles[0].guide.own.changes_since == 9
+  expect site_of(events, plenty).bundles[0].guide.own.changes_since == 8
 }
 
 test "an empty history is refused, since it would wipe every phone's catalog" {
