@@ -17,9 +17,13 @@ pub data ChangesLink { until: Edition, file: Text, bytes: Size }
 // change file whose `until` is after its edition, and applies them in any order.
 pub data Part { index: IndexLink, changes_since: Edition, changes: List<ChangesLink> }
 
-pub data Guide { edition: Edition, date: time.Date, own: Part }
+// `own` links to the language's own files. If there's a `shared` part, they hold only the lines
+// that differ from it, and otherwise the whole index.
+pub data Guide { edition: Edition, date: time.Date, shared: Part?, own: Part }
 
-// A guide as it's written, with its part's fields beside the others.
+// These are the two forms that a guide is written in.
+data TwoPartGuide { edition: Edition, date: time.Date, shared: Part, own: Part }
+
 data WholeGuide {
   edition: Edition,
   date: time.Date,
@@ -29,7 +33,16 @@ data WholeGuide {
 }
 
 ChangesLink is Json
+TwoPartGuide is Json { is_saved = true }
 WholeGuide is Json { is_saved = true }
+
+fn TwoPartGuide.of(guide: Guide, shared: Part) -> TwoPartGuide {
+  TwoPartGuide { edition: guide.edition, date: guide.date, shared, own: guide.own }
+}
+
+fn TwoPartGuide.guide(self) -> Guide {
+  Guide { edition: @edition, date: @date, shared: @shared, own: @own }
+}
 
 fn WholeGuide.of(guide: Guide) -> WholeGuide {
   Part { index, changes_since, changes } = guide.own
@@ -38,7 +51,7 @@ fn WholeGuide.of(guide: Guide) -> WholeGuide {
 
 fn WholeGuide.guide(self) -> Guide {
   own = Part { index: @index, changes_since: @changes_since, changes: @changes }
-  Guide { edition: @edition, date: @date, own }
+  Guide { edition: @edition, date: @date, shared: none, own }
 }
 
 pub data Current { edition: Edition, date: time.Date }
@@ -100,10 +113,18 @@ pub spec fn covers(latest: Ledger, since: Int, links: [ChangesLink], files: [Fil
   }
 }
 
-fn guide_text(guide: Guide) -> Text { json.encode(WholeGuide.of(guide)) + "\n" }
+fn guide_text(guide: Guide) -> Text {
+  shared = guide.shared else return json.encode(WholeGuide.of(guide)) + "\n"
+  json.encode(TwoPartGuide.of(guide, shared)) + "\n"
+}
 
 // The smallest bundle, which sends every phone that's behind to the index.
-pub fn Bundle.index_only(language: Str, current: Current, latest: Ledger) -> Bundle {
+pub fn Bundle.index_only(
+  language: Str,
+  current: Current,
+  latest: Ledger,
+  shared: Part? = none,
+) -> Bundle {
   index = data_file(language, "index", latest.index())
   own = Part {
     index: IndexLink { file: index.name, bytes: index.contents.size },
@@ -111,7 +132,7 @@ pub fn Bundle.index_only(language: Str, current: Current, latest: Ledger) -> Bun
     changes: [],
   }
 
-  guide = Guide { edition: current.edition, date: current.date, own }
+  guide = Guide { edition: current.edition, date: current.date, shared, own }
   Bundle { language, guide, index, change_files: [] }
 }
 
@@ -123,8 +144,10 @@ pub fn Bundle.new(
   latest: Ledger,
   starts: [Edition],
   room: Size,
+  shared: Part? = none,
 ) -> Bundle {
   claim result.language == language and result.guide.edition == current.edition
+  claim result.guide.shared == shared
   claim result.index.changes == latest.index()
   claim result.guide.own.changes_since <= latest.last_changed()
   claim every link in result.guide.own.changes { link.until <= latest.last_changed() }
@@ -132,9 +155,9 @@ pub fn Bundle.new(
   claim covers(
     latest, result.guide.own.changes_since, result.guide.own.changes, result.change_files,
   )
-  claim result.bytes() <= Bundle.index_only(language, current, latest).bytes() + room
+  claim result.bytes() <= Bundle.index_only(language, current, latest, shared).bytes() + room
 
-  smallest = Bundle.index_only(language, current, latest)
+  smallest = Bundle.index_only(language, current, latest, shared)
   max_bytes = smallest.bytes() + room
   Bundle { index, guide: first_guide, .. } = take smallest
   var guide = first_guide, change_files = List<File>(), total_bytes = 0
@@ -164,12 +187,19 @@ pub fn Bundle.new(
 }
 
 pub spec fn spells_guide(text: [u8], guide: Guide) -> Bool {
-  text.last() == '\n' and json.spells(text[..text.size - 1], WholeGuide.of(guide))
+  text.last() == '\n' and match guide.shared {
+    some(shared) => json.spells(text[..text.size - 1], TwoPartGuide.of(guide, shared))
+    none => json.spells(text[..text.size - 1], WholeGuide.of(guide))
+  }
 }
 
 // True if the bytes are the guide's JSON, however it's laid out.
 pub spec fn holds(contents: [u8], guide: Guide) -> Bool {
-  is_utf8(json.unmarked(contents)) and json.means(json.unmarked(contents), WholeGuide.of(guide))
+  text = json.unmarked(contents)
+  is_utf8(text) and match guide.shared {
+    some(shared) => json.means(text, TwoPartGuide.of(guide, shared))
+    none => json.means(text, WholeGuide.of(guide))
+  }
 }
 
 pub spec fn holds_a_guide(contents: [u8]) -> Bool {
@@ -183,8 +213,9 @@ pub fn parse_guide(contents: [u8]) -> Guide? {
   claim (result is not none) == holds_a_guide(contents)
   claim if result is some(guide) { holds(contents, guide) }
 
-  whole = json.decode<WholeGuide>(contents) catch _ { return none }
-  whole.guide()
+  json.decode<WholeGuide>(contents).guide() catch _ {
+    json.decode<TwoPartGuide>(contents).guide() catch _ { return none }
+  }
 }
 
 pub fn Part.names(self, file: Str) -> Bool {

@@ -12,17 +12,64 @@ fn bundle_of(events: [Dated], starts: [Edition], room: Size = 1_000_000) -> Bund
   Bundle("de", current, ledger_of(events), starts, room)
 }
 
-test "whichever spans are chosen, every phone catches up" (steps: List<Step>, chosen: List<Bool>) {
-  events = model.events_of(steps)
+fn chosen_starts(latest: Ledger, chosen: [Bool]) -> List<Edition> {
   var starts = List<Edition>()
-  for edition in reverse 0..ledger_of(events).last_changed() {
+  for edition in reverse 0..latest.last_changed() {
     if chosen.get(edition) != false { starts.push(edition) }
   }
 
-  bundle = bundle_of(events, starts)
+  starts
+}
+
+test "whichever spans are chosen, every phone catches up" (steps: List<Step>, chosen: List<Bool>) {
+  events = model.events_of(steps)
+  bundle = bundle_of(events, chosen_starts(ledger_of(events), chosen))
   files = bundle.change_files + [bundle.index, bundle.guide_file()]
   phone.check_every_edition(Map.of(files, file => (file.name, file.contents)), "de", events)
   expect bundle.bytes() == files.sum(file => file.contents.size)
+}
+
+// Makes the German bundle, and one for French that shares it.
+fn two_parts(events: [Dated], shared_spans: [Bool], own_spans: [Bool]) -> (Bundle, Bundle) {
+  shared = bundle_of(events, chosen_starts(ledger_of(events), shared_spans))
+  latest = Ledger(catalog.edits(history.parse(model.history_text(events)), "fr", "de"))
+  current = Current { edition: events.size, date: shared.guide.date }
+  starts = chosen_starts(latest, own_spans)
+  (shared, Bundle("fr", current, latest, starts, 1_000_000, shared.guide.own))
+}
+
+test "whichever spans each part has, every phone catches up" (
+  steps: List<Step>,
+  shared_spans: List<Bool>,
+  own_spans: List<Bool>,
+) {
+  events = model.events_of(steps)
+  (shared, own) = two_parts(events, shared_spans, own_spans)
+  files = [shared, own].flat_map(made => made.change_files + [made.index, made.guide_file()])
+  phone.check_every_edition(Map.of(files, file => (file.name, file.contents)), "fr", events)
+  expect own.index.contents == model.own_text(events, "fr", "de")
+  for made in [shared, own] { expect parse_guide(made.guide_file().contents) == made.guide }
+}
+
+test "a two-part guide is compact, with the shared part first" {
+  (shared, own) = two_parts(model.events_of([:list(:maps, :brief)]), [false, false], [])
+  (index, changes) = (shared.index, shared.change_files[0])
+  pieces: List<Text> = [
+    `{"edition":3,"date":"2024-10-04","shared":{"index":{`,
+    "\"file\":\"{index.name}\",\"bytes\":{index.contents.size}",
+    `},"changes_since":2,"changes":[{"until":3,`,
+    "\"file\":\"{changes.name}\",\"bytes\":{changes.contents.size}",
+    `}]},"own":{"index":{"file":"fr.index.`,
+    "e3b0c44298fc1c149afbf4c8996fb92427ae41e4649b934ca495991b7852b855",
+    `.jsonl","bytes":0},"changes_since":0,"changes":[]}}`,
+  ]
+
+  expect own.guide_file().contents == pieces.join("") + "\n"
+}
+
+test "a guide that lacks one of its two parts isn't a guide" {
+  text = two_parts(model.events_of([]), [], []).1.guide_file().contents
+  expect parse_guide(text.replace(each(`"shared"`, `"own"`), `"other"`)) is none
 }
 
 test "a span is dropped if its phones would download more than the index" {

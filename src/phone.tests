@@ -6,8 +6,6 @@ import ./model { Dated }
 
 pub type Mirror = Map<Text, Text>
 
-data Update { index: Text, downloaded_bytes: Int }
-
 fn download(mirror: Mirror, link: json.Node) -> Text {
   name = link.at("file").text()
   contents = mirror.get(name) else panic("the guide names {name}, which is missing")
@@ -24,26 +22,44 @@ fn apply(edit lines: Map<Text, Text>, file: Str) {
   }
 }
 
-// This never falls back on the index, as a real phone does when the result has the wrong hash.
-fn follow(mirror: Mirror, guide: json.Node, edition: Int, held: Str) -> Update {
-  if edition < guide.at("changes_since").int() {
-    index = download(mirror, guide.at("index"))
-    return Update { index, downloaded_bytes: index.size }
-  }
-
-  var lines = Map<Text, Text>(), downloaded_bytes = 0
-  apply(edit lines, held)
-  for link in guide.at("changes").items() {
-    if link.at("until").int() <= edition { continue }
-    file = download(mirror, link)
-    downloaded_bytes += file.size
-    apply(edit lines, file)
-  }
-
-  Update { index: lines.keys().sorted().map(id => lines[id]).join(""), downloaded_bytes }
+// Returns the sorted lines that are left once each file's have been put in place of those before.
+fn merged(files: [Text]) -> Text {
+  var lines = Map<Text, Text>()
+  for file in files { apply(edit lines, file) }
+  lines.keys().sorted().map(id => lines[id]).join("")
 }
 
-// Checks that a phone at each edition ends up with the model's index, for no more than its size.
+// This never falls back on the index, as a real phone does when the result has the wrong hash.
+fn follow(mirror: Mirror, links: json.Node, edition: Int, held: Text) -> Text {
+  index = download(mirror, links.at("index"))
+  if edition < links.at("changes_since").int() { return index }
+
+  var files = List<Text>()
+  for link in links.at("changes").items() {
+    if link.at("until").int() > edition { files.push(download(mirror, link)) }
+  }
+
+  expect files.sum(file => file.size) <= index.size
+  updated = merged([held] + files)
+  expect updated == index
+  updated
+}
+
+fn follow_both(mirror: Mirror, guide: json.Node, language: Str, seen: [Dated]) -> Text {
+  base = guide.at("shared").at("index").at("file").text().cut('.').0
+  shared = model.index_text(seen, base)
+  own = model.own_text(seen, language, base)
+
+  // Should the language be whole again, the phone can carry on from its two parts.
+  expect merged([shared, own]) == model.index_text(seen, language)
+  merged([
+    follow(mirror, guide.at("shared"), seen.size, shared),
+    follow(mirror, guide.at("own"), seen.size, own),
+  ])
+}
+
+// Checks that a phone at each edition ends up with the model's index, and that no part costs it
+// more than that part's index.
 pub fn check_every_edition(mirror: Mirror, language: Str, events: [Dated]) {
   guide = json.parse(mirror["{language}.guide.json"])
   expect guide.at("edition").int() == events.size
@@ -51,9 +67,13 @@ pub fn check_every_edition(mirror: Mirror, language: Str, events: [Dated]) {
 
   current = model.index_text(events, language)
   for edition in 0..=events.size {
-    update = follow(mirror, guide.root(), edition, model.index_text(events[..edition], language))
-    expect update.index == current
-    expect update.downloaded_bytes <= current.size
+    index = if guide.at("shared").has_value() {
+      follow_both(mirror, guide.root(), language, events[..edition])
+    } else {
+      follow(mirror, guide.root(), edition, model.index_text(events[..edition], language))
+    }
+
+    expect index == current
   }
 }
 
