@@ -1,4 +1,4 @@
-// Works out which spans would save one language's phones the most, for each amount of storage.
+// Works out which spans would save one part's phones the most, for each amount of storage.
 import ./catalog { Edition }
 import ./history { Event }
 import ./ledger { Ledger }
@@ -56,21 +56,22 @@ pub fn Demand.new(latest: Ledger, all_cohorts: [Cohort]) -> Demand {
 }
 
 // A choice of spans, by their starts, newest first. `bytes` is the storage that they take, and
-// `saving` is how many bytes less the average phone downloads.
+// `saving` is how many bytes less the average phone downloads, added up over the languages.
 pub data Plan { starts: List<Edition> = [], bytes: Size = 0, saving: F64 = 0.0 }
 
 // True if the first plan takes no storage, so that any room will do.
 pub spec fn has_free_plan(plans: [Plan]) -> Bool { plans.size > 0 and plans[0].bytes == 0 }
 
-// `shares[n]` is the share of phones at the newest n starts, and each link makes the guide longer
-// by `link_bytes`.
-type Search { demand: read Demand, shares: List<F64>, link_bytes: Int }
+// `shares[n]` is the share of phones at the newest n starts, and each link makes the guides of
+// all the `languages` longer by `link_bytes`.
+type Search { demand: read Demand, shares: List<F64>, link_bytes: Int, languages: Size }
 
 // Returns what a plan for the newest `covered` starts would save with one more span, which extends
 // it to the newest `reach`. All the new span's phones download as much as its oldest need.
 fn Search.saving(self, plan: Plan, covered: Size, reach: Size) -> F64 {
   spared_bytes = @demand.index_bytes - @demand.starts[reach - 1].bytes_behind
-  plan.saving + (@shares[reach] - @shares[covered]) * F64(spared_bytes) - F64(@link_bytes)
+  phones = (@shares[reach] - @shares[covered]) * F64(@languages)
+  plan.saving + phones * F64(spared_bytes) - F64(@link_bytes * @languages)
 }
 
 // `shorter[n]` is the best plan with some number of spans that covers n starts. This fills in
@@ -92,7 +93,7 @@ fn Search.add_span(
 
   start = @demand.starts[reach - 1]
   starts = shorter[best].starts + [start.edition]
-  bytes = start.bytes_behind + starts.size * @link_bytes
+  bytes = start.bytes_behind + starts.size * @link_bytes * @languages
   longer[reach] = Plan { starts, bytes, saving: @saving(shorter[best], best, reach) }
 
   @add_span(shorter, edit longer, (reaches.0, reach - 1), (bases.0, best))
@@ -100,13 +101,13 @@ fn Search.add_span(
 }
 
 // Returns the plans that are worth considering. The first has no spans, and each of the others
-// takes more storage and saves more than the one before it.
-pub fn Demand.plans(self, max_spans: Size, link_bytes: Int) -> List<Plan> {
+// takes more storage and saves more than the one before it. `languages` is how many use the part.
+pub fn Demand.plans(self, max_spans: Size, link_bytes: Int, languages: Size = 1) -> List<Plan> {
   claim has_free_plan(result)
 
   var shares: List<F64> = [0.0]
   for at, start in @starts { shares.push(shares[at] + start.share) }
-  search = Search { demand: self, shares, link_bytes }
+  search = Search { demand: self, shares, link_bytes, languages }
 
   var found = List<Plan>(), shorter: List<Plan> = [Plan {}]
   for spans in 1..=min(max_spans, @starts.size) {

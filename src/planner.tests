@@ -32,15 +32,16 @@ test "the planner's sizes are those of the real files" (steps: List<Step>) {
 }
 
 // Works out a plan's cost and saving phone by phone.
-fn priced(demand: Demand, chosen: [Start], link_bytes: Int) -> Plan {
+fn priced(demand: Demand, chosen: [Start], link_bytes: Int, languages: Size) -> Plan {
   var saving = -F64(chosen.size * link_bytes)
   for phones in demand.starts {
     used = chosen.first_where(start => start.edition <= phones.edition) else continue
     saving += phones.share * F64(demand.index_bytes - used.bytes_behind)
   }
 
-  bytes = (chosen.last()?.bytes_behind else 0) + chosen.size * link_bytes
-  Plan { starts: chosen.map(start => start.edition), bytes, saving }
+  // The files are stored once, but each language has its own guide and its own phones.
+  bytes = (chosen.last()?.bytes_behind else 0) + chosen.size * link_bytes * languages
+  Plan { starts: chosen.map(start => start.edition), bytes, saving: saving * F64(languages) }
 }
 
 type SpanCount = Int where 0 <= it <= 5
@@ -51,6 +52,7 @@ test "no choice of spans beats the plans" (
   max_spans: SpanCount,
   link_bytes: u8,
 ) {
+  languages = each(1, 21)
   var starts = List<Start>(), bytes_behind = 1
   for age, (new_bytes, share) in days {
     bytes_behind += new_bytes
@@ -58,18 +60,22 @@ test "no choice of spans beats the plans" (
   }
 
   demand = Demand { index_bytes: bytes_behind + 10, starts }
-  plans = demand.plans(max_spans, link_bytes)
+  plans = demand.plans(max_spans, link_bytes, languages)
   expect plans[0].bytes == 0
   for plan in plans {
     expect plan.starts.size <= max_spans
-    expect plan
-      == priced(demand, starts.filter(start => plan.starts.has(start.edition)), link_bytes)
+    expect plan == priced(
+      demand,
+      starts.filter(start => plan.starts.has(start.edition)),
+      link_bytes,
+      languages,
+    )
   }
 
   for subset in 0..1 << starts.size {
     chosen = starts.filter(start => ((subset >> (100 - start.edition)) & 1) == 1)
     if chosen.size > max_spans { continue }
-    rival = priced(demand, chosen, link_bytes)
+    rival = priced(demand, chosen, link_bytes, languages)
     expect plans.any(plan => plan.bytes <= rival.bytes and plan.saving >= rival.saving)
   }
 }
