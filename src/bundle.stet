@@ -186,6 +186,11 @@ pub fn Bundle.new(
   Bundle { language, guide, index, change_files }
 }
 
+// Gives a two-part guide new links to the shared part.
+pub fn Bundle.relink(edit self, shared: Part) {
+  if @guide.shared is not none { @guide.shared = shared }
+}
+
 pub spec fn spells_guide(text: [u8], guide: Guide) -> Bool {
   text.last() == '\n' and match guide.shared {
     some(shared) => json.spells(text[..text.size - 1], TwoPartGuide.of(guide, shared))

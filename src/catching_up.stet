@@ -1,5 +1,5 @@
 // Makes a language's bundle from the history, and proves that its guide leads to the current index.
-import ./bundle { Bundle, Current, Guide }
+import ./bundle { Bundle, Current, Guide, Part }
 import ./catalog { Change, Edit, Edition, Entry, entry_at }
 import ./history { Event }
 import ./ledger { Ledger }
@@ -88,10 +88,19 @@ proof fn one_id_catches_up(
   prove every last in latest.latest { last.edition <= edition or lines.has(last.change) }
 }
 
+// The language whose files another one shares, and the links to them.
+pub data Shared { language: Text, links: Part }
+
+// Returns the ledger of a language's own part, or of its whole index if it shares nothing.
+pub fn ledger_of(events: [Event], language: Str, shared: Shared?) -> Ledger {
+  Ledger(catalog.edits(events, language, shared?.language))
+}
+
 // The claims hold for any choice of spans, so a poor plan can only cost bytes.
 pub fn bundle_of(
   events: [Event],
   language: Str,
+  shared: Shared?,
   current: Current,
   starts: [Edition],
   room: Size,
@@ -101,13 +110,14 @@ pub fn bundle_of(
   claim if succeeds { result.language == language and serves(result, events) }
   claim if succeeds {
     result.bytes()
-      <= Bundle.index_only(language, current, Ledger(catalog.edits(events, language))).bytes()
+      <= Bundle.index_only(language, current, ledger_of(events, language, shared), shared?.links)
+          .bytes()
         + room
   }
 
-  edits = catalog.edits(events, language)
+  edits = catalog.edits(events, language, shared?.language)
   latest = Ledger(edits)
-  made = Bundle(language, current, latest, starts, room)
+  made = Bundle(language, current, latest, starts, room, shared?.links)
   prove every id: Text {
     entry_at(edits, events.size, id) == entry_of(events, language, id)
   }

@@ -11,7 +11,7 @@ import ./site { Site }
 // A refused build leaves the published files alone, since only a site that's been built is
 // published. It's built from the history that was read, with the user's language and budget.
 claim before publish.publish(_, published) {
-  any site.build(events, language, budget_bytes) returned built {
+  any site.build(events, language, budget_bytes, _) returned built {
     identical(built, published)
       and (any history.parse(source) returned parsed {
         parsed == events and io.read returned source
@@ -30,7 +30,7 @@ spec fn is_forced() -> Bool {
 // catalog than the one in its guide.
 claim before publish.publish(_, published) {
   is_forced() or any publish.read_guides(_) returned guides {
-    any site.build(events, _, _) returned built {
+    any site.build(events, _, _, _) returned built {
       identical(built, published) and continuity.carries_on(guides, events, published)
     }
   }
@@ -136,6 +136,8 @@ fn main() -> u8 {
     return match failure {
       history.Mistake(mistake) => report(1, "line {mistake.line_number}: {mistake.reason}")
       site.Refusal(:empty_history) => report(1, "the history has no events")
+      site.Refusal(:unknown_language(tag)) =>
+        report(1, "{tag} isn't one of the catalog's languages")
       site.Refusal(:budget_too_small(needed)) =>
         report(1, "the budget is too small: the indexes and guides need {needed} bytes")
       publish.NameTaken(taken) =>

@@ -2,18 +2,24 @@
 import ./budget
 import ./bundle { Bundle, Current }
 import ./catalog
-import ./catching_up
+import ./catching_up { Shared }
 import ./history { Event }
-import ./ledger { Ledger }
 import ./meaning
 import ./planner { Demand, Plan }
 
 // This keeps a guide near a kilobyte, and a phone's catching up to a few requests.
 const max_change_files = 8
 
-pub type Refusal = empty_history | budget_too_small(needed_bytes: Int)
+// Whether the other languages share the listings' language's files, and which stay whole if so.
+pub type Sharing = off | on(whole: List<Text>)
 
-pub type Site { pub readonly current: Current, pub readonly bundles: List<Bundle> }
+pub type Refusal = empty_history | unknown_language(tag: Text) | budget_too_small(needed_bytes: Int)
+
+pub type Site {
+  pub readonly current: Current,
+  pub readonly listing_language: Text,
+  pub readonly bundles: List<Bundle>,
+}
   // No language's guide takes the place of another's.
   claim every later in 0..@bundles.size {
     every earlier in 0..later { @bundles[earlier].language != @bundles[later].language }
@@ -30,8 +36,40 @@ pub spec fn Site.serves(self, events: [Event], listing_language: Str) -> Bool {
 
 pub fn Site.bytes(self) -> Int { @bundles.sum(language => language.bytes()) }
 
+// Returns what each language shares, as it is before any span has been chosen.
+fn shared_parts(
+  events: [Event],
+  listing_language: Str,
+  languages: [Text],
+  current: Current,
+  sharing: Sharing,
+) -> List<Shared?> {
+  :on(whole) = sharing else return List<Shared?>.filled(languages.size, none)
+  latest = catching_up.ledger_of(events, listing_language, none)
+  links = Bundle.index_only(listing_language, current, latest).guide.own
+  languages.map(language => {
+    if language == listing_language or whole.has(language) { return none }
+    Shared { language: listing_language, links }
+  })
+}
+
+// Repeats the shared part's spans in each two-part guide. The shared part's plan set room aside for
+// those links.
+fn link_shared_spans(edit bundles: List<Bundle>, listing_language: Str, budget_bytes: Size) {
+  at = bundles.find_where(made => made.language == listing_language)
+    else panic("the listings' language is always built")
+  links = copy bundles[at].guide.own
+  for edit made in bundles { made.relink(links) }
+  if bundles.sum(made => made.bytes()) > budget_bytes { panic("the plan counts every link") }
+}
+
 // Each language is replayed once to plan and again to build, so that only one ledger is in memory.
-pub fn build(events: [Event], listing_language: Str, budget_bytes: Size) -> Site {
+pub fn build(
+  events: [Event],
+  listing_language: Str,
+  budget_bytes: Size,
+  sharing: Sharing = :off,
+) -> Site {
   claim if succeeds { result.bytes() <= budget_bytes }
   claim if succeeds { result.serves(events, listing_language) }
 
@@ -46,6 +84,8 @@ pub fn build(events: [Event], listing_language: Str, budget_bytes: Size) -> Site
   languages = catalog.languages(events, listing_language)
   prove languages.has(listing_language)
   cohorts = planner.cohorts(events)
+  shared = shared_parts(events, listing_language, languages, current, sharing)
+  two_part_count = shared.count(found => found is not none)
 
   var smallest = List<Int>(), offers = List<List<Plan>>()
   for at, language in languages {
@@ -56,14 +96,20 @@ pub fn build(events: [Event], listing_language: Str, budget_bytes: Size) -> Site
         == Bundle.index_only(
           languages[done],
           current,
-          Ledger(catalog.edits(events, languages[done])),
+          catching_up.ledger_of(events, languages[done], shared[done]),
+          shared[done]?.links,
         ).bytes()
     }
 
-    latest = Ledger(catalog.edits(events, language))
-    index_only = Bundle.index_only(language, current, latest)
+    latest = catching_up.ledger_of(events, language, shared[at])
+    index_only = Bundle.index_only(language, current, latest, shared[at]?.links)
     smallest.push(index_only.bytes())
-    offers.push(Demand(latest, cohorts).plans(max_change_files, index_only.max_link_bytes()))
+    users = if language == listing_language { 1 + two_part_count } else { 1 }
+    offers.push(Demand(latest, cohorts).plans(max_change_files, index_only.max_link_bytes(), users))
+  }
+
+  if sharing is :on(whole) and whole.first_where(tag => not languages.has(tag)) is some(tag) {
+    fail Refusal.unknown_language(tag)
   }
 
   needed_bytes = smallest.sum()
@@ -80,9 +126,20 @@ pub fn build(events: [Event], listing_language: Str, budget_bytes: Size) -> Site
       <= smallest[..at].sum() + plans[..at].sum(plan => plan.bytes)
 
     bundles.push(
-      catching_up.bundle_of(events, language, current, plans[at].starts, plans[at].bytes)
+      catching_up.bundle_of(
+        events,
+        language,
+        shared[at],
+        current,
+        plans[at].starts,
+        plans[at].bytes,
+      )
     )
   }
 
-  Site { current, bundles }
+  if two_part_count > 0 {
+    link_shared_spans(edit bundles, listing_language, budget_bytes)
+  }
+
+  Site { current, listing_language, bundles }
 }

@@ -14,8 +14,13 @@ fn stocked(steps: [Step]) -> List<Dated> {
   model.events_of(first + [:next_day] + steps)
 }
 
-fn site_of(events: [Dated], budget_bytes: Size) -> Site {
-  build(history.parse(model.history_text(events)), "en", budget_bytes)
+fn site_of(
+  events: [Dated],
+  budget_bytes: Size,
+  sharing: Sharing = :off,
+  language: Str = "en",
+) -> Site {
+  build(history.parse(model.history_text(events)), language, budget_bytes, sharing)
 }
 
 fn mirror_of(site: Site) -> Mirror {
@@ -23,8 +28,8 @@ fn mirror_of(site: Site) -> Mirror {
   Map.of(files, file => (file.name, file.contents))
 }
 
-fn smallest_budget(events: [Dated]) -> Int {
-  _ = site_of(events, 0) catch failure {
+fn smallest_budget(events: [Dated], sharing: Sharing = :off, language: Str = "en") -> Int {
+  _ = site_of(events, 0, sharing, language) catch failure {
     Refusal(:budget_too_small(needed_bytes)) = failure else panic("the history is valid")
     return needed_bytes
   }
@@ -73,4 +78,63 @@ test "dates far in the past and the future hold nothing back" {
   site = site_of(events, plenty)
   expect site.bundles[0].change_files.size > 0
   phone.check_every_edition(mirror_of(site), "en", events)
+}
+
+const translated: List<Step> = [:translate(:maps, :de, :full), :translate(:notes, :fr, :full)]
+
+test "with sharing and any budget, the files fit and every phone catches up" (
+  steps: List<Step>,
+  room: Room,
+  listing_tag: model.Tag?,
+  whole_tag: model.Tag?,
+) {
+  events = stocked(translated + steps)
+  language = listing_tag?.name else "en"
+  whole: List<Text> = if whole_tag is some(tag) { [tag.name] } else { [] }
+  budget_bytes = smallest_budget(events, :on(whole), language) + room
+  site = site_of(events, budget_bytes, :on(whole), language)
+  mirror = mirror_of(site)
+  expect mirror.values().sum(contents => contents.size) == site.bytes()
+  expect site.bytes() <= budget_bytes
+
+  shared = site.bundles.first_where(made => made.language == language)?.guide.own
+  for made in site.bundles {
+    is_whole = made.language == language or whole.has(made.language)
+    expect made.guide.shared == if is_whole { none } else { shared }
+    phone.check_every_edition(mirror, made.language, events)
+  }
+}
+
+test "with sharing, each budget near the smallest is met, down to the byte" {
+  events = stocked(translated + [:next_day, :withdraw_release(:maps, :v1)])
+  smallest = smallest_budget(events, :on([]))
+  expect site_of(events, smallest, :on([])).bytes() == smallest
+  expect site_of(events, smallest - 1, :on([])) fails Refusal.budget_too_small(smallest)
+  for room in 0..700 {
+    expect site_of(events, smallest + room, :on([])).bytes() <= smallest + room
+  }
+}
+
+test "with room to spare, sharing doesn't change a whole language's files" (steps: List<Step>) {
+  events = stocked(translated + steps)
+  unshared = mirror_of(site_of(events, plenty))
+  expect mirror_of(site_of(events, plenty, :on(["fr", "en", "de", "fr"]))) == unshared
+  for name, contents in mirror_of(site_of(events, plenty, :on(["de"]))) {
+    expect name.starts_with("fr.") or unshared.get(name) == contents
+  }
+}
+
+test "scarce room goes to a shared span, since it serves more phones" {
+  events = stocked(translated + [:next_day, :release(:maps, :v1, :odd)])
+  smallest = smallest_budget(events, :on(["de"]))
+
+  // German's span costs less than the shared one, but more for each language that it serves.
+  site = site_of(events, smallest + 500, :on(["de"]))
+  expect site.bundles.map(made => made.change_files.size) == [0, 1, 0]
+}
+
+test "the first whole language that the catalog lacks is refused, before the budget" {
+  expect site_of(stocked(translated), 0, :on(["de", "xx", "es"])) fails Refusal.unknown_language(
+    "xx"
+  )
 }
