@@ -160,13 +160,17 @@ fn copies_in_order(guides: [FoundGuide]) -> List<Text> {
   names
 }
 
-// Returns the bundles' positions, with those first that replace a copy of a guide.
+// Returns the bundles' positions. The shared files come before any guide that names them, and then
+// those bundles that replace a copy of a guide.
 fn saving_order(published: Site, guides: [FoundGuide]) -> List<Int> {
   claim every at in 0..published.bundles.size { result.has(at) }
 
   copies = copies_in_order(guides)
+  is_shared = published.bundles.any(made => made.guide.shared is not none)
   List.filled_by(published.bundles.size, at => at).sorted_by(at => {
-    copies.find("{published.bundles[at].language}.guide.json") else copies.size
+    language = published.bundles[at].language
+    if is_shared and language == published.listing_language { return -1 }
+    copies.find("{language}.guide.json") else copies.size
   })
 }
 
@@ -174,8 +178,9 @@ spec fn was_replaced(name: Str) -> Bool {
   any save_bundle(_, made) returned _ { name == "{made.language}.guide.json" }
 }
 
-// Saves each language, and removes its old files before the next. The folder is only listed at the
-// start, since a mirror may have many other files.
+// Saves each language, and removes its old files before the next. Old shared files go with the last
+// guide that names them. The folder is only listed at the start, since a mirror may have many other
+// files.
 fn replace_bundles(folder: io.Folder, published: Site) {
   // An old file is removed only once each guide that names it has been replaced on the disk.
   claim before io.Folder.remove(_, _, _) { has_read_every_guide() }

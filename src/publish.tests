@@ -3,14 +3,20 @@ import system { FakeDisk }
 import ./history
 import ./model { Step }
 import ./phone { Mirror }
+import ./site { Sharing }
 
 with Fs, Disk, FileInfo, FileControl = FakeDisk.new()
 
 const earlier: List<Step> = [:release(:notes, :v1, :plain), :next_day, :list(:maps, :odd)]
 const later: List<Step> = earlier + [:next_day, :withdraw(:maps)]
 
-fn site_of(steps: [Step], language: Str) -> Site {
-  site.build(history.parse(model.history_text(model.events_of(steps))), language, 1_000_000)
+fn site_of(steps: [Step], language: Str, sharing: Sharing = :off) -> Site {
+  site.build(
+    history.parse(model.history_text(model.events_of(steps))),
+    language,
+    1_000_000,
+    sharing,
+  )
 }
 
 fn mirror() -> Mirror {
@@ -27,6 +33,7 @@ fn save_without_last_sync(folder: io.Folder, made: Bundle) {
 }
 
 const most_changes = 30
+const most_changes_for_three = 70
 
 // Publishes, and cuts the power at each change to the disk in turn. Whichever guides are there
 // afterward have to work.
@@ -89,9 +96,9 @@ test "a guide that can't be read stops the build, and keeps its files" {
 // The first two are always translated, and the others are only there as the listings' language.
 type Tag = de | fr | ar | en
 
-fn translated_site(steps: [Step], language: Tag) -> Site {
+fn translated_site(steps: [Step], language: Tag, sharing: Sharing = :off) -> Site {
   first: List<Step> = [:translate(:maps, :de, :plain), :translate(:notes, :fr, :plain)]
-  site_of(first + earlier + [:next_day] + steps, language.name)
+  site_of(first + earlier + [:next_day] + steps, language.name, sharing)
 }
 
 fn files_of(made: Bundle) -> List<Text> {
@@ -105,10 +112,18 @@ fn data_files(language: Str) -> List<Text> {
   })
 }
 
-// Counts the languages whose indexes and change files aren't all from the same build.
+// Returns the bundle that a two-part guide shares, if there is one.
+fn shared_bundle(built: Site) -> read Bundle? {
+  if built.bundles.all(made => made.guide.shared is none) { return none }
+  built.bundles.first_where(made => made.language == built.listing_language)
+}
+
+// Counts the languages whose indexes and change files, but for shared ones, aren't all from the
+// same build.
 fn doubled_languages(builds: [Site]) -> Int {
+  shared = builds.filter_map(built => files_of(try shared_bundle(built))).join([])
   Tag.all.count(tag => {
-    names = data_files(tag.name)
+    names = data_files(tag.name).filter(name => not shared.has(name))
     names.size > 0 and not builds.any(built => {
       built.bundles.any(made => names.all(name => files_of(made).has(name)))
     })
@@ -119,8 +134,10 @@ fn has_every_named_file() -> Bool {
   Fs.files.all((path, contents) => {
     if not path.ends_with(".guide.json") { return true }
     guide = bundle.parse_guide(contents) else return false
-    Fs.files.has("out/{guide.own.index.file}")
-      and guide.own.changes.all(link => Fs.files.has("out/{link.file}"))
+    [guide.own, guide.shared else guide.own].all(links => {
+      Fs.files.has("out/{links.index.file}")
+        and links.changes.all(link => Fs.files.has("out/{link.file}"))
+    })
   })
 }
 
@@ -149,7 +166,9 @@ fn check_rebuilds(builds: [Site], copies: [(Tag, Tag)], changes: Int) {
     },
   )
 
-  expect doubled_languages(builds[2..]) == 0
+  files = builds[2].bundles.flat_map(made => made.change_files + [made.index, made.guide_file()])
+  expect mirror().filter((name, _) => not name.starts_with("."))
+    == Map.of(files, file => (file.name, file.contents))
 }
 
 data Rebuild { steps: List<Step>, language: Tag }
@@ -163,6 +182,42 @@ test "at most one language ever has old and new files, and no guide's file is mi
   check_rebuilds(builds, copies, changes)
 }
 
+// Which languages are in two parts.
+table Form | sharing: Sharing {
+  whole    | :off
+  shared   | :on([])
+  but_de   | :on(["de"])
+}
+
+fn site_in(form: Form, rebuild: Rebuild) -> Site {
+  translated_site(rebuild.steps, rebuild.language, form.sharing)
+}
+
+test "that holds, shared files aside, as languages change form" (
+  rebuilds: [(Form, Rebuild); 3],
+  copies: List<(Tag, Tag)>,
+  changes: u8,
+) {
+  check_rebuilds(rebuilds.map(((form, rebuild)) => site_in(form, rebuild)), copies, changes)
+}
+
+test "any change of form or of the shared language can be cut short at any point" {
+  steps: List<Step> = [:translate(:maps, :de, :odd), :release(:maps, :v2, :plain)]
+  first = translated_site([], :en, each(Form.all).sharing)
+  second = translated_site(steps, each(Tag.en, :fr), each(Form.all).sharing)
+  folder = io.Folder.open_or_create("out")
+  publish(folder, first)
+  always(
+    () => doubled_languages([first, second]) <= 1 and has_every_named_file(),
+    () => {
+      changes = each(0..=most_changes_for_three)
+      Disk.power_loss_after = changes
+      publish(folder, second) catch _ { expect changes < most_changes_for_three }
+      Disk.restart(changes)
+    },
+  )
+}
+
 test "guides that were copied over each other don't double a second language" {
   copies = each<List<(Tag, Tag)>>(
     [(:ar, :fr)],
@@ -173,7 +228,8 @@ test "guides that were copied over each other don't double a second language" {
   )
 
   steps: List<Step> = [:release(:maps, :v2, :plain), :release(:maps, :v3, :plain)]
-  builds = List.filled_by(3, count => translated_site(steps[..count], :ar))
+  form = each(Form.whole, :shared)
+  builds = List.filled_by(3, count => translated_site(steps[..count], :ar, form.sharing))
   check_rebuilds(builds, copies, each(0..90))
 }
 
@@ -192,6 +248,23 @@ test "a build needs room for its files, its largest language again, and what the
   largest = after.bundles.map(made => made.bytes()).max() else panic("there's a language")
   shrinkage = after.bundles.sum(made => max(bytes_of(before, made.language) - made.bytes(), 0))
   room = max(before.bytes(), after.bytes() + largest + shrinkage)
+
+  folder = io.Folder.open_or_create("out")
+  publish(folder, before)
+  always(() => folder_bytes() <= room, () => publish(folder, after))
+}
+
+test "old shared files need room too, beside the largest of the other languages" (
+  first: (Form, Rebuild),
+  second: (Form, Rebuild),
+) {
+  before = site_in(first.0, first.1)
+  after = site_in(second.0, second.1)
+  old_shared = shared_bundle(before)
+  others = after.bundles.filter(made => made.language != old_shared?.language)
+  largest = others.map(made => made.bytes()).max() else panic("there are two languages")
+  shrinkage = others.sum(made => max(bytes_of(before, made.language) - made.bytes(), 0))
+  room = max(before.bytes(), after.bytes() + (old_shared?.bytes() else 0) + largest + shrinkage)
 
   folder = io.Folder.open_or_create("out")
   publish(folder, before)
