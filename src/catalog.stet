@@ -229,7 +229,7 @@ pub fn Replay.new(events: [Event], language: Str) -> Replay {
 
 // Returns a language's entry for an id if it differs from the base language's. Only a translated
 // listing can.
-fn Catalog.own_entry(self, id: Str, language: Str, base: Str) -> Entry? {
+pub fn Catalog.own_entry(self, id: Str, language: Str, base: Str) -> Entry? {
   app = try @apps.get(id)
   if not app.translations.has(language) and not app.translations.has(base) { return none }
   listing = app.listing_in(language)

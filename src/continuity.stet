@@ -59,6 +59,18 @@ fn Snapshot.index(edit self, language: Str) -> Text {
   ledger.text_of(@lines)
 }
 
+fn Snapshot.own_index(edit self, language: Str, base: Str) -> Text {
+  @catalog.translate(edit @lines, language, @events)
+  ledger.text_of(@lines.filter(line => @catalog.own_entry(line.id, language, base) is not none))
+}
+
+// A guide is judged in the form that it has, whichever the new one will have.
+fn Snapshot.matches(edit self, guide: Guide, language: Str, listing_language: Str) -> Bool {
+  shared = guide.shared else return guide.own.has_hash_of(@index(language))
+  shared.has_hash_of(@index(listing_language))
+    and guide.own.has_hash_of(@own_index(language, listing_language))
+}
+
 // Returns the language whose new guide would take this name.
 fn language_at(built: Site, name: Str) -> Str? {
   made = try built.bundles.first_where(made => name == "{made.language}.guide.json")
@@ -90,7 +102,7 @@ pub fn check(guides: [FoundGuide], events: [Event], built: Site) {
       past = Snapshot(events[..edition])
     }
 
-    if not found.guide.own.has_hash_of(past.index(language)) {
+    if not past.matches(found.guide, language, built.listing_language) {
       fail Conflict.mismatch(found.name, edition)
     }
   }

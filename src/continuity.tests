@@ -1,0 +1,37 @@
+import ./history
+import ./model { Step }
+import ./site { Sharing }
+
+const steps: List<Step> = [:translate(:maps, :de, :plain), :translate(:maps, :fr, :plain)]
+
+fn events_of(all: [Step]) -> List<Event> { history.parse(model.history_text(model.events_of(all))) }
+
+// Checks a build against just the German guide that these steps gave, with English as the shared
+// part.
+fn check_against(published: [Step], next: [Step], language: Str, sharing: Sharing) {
+  made = site.build(events_of(published), "en", 1_000_000, :on([])).bundles[0]
+  found = FoundGuide { name: "de.guide.json", contents: [], guide: made.guide }
+  check([found], events_of(next), site.build(events_of(next), language, 1_000_000, sharing))
+}
+
+test "a build of either form carries on from a two-part guide" {
+  check_against(steps, steps + [:withdraw(:maps)], "en", each<Sharing>(:off, :on([]), :on(["de"])))
+}
+
+test "a two-part guide doesn't match if either of its indexes differs" {
+  other = each<Step>(:translate(:maps, :de, :odd), :list(:notes, :odd))
+  expect check_against(
+    steps + [:list(:maps, :plain)],
+    steps + [other],
+    "en",
+    :on([]),
+  ) fails Conflict.mismatch("de.guide.json", 5)
+}
+
+test "the shared part is judged as this build's listings' language, by its hash alone" {
+  expect check_against(steps, steps, each("de", "fr"), :on([])) fails Conflict.mismatch(
+    "de.guide.json",
+    4,
+  )
+  check_against(steps, steps, "es", :on([]))
+}
