@@ -6,18 +6,20 @@ import system
 import ./continuity
 import ./history
 import ./publish
-import ./site { Site }
+import ./site { Sharing, Site }
 
 // A refused build leaves the published files alone, since only a site that's been built is
-// published. It's built from the history that was read, with the user's language and budget.
+// published. It's built from the history that was read, with the user's options.
 claim before publish.publish(_, published) {
-  any site.build(events, language, budget_bytes, _) returned built {
+  any site.build(events, language, budget_bytes, sharing) returned built {
     identical(built, published)
       and (any history.parse(source) returned parsed {
         parsed == events and io.read returned source
       })
       and any cli.read<Options>(_, _, _, _, _) returned options {
-        language == options.language and budget_bytes == options.budget.bytes
+        language == options.language
+          and budget_bytes == options.budget.bytes
+          and sharing == options.sharing()
       }
   }
 }
@@ -72,6 +74,21 @@ Budget is FromText {
   }
 }
 
+data Tags { tags: List<Text> }
+
+Tags is Shown {
+  fn text(self) -> Text { @tags.join(",") }
+}
+
+Tags is FromText {
+  misfit = "must be short lower-case tags with commas between them, such as de,pt-br"
+
+  fn read(text: Str) -> Tags? {
+    tags = text.split(',').map(tag => "{tag}")
+    if tags.all(tag => history.is_language(tag)) { Tags { tags } } else { none }
+  }
+}
+
 // Builds a static app catalog from its history, with change files that let phones catch up.
 data Options {
   history: cli.File,                  // the events, as JSON lines, oldest first
@@ -79,10 +96,20 @@ data Options {
   budget: Budget,                     // the most that the published files may take, such as 20MB
   language: history.Language = "en",  // the language that the listings are written in
   force: Bool,                        // publish even if that undoes what's in the folder
-}
+  shared: Bool,                       // store the lines that the languages share only once
+  whole: List<Tags>,                  // with --shared, the languages that keep a whole index
+} where shared or whole.is_empty(), "--whole needs --shared"
 
 Options is cli.Cli {
-  history as "HISTORY", folder as "FOLDER", budget as "--budget SIZE", language as "--language TAG"
+  history as "HISTORY",
+  folder as "FOLDER",
+  budget as "--budget SIZE",
+  language as "--language TAG",
+  whole as "--whole TAG,TAG"
+}
+
+fn Options.sharing(self) -> Sharing {
+  if @shared { :on(@whole.flat_map(given => given.tags)) } else { :off }
 }
 
 fn build_and_publish(options: Options) -> Site {
@@ -92,7 +119,7 @@ fn build_and_publish(options: Options) -> Site {
   folder = io.Folder.open_or_create(options.folder.path())
   _lock = folder.lock()
   events = history.parse(io.read(options.history.path()))
-  built = site.build(events, options.language, options.budget.bytes)
+  built = site.build(events, options.language, options.budget.bytes, options.sharing())
   publish.check_guide_names(folder, built)
   if not options.force { continuity.check(publish.read_guides(folder), events, built) }
 
@@ -109,8 +136,9 @@ fn print_summary(built: Site, budget: Budget) {
 
   for made in built.bundles {
     own = made.guide.own
+    kind = if made.guide.shared is none { "index" } else { "own index" }
     Console.print(
-      "{made.language}: index of {own.index.bytes.with_noun("byte", "bytes")}, "
+      "{made.language}: {kind} of {own.index.bytes.with_noun("byte", "bytes")}, "
         + "{own.changes.size.with_noun("change file", "change files")}, "
         + "catches up from edition {own.changes_since}"
     )
