@@ -379,13 +379,33 @@ test "a copy of a guide is only removed by force, and guides go by their whole n
 }
 
 // A guide that was built for `language` from some of the steps, and perhaps one more. It's under
-// its own name, unless it's a copy.
-data Published { language: Tag, steps_dropped: u8, other_step: Step?, copied_to: Tag? }
+// its own name, unless it's a copy. If it `shares` another language's files, it has two parts.
+data Published {
+  language: Tag,
+  steps_dropped: u8,
+  other_step: Step?,
+  copied_to: Tag?,
+  shares: Tag?,
+}
 
 type SomePublished = List<Published> where it.size <= 3
 
 // What a guide has told the phones of its language.
-data Promise { edition: Int, index: Text }
+data Promise { edition: Int, shared: Text?, index: Text }
+
+fn promise_of(events: [Dated], language: Str, base: Str?) -> Promise {
+  other = base else return Promise {
+    edition: events.size,
+    shared: none,
+    index: model.index_text(events, language),
+  }
+
+  Promise {
+    edition: events.size,
+    shared: model.index_text(events, other),
+    index: model.own_text(events, language, other),
+  }
+}
 
 // Puts the guide and its files in the folder, and returns its name's language and its promise.
 fn put_guide(steps: [Step], published: Published) -> (Text, Promise) {
@@ -393,26 +413,32 @@ fn put_guide(steps: [Step], published: Published) -> (Text, Promise) {
   if published.other_step is some(step) { own_steps.push(step) }
   events = model.events_of(own_steps)
   language = published.language.name
-  write_file("other", model.history_text(events))
-  for name, _ in folder("source") { remove_file("source/{name}") }
-  build("other source --language {language}")
-
-  name = (published.copied_to else published.language).name
-  for file, contents in folder("source") {
-    if file == "{language}.guide.json" {
-      write_file("out/{name}.guide.json", contents)
-    } else if file.starts_with("{language}.") {
-      write_file("out/{file}", contents)
-    }
+  is_translated = events.any(event => event.step is :translate(_, to, _) and to.name == language)
+  base = if is_translated and published.shares != published.language {
+    published.shares?.name
+  } else {
+    none
   }
 
-  (name, Promise { edition: events.size, index: model.index_text(events, language) })
+  write_file("other", model.history_text(events))
+  for name, _ in folder("source") { remove_file("source/{name}") }
+  build("other source --language {base else language} {if base is none { "" } else { "--shared" }}")
+
+  name = (published.copied_to else published.language).name
+  guide = folder("source")["{language}.guide.json"]
+  write_file("out/{name}.guide.json", guide)
+  for file, contents in folder("source") {
+    if guide.contains(file) { write_file("out/{file}", contents) }
+  }
+
+  (name, promise_of(events, language, base))
 }
 
 // A slow model of the refusals, for a build that publishes these languages.
 fn broken_promise(
   promises: Map<Text, Promise>,
   events: [Dated],
+  listing_language: Str,
   is_built: fn(Str) -> Bool,
 ) -> Text? {
   languages = promises.keys().sorted_by(language => "{language}.guide.json")
@@ -424,8 +450,9 @@ fn broken_promise(
   }
 
   for language in languages {
-    Promise { edition, index } = promises[language]
-    if is_built(language) and model.index_text(events[..edition], language) != index {
+    Promise { edition, shared, .. } = promises[language]
+    base = if shared is none { none } else { listing_language }
+    if is_built(language) and promise_of(events[..edition], language, base) != promises[language] {
       return "the history doesn't match edition {edition} in {language}.guide.json"
     }
   }
@@ -437,10 +464,12 @@ test "a build goes ahead just if it carries on from every guide in the folder" (
   steps: List<Step>,
   listing_language: Tag,
   guides: SomePublished,
+  is_shared: Bool,
 ) with scenarios {
   with_tool(() => {
     events = model.events_of(steps)
-    options = "--language {listing_language.name} --budget 1MB"
+    options =
+      "--language {listing_language.name} --budget 1MB {if is_shared { "--shared" } else { "" }}"
     write_file("history", model.history_text(events))
     fresh = run_command("history fresh {options}")
     promises = Map.of(guides, published => put_guide(steps, published))
@@ -450,6 +479,7 @@ test "a build goes ahead just if it carries on from every guide in the folder" (
     match broken_promise(
       promises,
       events,
+      listing_language.name,
       language => folder("fresh").has("{language}.guide.json"),
     ) {
       some(message) => expect result == conflict(message) and folder("out") == before
@@ -485,6 +515,26 @@ test "a build that was cut short can be run again without force" with scenarios 
   })
 }
 
+test "every guide works if a build is cut short as it changes their form" with scenarios {
+  (first, second) = each(
+    ("", "--shared"),
+    ("--shared", ""),
+    ("--shared", "--shared"),
+    ("--shared --language fr", "--shared --force"),
+  )
+
+  with_tool(() => {
+    build("earlier out {first}")
+    simulate(() => { _ = run_command("later out --budget 1MB {second}") })
+    expect folder("out").has("de.guide.json")
+    phone.check_every_guide(folder("out"), model.events_of(later))
+
+    build("later out {second}")
+    build("later fresh {second}")
+    expect folder("out") == folder("fresh")
+  })
+}
+
 test "a build first clears what a failed one left, so that can't fill the disk" with scenarios {
   with_tool(() => {
     build("earlier out")
@@ -514,7 +564,7 @@ test "a rebuild of 21 languages needs room for just one more" with scenarios {
 }
 
 test "two builds at once act as if one ran after the other" (swapped: Bool) with scenarios {
-  options = each("--language fr --force", "--language fr", "")
+  options = each("--language fr --force", "--language fr", "", "--shared")
   commands: List<Text> = ["earlier out --budget 1MB", "later out --budget 1MB {options}"]
   (first, second) = if swapped { (commands[1], commands[0]) } else { (commands[0], commands[1]) }
   with_tool(() => check_concurrent(first, second))
