@@ -83,10 +83,10 @@ def index_lines(apps, language):
 
 
 def write_history():
-    """Returns some phones, each as its edition, its language and the lines that it holds."""
+    """Returns the lines that some phones hold, by their editions and languages."""
     last = DAYS * EVENTS_PER_DAY
     editions = {last - days * EVENTS_PER_DAY for days in [0, 1, 7, 30, 365, 3000]} | {last - 1}
-    apps, names, phones = {}, [], []
+    apps, names, phones = {}, [], {}
     with open("history.jsonl", "w") as history:
         for number in range(last):
             date = datetime.date(2017, 1, 1) + datetime.timedelta(number // EVENTS_PER_DAY)
@@ -94,62 +94,97 @@ def write_history():
             print(json.dumps(event), file=history)
             apply_event(apps, names, event)
             if number + 1 in editions:
-                phones += [(number + 1, tag, index_lines(apps, tag)) for tag in CHECKED_LANGUAGES]
+                phones |= {(number + 1, tag): index_lines(apps, tag) for tag in CHECKED_LANGUAGES}
     return phones
 
 
-def build(budget, history="history.jsonl"):
-    command = [os.environ["PROGRAM"], history, MIRROR, "--budget", str(budget)]
+def build(budget, history="history.jsonl", options=()):
+    command = [os.environ["PROGRAM"], history, MIRROR, "--budget", str(budget), *options]
     return subprocess.run(command, capture_output=True, text=True)
 
 
-def catch_up(edition, language, held):
-    """Checks that the phone gets the current index, and returns its download as a share of that."""
-    guide = json.loads((MIRROR / f"{language}.guide.json").read_bytes())
-    if edition < guide["changes_since"]:
-        return 1.0
-    lines, downloaded = dict(held), 0
-    for link in guide["changes"]:
-        if link["until"] > edition:
-            for line in (MIRROR / link["file"]).read_bytes().splitlines(keepends=True):
-                downloaded += len(line)
-                change = json.loads(line)
-                lines.pop(change["id"], None)
-                if "entry" in change:
-                    lines[change["id"]] = line
+def smallest_budget(options=()):
+    return int(re.search(r"need (\d+) bytes", build(0, options=options).stderr)[1])
+
+
+def read_guide(language):
+    return json.loads((MIRROR / f"{language}.guide.json").read_bytes())
+
+
+def apply_file(lines, link):
+    for line in (MIRROR / link["file"]).read_bytes().splitlines(keepends=True):
+        change = json.loads(line)
+        lines.pop(change["id"], None)
+        if "entry" in change:
+            lines[change["id"]] = line
+
+
+def follow(part, edition, language, held):
+    """Checks that the phone gets the part's index, and returns its lines and the bytes it took."""
+    if edition < part["changes_since"]:
+        lines, links = {}, [part["index"]]
+    else:
+        lines, links = dict(held), [link for link in part["changes"] if link["until"] > edition]
+    for link in links:
+        apply_file(lines, link)
     index = b"".join(lines[id] for id in sorted(lines, key=str.encode))
-    assert guide["index"]["file"] == f"{language}.index.{hashlib.sha256(index).hexdigest()}.jsonl"
+    assert part["index"]["file"] == f"{language}.index.{hashlib.sha256(index).hexdigest()}.jsonl"
+    downloaded = sum((MIRROR / link["file"]).stat().st_size for link in links)
     assert downloaded <= len(index)
-    return downloaded / len(index)
+    return lines, downloaded
+
+
+def catch_up(phones, edition, language):
+    """Checks that the phone gets the current index, and returns its download as a share of that."""
+    guide, held = read_guide(language), phones[edition, language]
+    if "shared" in guide:
+        shared = phones[edition, "en"]
+        own = {id: line for id, line in held.items() if line != shared[id]}
+        shared, shared_bytes = follow(guide["shared"], edition, "en", shared)
+        own, own_bytes = follow(guide["own"], edition, language, own)
+        lines, downloaded = shared | own, shared_bytes + own_bytes
+    else:
+        lines, downloaded = follow(guide, edition, language, held)
+    assert lines == phones[DAYS * EVENTS_PER_DAY, language]
+    return downloaded / sum(map(len, lines.values()))
 
 
 def check_mirror(budget):
     named = set()
     for language in ["en"] + LANGUAGES:
         path = MIRROR / f"{language}.guide.json"
-        guide = json.loads(path.read_bytes())
-        assert path.stat().st_size < 1500
-        assert len(guide["changes"]) <= 8
-        assert guide["changes"], f"{language} got none of the room"
-        named |= {path.name} | {link["file"] for link in [guide["index"]] + guide["changes"]}
+        guide = read_guide(language)
+        parts = [guide["shared"], guide["own"]] if "shared" in guide else [guide]
+        assert path.stat().st_size < 1500 * len(parts)
+        named.add(path.name)
+        for part in parts:
+            assert len(part["changes"]) <= 8
+            assert part["changes"], f"{language} got none of the room"
+            named |= {link["file"] for link in [part["index"]] + part["changes"]}
     assert {path.name for path in MIRROR.iterdir()} == named
     assert sum(path.stat().st_size for path in MIRROR.iterdir()) <= budget
 
 
 def main():
     phones = write_history()
-    smallest = int(re.search(r"need (\d+) bytes", build(0).stderr)[1])
+    smallest, smallest_shared = smallest_budget(), smallest_budget(["--shared"])
+    assert smallest_shared < smallest / 3
     events = Path("history.jsonl").read_bytes().splitlines(keepends=True)
     Path("yesterday.jsonl").write_bytes(b"".join(events[:-EVENTS_PER_DAY]))
     assert build(smallest * 3, "yesterday.jsonl").returncode == 0
-    for budget in [smallest * 3, smallest * 21 // 20]:
-        result = build(budget)
+    for budget, options in [
+        (smallest * 3, []),
+        (smallest_shared * 21 // 20, ["--shared"]),
+        (smallest, ["--shared", "--whole", "de,fr"]),
+        (smallest * 21 // 20, []),
+    ]:
+        result = build(budget, options=options)
         if result.returncode != 0:
             sys.exit(result.stderr)
         print(result.stdout)
         check_mirror(budget)
-        for edition, language, held in phones:
-            share = catch_up(edition, language, held)
+        for edition, language in phones:
+            share = catch_up(phones, edition, language)
             days_behind = DAYS - edition / EVENTS_PER_DAY
             print(f"{language}, {days_behind:.2f} days behind: {share:.2%} of the index")
             assert days_behind > 7 or share < 0.02
