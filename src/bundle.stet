@@ -76,13 +76,13 @@ pub type Bundle {
   claim is_data_file(@index, @language, "index")
   claim every file in @change_files { is_data_file(file, @language, "changes") }
 
-  // The guide names just the bundle's files, with their true sizes.
+  // The guide's own part names just the bundle's files, with their true sizes.
   claim @guide.own.index.file == @index.name and @guide.own.index.bytes == @index.contents.size
   claim @guide.own.changes.size == @change_files.size and every at, link in @guide.own.changes {
     link.file == @change_files[at].name and link.bytes == @change_files[at].contents.size
   }
 
-  // No phone is sent to more bytes than the index has.
+  // No phone is sent to more of the bundle's bytes than its index has.
   claim every edition: Int { download_bytes(@guide.own, edition) <= @index.contents.size }
 
 // The name has the hash of the contents, so no cache can serve an old file for a new guide, and a
@@ -186,8 +186,20 @@ pub fn Bundle.new(
   Bundle { language, guide, index, change_files }
 }
 
+// True if the bundles differ at most in their links to the shared part.
+pub spec fn Bundle.has_own_part_of(self, other: Bundle) -> Bool {
+  @language == other.language
+    and @guide.edition == other.guide.edition
+    and @guide.own == other.guide.own
+    and identical(@index, other.index)
+    and identical(@change_files, other.change_files)
+}
+
 // Gives a two-part guide new links to the shared part.
 pub fn Bundle.relink(edit self, shared: Part) {
+  claim @has_own_part_of(old self)
+  claim @guide.shared == if old @guide.shared is none { none } else { shared }
+
   if @guide.shared is not none { @guide.shared = shared }
 }
 

@@ -2,7 +2,7 @@
 import json { Json }
 import time
 import ./history { Event, Listing, Mistake, Release, Translation, Withdrawal }
-import ./meaning { entry_of }
+import ./meaning { entry_in_part, entry_of }
 
 // Edition N is the catalog after the first N events.
 pub type Edition = Size
@@ -146,13 +146,13 @@ fn Catalog.withdraw(edit self, event: Event, withdrawal: Withdrawal) -> List<Cha
   removals
 }
 
-// True if there's a line for just the ids that a language's index has after these events.
-pub spec fn is_index(lines: [Change], events: [Event], language: Str) -> Bool {
+// True if there's a line for just the ids that a part's index has after these events.
+pub spec fn is_index(lines: [Change], events: [Event], language: Str, base: Str?) -> Bool {
   (every line in lines {
-    line.entry is not none and line.entry == entry_of(events, language, line.id)
+    line.entry is not none and line.entry == entry_in_part(events, language, base, line.id)
   })
     and every id: Text {
-      entry_of(events, language, id) is none or any line in lines { line.id == id }
+      entry_in_part(events, language, base, id) is none or any line in lines { line.id == id }
     }
 }
 
@@ -163,8 +163,8 @@ pub fn Catalog.translate(
   language: Str,
   events: ProofOnly<List<Event>>,
 ) {
-  proved require @reflects(events) and any other: Text { is_index(index, events, other) }
-  claim is_index(index, events, language)
+  proved require @reflects(events) and any other: Text { is_index(index, events, other, none) }
+  claim is_index(index, events, language, none)
   claim index.size == (old index).size and every at, line in index { line.id == (old index)[at].id }
 
   for at, edit line in index {
@@ -229,20 +229,57 @@ pub fn Replay.new(events: [Event], language: Str) -> Replay {
 
 // Returns a language's entry for an id if it differs from the base language's. Only a translated
 // listing can.
-pub fn Catalog.own_entry(self, id: Str, language: Str, base: Str) -> Entry? {
+pub fn Catalog.own_entry(
+  self,
+  id: Text,
+  language: Str,
+  base: Str,
+  events: ProofOnly<List<Event>>,
+) -> Entry? {
+  claim if @reflects(events) { result == entry_in_part(events, language, base, id) }
+
+  proof meaning.listed_id_has_no_slash(events, id)
+  prove if @reflects(events) { @reflects_app(events, id) }
   app = try @apps.get(id)
   if not app.translations.has(language) and not app.translations.has(base) { return none }
   listing = app.listing_in(language)
   if listing == app.listing_in(base) { none } else { :listing(listing) }
 }
 
+// True if the edits up to each edition leave just the entries that the part has then.
+pub spec fn are_edits_of(all: [Edit], events: [Event], language: Str, base: Str?) -> Bool {
+  (every made in all { made.edition <= events.size }) and every edition in 0..=events.size {
+    every id: Text {
+      entry_at(all, edition, id) == entry_in_part(events[..edition], language, base, id)
+    }
+  }
+}
+
 // A translation to the base language changes the own part too, so every event is looked at.
 fn own_edits(events: [Event], language: Str, base: Str) -> List<Edit> {
+  claim succeeds == meaning.is_valid(events)
+  claim if succeeds { are_edits_of(result, events, language, base) }
+
   var catalog = Catalog { language }, found = List<Edit>()
   for at, event in events {
-    before = catalog.own_entry(event.app, language, base)
+    invariant catalog.reflects(events[..at])
+    invariant every edition: Edition, id: Text {
+      entry_at(found, edition, id) == entry_in_part(events[..min(edition, at)], language, base, id)
+    }
+
+    prove every id: Text {
+      id == event.app
+        or entry_in_part(events[..at + 1], language, base, id)
+          == entry_in_part(events[..at], language, base, id)
+    } by {
+      if id != event.app {
+        meaning.own_part_changes_by_app(events[..at], event, language, base, id)
+      }
+    }
+
+    before = catalog.own_entry(event.app, language, base, proof_only(events[..at]))
     _ = catalog.apply(event, proof_only(events[..at]))
-    entry = catalog.own_entry(event.app, language, base)
+    entry = catalog.own_entry(event.app, language, base, proof_only(events[..at + 1]))
     if entry != before {
       found.push(Edit { edition: at + 1, change: Change { id: event.app, entry } })
     }
@@ -253,6 +290,9 @@ fn own_edits(events: [Event], language: Str, base: Str) -> List<Edit> {
 
 // Returns the edits to a language's whole index, or to its own part if it has a base language.
 pub fn edits(events: [Event], language: Str, base: Str? = none) -> List<Edit> {
+  claim succeeds == meaning.is_valid(events)
+  claim if succeeds { are_edits_of(result, events, language, base) }
+
   other = base else return Replay(events, language).edits
   own_edits(events, language, other)
 }

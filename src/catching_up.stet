@@ -3,7 +3,7 @@ import ./bundle { Bundle, Current, Guide, Part }
 import ./catalog { Change, Edit, Edition, Entry, entry_at }
 import ./history { Event }
 import ./ledger { Ledger }
-import ./meaning { entry_of }
+import ./meaning { entry_in_part, entry_of }
 
 // What a phone that held an entry for an id has once it has applied these lines.
 spec fn applied(lines: [Change], id: Str, held: Entry?) -> Entry? {
@@ -22,22 +22,22 @@ spec fn is_downloaded(made: Bundle, edition: Int, line: Change) -> Bool {
 
 // Take a phone at any edition that the guide sends to change files. Whatever order it applies their
 // lines in, each id ends up as it is in the current edition.
-spec fn changes_catch_up(made: Bundle, events: [Event]) -> Bool {
+spec fn changes_catch_up(made: Bundle, events: [Event], base: Str?) -> Bool {
   every edition: Edition, lines: List<Change>, id: Text {
     if made.guide.own.changes_since <= edition <= events.size
         and every line: Change { lines.has(line) == is_downloaded(made, edition, line) } {
-      applied(lines, id, entry_of(events[..edition], made.language, id))
-        == entry_of(events, made.language, id)
+      applied(lines, id, entry_in_part(events[..edition], made.language, base, id))
+        == entry_in_part(events, made.language, base, id)
     }
   }
 }
 
 // The index has one line for each current entry, in order, and no other line.
-spec fn index_is_current(made: Bundle, events: [Event]) -> Bool {
+spec fn index_is_current(made: Bundle, events: [Event], base: Str?) -> Bool {
   ledger.is_in_order(made.index.changes)
     and (every line in made.index.changes { line.entry is not none })
     and every id: Text {
-      applied(made.index.changes, id, none) == entry_of(events, made.language, id)
+      applied(made.index.changes, id, none) == entry_in_part(events, made.language, base, id)
     }
 }
 
@@ -47,14 +47,61 @@ spec fn spares_current_phones(guide: Guide) -> Bool {
     and every link in guide.own.changes { link.until <= guide.edition }
 }
 
-// True if every phone that follows the guide gets what the history says, and learns its edition.
-pub spec fn serves(made: Bundle, events: [Event]) -> Bool {
+// True if every phone that follows the guide to the bundle's own files gets what the history says
+// that part has, and learns its edition.
+pub spec fn serves(made: Bundle, events: [Event], base: Str?) -> Bool {
   opaque
 
   made.guide.edition == events.size
-    and index_is_current(made, events)
-    and changes_catch_up(made, events)
+    and index_is_current(made, events, base)
+    and changes_catch_up(made, events, base)
     and spares_current_phones(made.guide)
+}
+
+// What a phone that held an entry for an id has once it has followed one part's links, and applied
+// these lines.
+spec fn followed(links: Part, edition: Int, lines: [Change], id: Str, held: Entry?) -> Entry? {
+  applied(lines, id, if edition < links.changes_since { none } else { held })
+}
+
+// True if the lines are those of the bundle's files that a phone at this edition is sent to.
+spec fn is_download(lines: [Change], made: Bundle, edition: Int) -> Bool {
+  if edition < made.guide.own.changes_since { return lines == made.index.changes }
+  every line: Change { lines.has(line) == is_downloaded(made, edition, line) }
+}
+
+// A phone at any edition that follows both parts of a guide, and puts its own lines in place of the
+// shared ones, has the entries that it would have without sharing.
+pub proof fn two_parts_catch_up(
+  shared: Bundle,
+  made: Bundle,
+  events: [Event],
+  edition: Edition,
+  shared_lines: List<Change>,
+  own_lines: List<Change>,
+  id: Text,
+) {
+  require serves(shared, events, none), serves(made, events, shared.language)
+  require edition <= events.size
+  require is_download(shared_lines, shared, edition), is_download(own_lines, made, edition)
+
+  spec held_shared = entry_of(events[..edition], shared.language, id)
+  spec held_own = entry_in_part(events[..edition], made.language, shared.language, id)
+  claim (followed(made.guide.own, edition, own_lines, id, held_own)
+      else followed(shared.guide.own, edition, shared_lines, id, held_shared))
+    == entry_of(events, made.language, id)
+
+  unfold serves(shared, events, none)
+  unfold serves(made, events, shared.language)
+  meaning.parts_make_the_whole(events, made.language, shared.language, id)
+}
+
+pub proof fn relinked_bundle_serves(before: Bundle, after: Bundle, events: [Event], base: Str?) {
+  require serves(before, events, base), after.has_own_part_of(before)
+  claim serves(after, events, base)
+
+  unfold serves(before, events, base)
+  unfold serves(after, events, base)
 }
 
 proof fn one_id_catches_up(
@@ -107,7 +154,11 @@ pub fn bundle_of(
 ) -> Bundle {
   proved require current.edition == events.size
   claim succeeds == meaning.is_valid(events)
-  claim if succeeds { result.language == language and serves(result, events) }
+  claim if succeeds {
+    result.language == language and serves(result, events, shared?.language)
+  }
+
+  claim if succeeds { result.guide.shared == shared?.links }
   claim if succeeds {
     result.bytes()
       <= Bundle.index_only(language, current, ledger_of(events, language, shared), shared?.links)
@@ -115,25 +166,26 @@ pub fn bundle_of(
         + room
   }
 
-  edits = catalog.edits(events, language, shared?.language)
+  base: Str? = shared?.language
+  edits = catalog.edits(events, language, base)
   latest = Ledger(edits)
   made = Bundle(language, current, latest, starts, room, shared?.links)
   prove every id: Text {
-    entry_at(edits, events.size, id) == entry_of(events, language, id)
+    entry_at(edits, events.size, id) == entry_in_part(events, language, base, id)
   }
 
   prove every edition: Edition, lines: List<Change>, id: Text {
     if made.guide.own.changes_since <= edition <= events.size
         and every line: Change { lines.has(line) == is_downloaded(made, edition, line) } {
-      applied(lines, id, entry_of(events[..edition], language, id))
-        == entry_of(events, language, id)
+      applied(lines, id, entry_in_part(events[..edition], language, base, id))
+        == entry_in_part(events, language, base, id)
     }
   } by {
     one_id_catches_up(made, edits, latest, current.edition, edition, lines, id)
   }
 
   prove every id: Text {
-    applied(made.index.changes, id, none) == entry_of(events, language, id)
+    applied(made.index.changes, id, none) == entry_in_part(events, language, base, id)
   }
 
   made

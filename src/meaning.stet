@@ -137,3 +137,21 @@ pub proof fn no_release_without_listing(
   require is_valid(events), id.bytes.starts_with(app.bytes + ['/'])
   claim entry_of(events, language, id) is none or entry_of(events, language, app) is not none
 }
+
+// A language's own lines, put in place of the shared ones, give just its whole index.
+pub proof fn parts_make_the_whole(events: [Event], language: Str, base: Str, id: Str) {
+  claim (entry_in_part(events, language, base, id) else entry_of(events, base, id))
+    == entry_of(events, language, id)
+}
+
+// Only an event about an app can change which of its lines differ between languages.
+pub proof fn own_part_changes_by_app(
+  past: [Event],
+  next: Event,
+  language: Str,
+  base: Str,
+  id: Text,
+) {
+  require id != next.app
+  claim entry_in_part(past + [next], language, base, id) == entry_in_part(past, language, base, id)
+}

@@ -164,6 +164,13 @@ fn copies_in_order(guides: [FoundGuide]) -> List<Text> {
 // those bundles that replace a copy of a guide.
 fn saving_order(published: Site, guides: [FoundGuide]) -> List<Int> {
   claim every at in 0..published.bundles.size { result.has(at) }
+  claim every at in result { 0 <= at < published.bundles.size }
+  claim every made in published.bundles {
+    made.guide.shared is not some(links)
+      or (result.size > 0
+        and published.bundles[result[0]].guide.shared is none
+        and published.bundles[result[0]].guide.own == links)
+  }
 
   copies = copies_in_order(guides)
   is_shared = published.bundles.any(made => made.guide.shared is not none)
@@ -197,6 +204,12 @@ fn replace_bundles(folder: io.Folder, published: Site) {
     }
   }
 
+  // A two-part guide is saved only once the shared files that it names have been.
+  claim before save_bundle(_, made) {
+    made.guide.shared is not some(links)
+      or any save_bundle(_, base) returned _ { base.guide.own == links }
+  }
+
   claim if succeeds {
     every made in published.bundles { is_guide_saved(made) }
   }
@@ -206,6 +219,10 @@ fn replace_bundles(folder: io.Folder, published: Site) {
   order = saving_order(published, standing)
   for turn, at in order {
     invariant every done in order[..turn] { is_guide_saved(published.bundles[done]) }
+    invariant turn == 0 or any save_bundle(_, first) returned _ {
+      first.guide.own == published.bundles[order[0]].guide.own
+    }
+
     invariant every read_guide(_, _) returned found {
       found is not some(guide) or standing.has(guide) or was_replaced(guide.name)
     }

@@ -15,6 +15,15 @@ pub type Sharing = off | on(whole: List<Text>)
 
 pub type Refusal = empty_history | unknown_language(tag: Text) | budget_too_small(needed_bytes: Int)
 
+// True if each two-part guide repeats the links of the listings' language's guide.
+spec fn are_linked(bundles: [Bundle], listing_language: Str) -> Bool {
+  every made in bundles {
+    made.guide.shared is not some(links) or any base in bundles {
+      base.language == listing_language and base.guide.shared is none and base.guide.own == links
+    }
+  }
+}
+
 pub type Site {
   pub readonly current: Current,
   pub readonly listing_language: Text,
@@ -25,16 +34,34 @@ pub type Site {
     every earlier in 0..later { @bundles[earlier].language != @bundles[later].language }
   }
 
+  claim are_linked(@bundles, @listing_language)
+
+// True if the bundle brings phones up to date, in the form that its guide has.
+spec fn serves_its_part(made: Bundle, events: [Event], listing_language: Str) -> Bool {
+  catching_up.serves(made, events, if made.guide.shared is none { none } else { listing_language })
+}
+
 // True if the site has a bundle for just the history's languages, and each brings phones up to
 // date.
 pub spec fn Site.serves(self, events: [Event], listing_language: Str) -> Bool {
-  (every made in @bundles { catching_up.serves(made, events) }) and every language: Text {
-    meaning.has_language(events, listing_language, language)
-      == any made in @bundles { made.language == language }
-  }
+  @listing_language == listing_language
+    and (every made in @bundles { serves_its_part(made, events, listing_language) })
+    and every language: Text {
+      meaning.has_language(events, listing_language, language)
+        == any made in @bundles { made.language == language }
+    }
 }
 
 pub fn Site.bytes(self) -> Int { @bundles.sum(language => language.bytes()) }
+
+spec fn has_two_parts(language: Str, listing_language: Str, sharing: Sharing) -> Bool {
+  sharing is :on(whole) and language != listing_language and every tag in whole { tag != language }
+}
+
+spec fn names_unknown_language(sharing: Sharing, events: [Event], listing_language: Str) -> Bool {
+  sharing is :on(whole)
+    and any tag in whole { not meaning.has_language(events, listing_language, tag) }
+}
 
 // Returns what each language shares, as it is before any span has been chosen.
 fn shared_parts(
@@ -44,6 +71,14 @@ fn shared_parts(
   current: Current,
   sharing: Sharing,
 ) -> List<Shared?> {
+  claim succeeds or not meaning.is_valid(events)
+  claim if succeeds {
+    result.size == languages.size and every at, found in result {
+      (found is not none) == has_two_parts(languages[at], listing_language, sharing)
+        and (found is not some(shared) or shared.language == listing_language)
+    }
+  }
+
   :on(whole) = sharing else return List<Shared?>.filled(languages.size, none)
   latest = catching_up.ledger_of(events, listing_language, none)
   links = Bundle.index_only(listing_language, current, latest).guide.own
@@ -56,9 +91,20 @@ fn shared_parts(
 // Repeats the shared part's spans in each two-part guide. The shared part's plan set room aside for
 // those links.
 fn link_shared_spans(edit bundles: List<Bundle>, listing_language: Str, budget_bytes: Size) {
-  at = bundles.find_where(made => made.language == listing_language)
+  proved require every made in bundles {
+    made.language != listing_language or made.guide.shared is none
+  }
+
+  claim bundles.sum(made => made.bytes()) <= budget_bytes
+  claim are_linked(bundles, listing_language)
+  claim bundles.size == (old bundles).size and every at, made in bundles {
+    made.has_own_part_of((old bundles)[at])
+      and (made.guide.shared is none) == ((old bundles)[at].guide.shared is none)
+  }
+
+  base = bundles.find_where(made => made.language == listing_language)
     else panic("the listings' language is always built")
-  links = copy bundles[at].guide.own
+  links = copy bundles[base].guide.own
   for edit made in bundles { made.relink(links) }
   if bundles.sum(made => made.bytes()) > budget_bytes { panic("the plan counts every link") }
 }
@@ -72,11 +118,21 @@ pub fn build(
 ) -> Site {
   claim if succeeds { result.bytes() <= budget_bytes }
   claim if succeeds { result.serves(events, listing_language) }
+  claim if succeeds {
+    every made in result.bundles {
+      (made.guide.shared is not none) == has_two_parts(made.language, listing_language, sharing)
+    }
+  }
 
-  // A history is refused if it has a mistake, and a good one only for the budget's sake.
+  // A history is refused if it has a mistake, and a good one only for a language that it lacks or
+  // for the budget's sake.
   claim if succeeds { events.size > 0 and meaning.is_valid(events) }
   claim if events.size > 0 and meaning.is_valid(events) {
-    succeeds or fails Refusal.budget_too_small(_)
+    if names_unknown_language(sharing, events, listing_language) {
+      fails Refusal.unknown_language(_)
+    } else {
+      succeeds or fails Refusal.budget_too_small(_)
+    }
   }
 
   newest = events.last() else fail Refusal.empty_history
@@ -119,7 +175,9 @@ pub fn build(
   var bundles = List<Bundle>()
   for at, language in languages {
     invariant bundles.size == at and every done, made in bundles {
-      made.language == languages[done] and catching_up.serves(made, events)
+      made.language == languages[done]
+        and made.guide.shared == shared[done]?.links
+        and serves_its_part(made, events, listing_language)
     }
 
     invariant bundles.sum(made => made.bytes())
@@ -138,7 +196,16 @@ pub fn build(
   }
 
   if two_part_count > 0 {
+    spec unlinked = bundles
     link_shared_spans(edit bundles, listing_language, budget_bytes)
+    prove every at, made in bundles { serves_its_part(made, events, listing_language) } by {
+      catching_up.relinked_bundle_serves(
+        unlinked[at],
+        made,
+        events,
+        if made.guide.shared is none { none } else { listing_language },
+      )
+    }
   }
 
   Site { current, listing_language, bundles }
