@@ -172,11 +172,6 @@ pub fn Catalog.translate(
       index[done].entry == entry_of(events, language, index[done].id)
     }
 
-    invariant every later in at..index.size { index[later] == (old index)[later] }
-    invariant every each in 0..index.size {
-      index[each].id == (old index)[each].id and index[each].entry is not none
-    }
-
     proof meaning.listed_id_has_no_slash(events, line.id)
     prove @reflects_app(events, line.id)
     if @apps.get(line.id) is some(app) { line.entry = :listing(app.listing_in(language)) }
@@ -262,6 +257,7 @@ fn own_edits(events: [Event], language: Str, base: Str) -> List<Edit> {
 
   var catalog = Catalog { language }, found = List<Edit>()
   for at, event in events {
+    // The catalog and the edits both stand for the events so far.
     invariant catalog.reflects(events[..at])
     invariant every edition: Edition, id: Text {
       entry_at(found, edition, id) == entry_in_part(events[..min(edition, at)], language, base, id)

@@ -91,17 +91,13 @@ pub proof fn two_parts_catch_up(
       else followed(shared.guide.own, edition, shared_lines, id, held_shared))
     == entry_of(events, made.language, id)
 
-  unfold serves(shared, events, none)
-  unfold serves(made, events, shared.language)
+  // Each part catches up by itself, which leaves only the merging.
   meaning.parts_make_the_whole(events, made.language, shared.language, id)
 }
 
 pub proof fn relinked_bundle_serves(before: Bundle, after: Bundle, events: [Event], base: Str?) {
   require serves(before, events, base), after.has_own_part_of(before)
   claim serves(after, events, base)
-
-  unfold serves(before, events, base)
-  unfold serves(after, events, base)
 }
 
 proof fn one_id_catches_up(

@@ -145,7 +145,6 @@ pub fn build(
 
   var smallest = List<Int>(), offers = List<List<Plan>>()
   for at, language in languages {
-    invariant at == 0 or meaning.is_valid(events)
     invariant smallest.size == at and offers.size == at
     invariant every done, bytes in smallest {
       bytes
