@@ -34,6 +34,8 @@ None.
 - The shared part has the translations to the listings' language. Any other language that keeps the
   listing's words there has that line in its own part.
 - `--whole` may be given more than once, and its lists are joined. An empty tag is malformed.
+- After a change of `--language`, a two-part phone that's behind may hold parts of the old shared
+  language. It then fails its check of the hash, and downloads that part's index.
 - A new listing keeps the app's releases and translations. Withdrawing the app drops them, so it
   starts afresh if it's listed again.
 - It's a mistake for an event to be about an app that isn't listed, to withdraw what isn't there,

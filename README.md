@@ -15,25 +15,61 @@ prints
 
 `--budget` is in bytes, or has a unit such as `20MB` or `1.5GiB`. `--language` names the language
 that the listings are written in, and is `en` by default. The exit code is 1 for a mistake in the
-history, a budget that the indexes and guides alone exceed, or a build that would undo what's
-published. It's 2 for a wrong command line, and 3 if a file can't be read or written, or something
-else has a guide's name. It's 101 for a panic, or if the catalog was published but the summary
-couldn't be printed.
+history, a `--whole` language that the catalog lacks, a budget that the indexes and guides alone
+exceed, or a build that would undo what's published. It's 2 for a wrong command line, and 3 if a
+file can't be read or written, or something else has a guide's name. It's 101 for a panic, or if the
+catalog was published but the summary couldn't be printed.
 
 Run it again on the same folder whenever the history grows. It removes its old files and leaves
 yours alone.
+
+## Storing shared lines once
+Most lines are the same in every language. With `--shared`, the index and change files of the
+listings' language are the **shared part**, and that language's guide stays as it is. Every other
+language publishes only its **own part**: the lines that differ, and change files for those. A
+five-year catalog of 21 languages then needs 12 MB for its indexes, in place of 102 MB.
+
+    tmp/main example/translations.jsonl tmp/shared --budget 10kB --shared --whole de
+
+prints
+
+    edition 13 of 2027-02-02: 4,119 of 10,000 bytes
+    de: index of 1,269 bytes, 1 change file, catches up from edition 10
+    en: index of 1,256 bytes, 1 change file, catches up from edition 10
+    fr: own index of 0 bytes, 0 change files, catches up from edition 12
+
+**Phone apps must know the two-part guide before you use `--shared`.** An older app finds no `index`
+in it, and can't update. `--whole de,fr` keeps the named languages whole, with guides of the old
+form. A language can change form from one build to the next, without `--force`.
+
+Sharing costs the phones of a two-part language something, so keep one whole if that's too much.
+- A first download is larger, since each translated listing comes in both parts. In that five-year
+  catalog it's 38% larger in German. A changed listing can come twice as well.
+- When its language changes to two parts, a phone downloads both indexes, even if it's up to date.
+  When it changes back, the phone carries on from what it has.
+- The guide can be twice as large, and can name up to eight change files for each part.
 
 ## Room for a build, and copying to a mirror
 A build replaces one language at a time, and removes that one's old files before it starts the next.
 Languages that `--force` removes go first. So **leave room beyond the budget for your largest
 language's files:** its index, change files and guide, which is at most about twice its index. With
 21 languages in 44 MB, that's a little over 2 MB. If some languages shrink, as when a new one takes
-part of their room or you lower the budget, add what they shrink by, since they may come last.
+part of their room, they change to two parts or you lower the budget, add what they shrink by, since
+they may come last.
 
-To copy the folder to a mirror in as little room, go in the same order:
+New shared files are published first, and the old ones stay until the last guide that names them has
+been replaced. So **if the folder has two-part guides, leave room beyond the budget for the old
+shared files and the largest of the other languages,** and again for what those shrink by. A build
+that's cut short can leave one more set of shared files, until a later build finishes.
+
+To copy the folder to a mirror in as little room, go in the same order. In steps 1 to 3, keep any
+file that a guide on the mirror still names.
 1. For each language that's gone, delete its guide, and then its `.jsonl` files.
-2. For one language at a time, send its new `.jsonl` files, then its guide, and then delete its
-   `.jsonl` files that the folder no longer has.
+2. Send the listings' language's new `.jsonl` files, then its guide, and then delete its `.jsonl`
+   files that the folder no longer has.
+3. Do the same for each other language, one at a time.
+4. Delete the old shared files, which are any `.jsonl` files of the catalog's that the folder no
+   longer has.
 
 ## The history
 One JSON event on each line, oldest first, as in [example/history.jsonl](example/history.jsonl).
@@ -53,7 +89,8 @@ else has stopped it, it's refused for the first of these that applies, and among
 whose name sorts first.
 
 1. A guide's edition is after the history's last.
-2. It would replace a guide of edition N, and the first N events don't give that guide's index.
+2. It would replace a guide of edition N, and the first N events don't give that guide's index. For a
+   two-part guide they have to give both, with this build's listings' language as the shared one.
 3. It would remove a guide, as with a wrong `--language`, or a copy of a guide under another name.
 
 Each guide is judged by its own edition, so a build that was cut short can simply be run again. Only
@@ -87,11 +124,28 @@ removal. Each of these files has its SHA-256 in its name, shortened here in `de.
 
 If a file is gone, a newer build has replaced it, so start again.
 
+A two-part guide has the same three fields for each part, and `shared` repeats those of the
+listings' language's guide from the same build:
+
+    {"edition":…,"date":…,
+     "shared":{"index":…,"changes_since":…,"changes":…},
+     "own":{"index":…,"changes_since":…,"changes":…}}
+
+- Store the two parts separately, and follow steps 2 to 4 for each. Then remember the `edition`.
+- Your index is the shared lines, with your own lines in place of those with the same ids. An own
+  index may be empty. A removal in the own part means that the shared line applies again, if any.
+- If you hold only a whole index, download both parts' indexes.
+- If you hold two parts and find a guide of the first form, merge them and carry on from step 2.
+
+In a part with no change files, `changes_since` is the last edition that changed that part, or 0.
+
 ## How spans are chosen
 A change file holds the changes of one span of history that still stand, so no line is stored in
 two of them. For each language and amount of storage, the planner finds the spans that make the
 average phone's download smallest, supposing that most phones are only a few days behind. The
-budget then goes to the languages where a byte saves the most. Some may be left unspent.
+budget then goes to the languages where a byte saves the most. Some may be left unspent. Each
+part's spans are chosen in that way, and what a shared span saves counts for every language that
+uses it.
 
 Spans start only where a day ends. So a phone that updated during a day downloads that day's changes
 again, or the index if they're too large.
@@ -100,6 +154,8 @@ Ten years of history (73,000 events, 11 languages, indexes of 3.8 MB) take about
 With 5% more storage than the indexes need, a phone that's a week behind downloads under 1% of one.
 The time grows with events times languages, so 400,000 events in 100 languages take about 30 s.
 Checking the published guides adds up to about 40% with one language, and much less with many.
+With `--shared`, the ten years' indexes and guides take 10 MB in place of 41 MB, and a build of many
+languages takes less time and memory.
 
 ## What's proved, checked and tested
 The proofs start from the events once they've been read, and end at the calls that save and remove
@@ -109,23 +165,33 @@ files. They don't rule out a panic. [src/meaning.stet](src/meaning.stet) says wh
 - For any history and budget, each language that has been used gets a guide, and a phone at any
   edition that follows it ends up with just the entries that the history gives, in whatever order it
   applies the lines. A withdrawn app leaves no release behind, and takes nothing of another app's.
+- With `--shared`, every language but the listings' and the `--whole` ones gets a two-part guide.
+  Its own index has just the entries that differ, and its shared part repeats the listings'
+  language's. A phone that follows both from any edition and merges them has just the entries that
+  it would have without sharing, so no withdrawn translation stays. Reading the options is only
+  tested.
 - A phone that's up to date downloads only the guide. It's only tested that phones that are behind
   get change files in place of the whole index.
-- An index has one line for each current entry, in the order of the ids' bytes. Each line of an
+- An index has one line for each of its current entries, in the order of the ids' bytes. Each line of an
   index or a change file is the JSON of its change, and the file's name has the hash of its bytes.
   The names of the JSON fields, and that a line is spelled alike in every file, are only tested.
 - A guide gives its files' true names and sizes. The change files that a phone is sent to never add
-  up to more bytes than the index, and a build's files never add up to more than the budget. Both
-  are checked on every build, as each change file is measured and left out if it's too large. That
-  the planner counts well enough for none to be left out is only tested.
+  up to more bytes than their part's index, and a build's files never add up to more than the
+  budget. Both are checked on every build, as each change file is measured and left out if it's too
+  large. With two-part guides the total is measured again, and a build that's over would panic
+  before it saved anything. That the planner counts well enough for neither to happen is only
+  tested.
 - A history is refused if it's empty, if its dates go back, or if an event is about an app that
-  isn't listed or withdraws what isn't there. Once it's been read, only the budget can refuse any
-  other. Reading its lines is only tested, and so is that the smallest possible budget is accepted.
+  isn't listed or withdraws what isn't there. Once it's been read, any other is refused if it lacks
+  a `--whole` language, and otherwise only for the budget. Reading its lines is only tested, and so
+  is that the smallest possible budget is accepted.
 - Without `--force`, nothing is saved or removed unless each guide in the folder is for one of the
-  build's languages, isn't of a later edition, and has the hash of the index that the history gives
-  at its edition. It's only tested that such a build goes ahead, and which refusal is given.
+  build's languages, isn't of a later edition, and has the hash of each index that the history
+  gives it at its edition. It's only tested that such a build goes ahead, and which refusal is
+  given.
 - Nothing is saved or removed until the whole site has been built, and then only its files are
-  saved. A build that succeeds has saved every guide, each one after all the files that it names.
+  saved. A build that succeeds has saved every guide, each one after all the files that it names,
+  shared ones too.
 - An index or a change file is removed only after the folder has been synced and its guides have
   been read. Each of them that had that name in it has been replaced by then, by one that doesn't.
 - Nothing is removed unless its name is of one of the catalog's kinds, and a file with a guide's
@@ -134,15 +200,17 @@ files. They don't rule out a panic. [src/meaning.stet](src/meaning.stet) says wh
   Stet's library.
 
 **Tested**
-- Phones at every edition of generated histories get a simple model's index, byte for byte. Those
-  have every field, and ids such as `maps.beta` beside `maps/v1`. Sample phones do so on the
-  ten-year catalog.
+- Phones at every edition of generated histories get a simple model's index, byte for byte, from
+  guides of either form. Those histories have every field, and ids such as `maps.beta` beside
+  `maps/v1`. Sample phones do so on the ten-year catalog.
 - A finished build leaves none of its old files, so the folder itself fits the budget.
-- At every moment of a build, at most one language has both old and new files, even after a power
-  loss or with guides copied over each other. A rebuild needs no more room than is given above.
+- At every moment of a build, shared files aside, at most one language has both old and new files,
+  even after a power loss or with guides copied over each other. A rebuild of a finished build needs
+  no more room than is given above.
 - No choice of spans beats the planner's, on small cases, and its count of bytes is enough for
   editions of up to 16 digits. The split among languages is a heuristic.
-- Every guide still works after a kill, a power loss or a failing disk, or a kill and then a power
-  loss in the next build. A later build clears up, and running the same one again needs no
-  `--force`. Two builds at once take turns.
+- Every guide still works after a kill, a power loss or a failing disk, even in a build that changes
+  languages' forms or is forced. So it does after a kill and then a power loss in the next build. A
+  later build clears up, and running the same one again needs no `--force`. Two builds at once take
+  turns.
 - A refused build leaves the published files as they were, and other people's files are left alone.
