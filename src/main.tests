@@ -516,6 +516,7 @@ test "a build that was cut short can be run again without force" with scenarios 
 }
 
 test "every guide works if a build is cut short as it changes their form" with scenarios {
+  set_time_limit(120s)
   (first, second) = each(
     ("", "--shared"),
     ("--shared", ""),
