@@ -89,8 +89,8 @@ else has stopped it, it's refused for the first of these that applies, and among
 whose name sorts first.
 
 1. A guide's edition is after the history's last.
-2. It would replace a guide of edition N, and the first N events don't give that guide's index. For a
-   two-part guide they have to give both, with this build's listings' language as the shared one.
+2. It would replace a guide of edition N, and the first N events don't give that guide's index. For
+   a two-part guide they have to give both, with this build's listings' language as the shared one.
 3. It would remove a guide, as with a wrong `--language`, or a copy of a guide under another name.
 
 Each guide is judged by its own edition, so a build that was cut short can simply be run again. Only
@@ -172,9 +172,10 @@ files. They don't rule out a panic. [src/meaning.stet](src/meaning.stet) says wh
   tested.
 - A phone that's up to date downloads only the guide. It's only tested that phones that are behind
   get change files in place of the whole index.
-- An index has one line for each of its current entries, in the order of the ids' bytes. Each line of an
-  index or a change file is the JSON of its change, and the file's name has the hash of its bytes.
-  The names of the JSON fields, and that a line is spelled alike in every file, are only tested.
+- An index has one line for each of its current entries, in the order of the ids' bytes. Each line
+  of an index or a change file is the JSON of its change, and the file's name has the hash of its
+  bytes. The names of the JSON fields, and that a line is spelled alike in every file, are only
+  tested.
 - A guide gives its files' true names and sizes. The change files that a phone is sent to never add
   up to more bytes than their part's index, and a build's files never add up to more than the
   budget. Both are checked on every build, as each change file is measured and left out if it's too
