@@ -19,11 +19,16 @@ None.
 8. Shared files aside, the folder never holds both the old and the new files of more than one
    language, even if a build is cut short. Old shared files stay while any guide names them, and a
    finished build leaves none.
+9. Once a build with `--checksums` has finished, `SHA256SUMS` names every index, change file and
+   guide that it published, each with its true hash.
+10. A finished build never leaves an earlier build's list out of date.
 
 ## Other rules
-- The budget covers indexes, change files and guides, by their sizes in bytes. A shared file counts
-  once, and every guide in full. It binds a finished build, and not one that's running or was cut
-  short.
+- The budget covers indexes, change files, guides and the list of checksums, by their sizes in
+  bytes. A shared file counts once, and every guide in full. It binds a finished build, and not one
+  that's running or was cut short.
+- With `--checksums`, a change file also has to have room for its line in the list, so a tight
+  budget may buy fewer. The bytes that a refusal says are needed include the list.
 - Edition N is the catalog after the first N events, and not a date, so that a catalog can be
   published twice in a day.
 - Spans are chosen as if the share of phones that are at least d days behind were 1/d, and every
@@ -46,10 +51,16 @@ None.
 - An app's id has only ASCII letters, digits, `.`, `_` and `-`. A language tag starts with a letter,
   and has at most 64 lower-case letters, digits and `-`, since it's part of a file's name.
 - The catalog's files are any `TAG.guide.json` that holds a guide, even a copy of one, anything
-  named `TAG.index.HASH.jsonl` or `TAG.changes.HASH.jsonl`, and the hidden files that an interrupted
-  save leaves. No other file counts toward the budget.
+  named `TAG.index.HASH.jsonl` or `TAG.changes.HASH.jsonl`, a `SHA256SUMS` that holds a build's
+  list, and the hidden files that an interrupted save leaves. No other file counts toward the
+  budget.
 - A file that only has a guide's name is someone else's, and so is a link or a damaged guide. A
   build that needs that name is refused until it's been moved away, and any other leaves it alone.
+- A `SHA256SUMS` holds a build's list if it has just that form, whoever made it and however old it
+  is: sorted lines for one guide, one index and any change files of each of its languages, where a
+  hash in a name is that line's hash. Any other is someone else's, such as a list of the apps, an
+  edited or damaged one, or a link. A build with `--checksums` is refused until that's been moved
+  away, even with `--force`, and any other leaves it alone. One that can't be read stops any build.
 - A copy of a guide at a name that the build needs is judged as that language's guide, by the hashes
   that it names.
 - The listings' language is published first if another shares its files. Then comes any language
