@@ -63,8 +63,15 @@ pub data Plan { starts: List<Edition> = [], bytes: Size = 0, saving: F64 = 0.0 }
 pub spec fn has_free_plan(plans: [Plan]) -> Bool { plans.size > 0 and plans[0].bytes == 0 }
 
 // `shares[n]` is the share of phones at the newest n starts, and each link makes the guides of
-// all the `languages` longer by `link_bytes`.
-type Search { demand: read Demand, shares: List<F64>, link_bytes: Int, languages: Size }
+// all the `languages` longer by `link_bytes`. Each span also adds `list_bytes` to the list of
+// checksums, which takes storage but costs the phones nothing.
+type Search {
+  demand: read Demand,
+  shares: List<F64>,
+  link_bytes: Int,
+  languages: Size,
+  list_bytes: Size,
+}
 
 // Returns what a plan for the newest `covered` starts would save with one more span, which extends
 // it to the newest `reach`. All the new span's phones download as much as its oldest need.
@@ -93,7 +100,7 @@ fn Search.add_span(
 
   start = @demand.starts[reach - 1]
   starts = shorter[best].starts + [start.edition]
-  bytes = start.bytes_behind + starts.size * @link_bytes * @languages
+  bytes = start.bytes_behind + starts.size * (@link_bytes * @languages + @list_bytes)
   longer[reach] = Plan { starts, bytes, saving: @saving(shorter[best], best, reach) }
 
   @add_span(shorter, edit longer, (reaches.0, reach - 1), (bases.0, best))
@@ -102,12 +109,18 @@ fn Search.add_span(
 
 // Returns the plans that are worth considering. The first has no spans, and each of the others
 // takes more storage and saves more than the one before it. `languages` is how many use the part.
-pub fn Demand.plans(self, max_spans: Size, link_bytes: Int, languages: Size = 1) -> List<Plan> {
+pub fn Demand.plans(
+  self,
+  max_spans: Size,
+  link_bytes: Int,
+  languages: Size = 1,
+  list_bytes: Size = 0,
+) -> List<Plan> {
   claim has_free_plan(result)
 
   var shares: List<F64> = [0.0]
   for at, start in @starts { shares.push(shares[at] + start.share) }
-  search = Search { demand: self, shares, link_bytes, languages }
+  search = Search { demand: self, shares, link_bytes, languages, list_bytes }
 
   var found = List<Plan>(), shorter: List<Plan> = [Plan {}]
   for spans in 1..=min(max_spans, @starts.size) {

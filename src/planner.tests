@@ -32,7 +32,13 @@ test "the planner's sizes are those of the real files" (steps: List<Step>) {
 }
 
 // Works out a plan's cost and saving phone by phone.
-fn priced(demand: Demand, chosen: [Start], link_bytes: Int, languages: Size) -> Plan {
+fn priced(
+  demand: Demand,
+  chosen: [Start],
+  link_bytes: Int,
+  languages: Size,
+  list_bytes: Size,
+) -> Plan {
   var saving = -F64(chosen.size * link_bytes)
   for phones in demand.starts {
     used = chosen.first_where(start => start.edition <= phones.edition) else continue
@@ -40,7 +46,8 @@ fn priced(demand: Demand, chosen: [Start], link_bytes: Int, languages: Size) -> 
   }
 
   // The files are stored once, but each language has its own guide and its own phones.
-  bytes = (chosen.last()?.bytes_behind else 0) + chosen.size * link_bytes * languages
+  file_bytes = (chosen.last()?.bytes_behind else 0) + chosen.size * list_bytes
+  bytes = file_bytes + chosen.size * link_bytes * languages
   Plan { starts: chosen.map(start => start.edition), bytes, saving: saving * F64(languages) }
 }
 
@@ -53,6 +60,7 @@ test "no choice of spans beats the plans" (
   link_bytes: u8,
 ) {
   languages = each(1, 21)
+  list_bytes = each(0, 148)
   var starts = List<Start>(), bytes_behind = 1
   for age, (new_bytes, share) in days {
     bytes_behind += new_bytes
@@ -60,7 +68,7 @@ test "no choice of spans beats the plans" (
   }
 
   demand = Demand { index_bytes: bytes_behind + 10, starts }
-  plans = demand.plans(max_spans, link_bytes, languages)
+  plans = demand.plans(max_spans, link_bytes, languages, list_bytes)
   expect plans[0].bytes == 0
   for plan in plans {
     expect plan.starts.size <= max_spans
@@ -69,13 +77,14 @@ test "no choice of spans beats the plans" (
       starts.filter(start => plan.starts.has(start.edition)),
       link_bytes,
       languages,
+      list_bytes,
     )
   }
 
   for subset in 0..1 << starts.size {
     chosen = starts.filter(start => ((subset >> (100 - start.edition)) & 1) == 1)
     if chosen.size > max_spans { continue }
-    rival = priced(demand, chosen, link_bytes, languages)
+    rival = priced(demand, chosen, link_bytes, languages, list_bytes)
     expect plans.any(plan => plan.bytes <= rival.bytes and plan.saving >= rival.saving)
   }
 }
