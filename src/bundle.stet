@@ -260,9 +260,12 @@ pub fn Bundle.bytes(self) -> Int {
   guide_text(@guide).size + @index.contents.size + @change_files.sum(file => file.contents.size)
 }
 
+// All of a language's change files have names of this length.
+pub fn sample_change_name(language: Str) -> Text { data_file(language, "changes", []).name }
+
 // Returns the most that one more change file could add to the guide, with its comma.
 pub fn Bundle.max_link_bytes(self) -> Int {
-  file = data_file(@language, "changes", []).name
+  file = sample_change_name(@language)
   json.encode(ChangesLink { until: @guide.edition, file, bytes: @guide.own.index.bytes }).size + 1
 }
 

@@ -16,6 +16,9 @@ fn Line.of(file: File) -> Line {
 
 fn Line.text(self) -> Text { "{@hash}  {@name}\n" }
 
+// Returns what a file of this name adds to the list.
+pub fn line_bytes(name: Str) -> Size { Line.of(File { name, contents: "" }).text().size }
+
 // A bundle holds only its own files, so a shared one is listed once.
 pub fn Checksums.of(bundles: [Bundle]) -> Checksums {
   var lines = List<Line>()

@@ -3,6 +3,7 @@ import ./budget
 import ./bundle { Bundle, Current }
 import ./catalog
 import ./catching_up { Shared }
+import ./checksums { Checksums }
 import ./history { Event }
 import ./meaning
 import ./planner { Demand, Plan }
@@ -28,6 +29,7 @@ pub type Site {
   pub readonly current: Current,
   pub readonly listing_language: Text,
   pub readonly bundles: List<Bundle>,
+  pub readonly list: Checksums?,
 }
   // No language's guide takes the place of another's.
   claim every later in 0..@bundles.size {
@@ -52,7 +54,9 @@ pub spec fn Site.serves(self, events: [Event], listing_language: Str) -> Bool {
     }
 }
 
-pub fn Site.bytes(self) -> Int { @bundles.sum(language => language.bytes()) }
+pub fn Site.bytes(self) -> Int {
+  @bundles.sum(language => language.bytes()) + (@list?.text.size else 0)
+}
 
 spec fn has_two_parts(language: Str, listing_language: Str, sharing: Sharing) -> Bool {
   sharing is :on(whole) and language != listing_language and every tag in whole { tag != language }
@@ -115,6 +119,7 @@ pub fn build(
   listing_language: Str,
   budget_bytes: Size,
   sharing: Sharing = :off,
+  has_list: Bool = false,
 ) -> Site {
   claim if succeeds { result.bytes() <= budget_bytes }
   claim if succeeds { result.serves(events, listing_language) }
@@ -143,7 +148,7 @@ pub fn build(
   shared = shared_parts(events, listing_language, languages, current, sharing)
   two_part_count = shared.count(found => found is not none)
 
-  var smallest = List<Int>(), offers = List<List<Plan>>()
+  var smallest = List<Int>(), offers = List<List<Plan>>(), smallest_list: Size = 0
   for at, language in languages {
     invariant smallest.size == at and offers.size == at
     invariant every done, bytes in smallest {
@@ -159,15 +164,25 @@ pub fn build(
     latest = catching_up.ledger_of(events, language, shared[at])
     index_only = Bundle.index_only(language, current, latest, shared[at]?.links)
     smallest.push(index_only.bytes())
+    var change_line_bytes: Size = 0
+    if has_list {
+      smallest_list += checksums.line_bytes(index_only.guide_file().name)
+        + checksums.line_bytes(index_only.index.name)
+      change_line_bytes = checksums.line_bytes(bundle.sample_change_name(language))
+    }
+
     users = if language == listing_language { 1 + two_part_count } else { 1 }
-    offers.push(Demand(latest, cohorts).plans(max_change_files, index_only.max_link_bytes(), users))
+    link_bytes = index_only.max_link_bytes()
+    offers.push(
+      Demand(latest, cohorts).plans(max_change_files, link_bytes, users, change_line_bytes)
+    )
   }
 
   if sharing is :on(whole) and whole.first_where(tag => not languages.has(tag)) is some(tag) {
     fail Refusal.unknown_language(tag)
   }
 
-  needed_bytes = smallest.sum()
+  needed_bytes = smallest.sum() + smallest_list
   if needed_bytes > budget_bytes { fail Refusal.budget_too_small(needed_bytes) }
   plans = budget.choose(offers, budget_bytes - needed_bytes)
 
@@ -207,5 +222,9 @@ pub fn build(
     }
   }
 
-  Site { current, listing_language, bundles }
+  // The list is made last, since linking changes the guides.
+  list = if has_list { Checksums.of(bundles) } else { none }
+  built = Site { current, listing_language, bundles, list }
+  if has_list and built.bytes() > budget_bytes { panic("the plan counts every line of the list") }
+  built
 }

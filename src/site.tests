@@ -1,6 +1,7 @@
 import time
 import ./model { App, Dated, Step, Version }
 import ./phone { Mirror }
+import ./volunteer
 
 const plenty = 1_000_000
 
@@ -19,8 +20,9 @@ fn site_of(
   budget_bytes: Size,
   sharing: Sharing = :off,
   language: Str = "en",
+  has_list: Bool = false,
 ) -> Site {
-  build(history.parse(model.history_text(events)), language, budget_bytes, sharing)
+  build(history.parse(model.history_text(events)), language, budget_bytes, sharing, has_list)
 }
 
 fn mirror_of(site: Site) -> Mirror {
@@ -28,8 +30,13 @@ fn mirror_of(site: Site) -> Mirror {
   Map.of(files, file => (file.name, file.contents))
 }
 
-fn smallest_budget(events: [Dated], sharing: Sharing = :off, language: Str = "en") -> Int {
-  _ = site_of(events, 0, sharing, language) catch failure {
+fn smallest_budget(
+  events: [Dated],
+  sharing: Sharing = :off,
+  language: Str = "en",
+  has_list: Bool = false,
+) -> Int {
+  _ = site_of(events, 0, sharing, language, has_list) catch failure {
     Refusal(:budget_too_small(needed_bytes)) = failure else panic("the history is valid")
     return needed_bytes
   }
@@ -137,4 +144,57 @@ test "the first whole language that the catalog lacks is refused, before the bud
   expect site_of(stocked(translated), 0, :on(["de", "xx", "es"])) fails Refusal.unknown_language(
     "xx"
   )
+}
+
+// Which languages are in two parts.
+table Form | sharing: Sharing {
+  whole    | :off
+  shared   | :on([])
+  but_de   | :on(["de"])
+}
+
+test "with any budget, the list fits too, and has each file's hash" (
+  steps: List<Step>,
+  room: Room,
+  form: Form,
+  has_long_tag: Bool,
+) {
+  events = stocked(translated + steps)
+  language = if has_long_tag { "x".repeat(64) } else { "en" }
+  budget_bytes = smallest_budget(events, form.sharing, language, has_list: true) + room
+  site = site_of(events, budget_bytes, form.sharing, language, has_list: true)
+  mirror = mirror_of(site)
+  list = volunteer.list_of(mirror)
+  expect site.list?.text == list
+  expect mirror.values().sum(contents => contents.size) + list.size == site.bytes()
+  expect site.bytes() <= budget_bytes
+  for made in site.bundles { phone.check_every_edition(mirror, made.language, events) }
+}
+
+test "with a list, each budget near the smallest is met, and buys a span as soon as it can" {
+  sharing = each(Form.all).sharing
+  events = stocked(translated + [:next_day, :withdraw_release(:maps, :v1)])
+  smallest = smallest_budget(events, sharing, has_list: true)
+  expect site_of(events, smallest, sharing, has_list: true).bytes() == smallest
+  expect site_of(events, smallest - 1, sharing, has_list: true) fails Refusal.budget_too_small(
+    smallest
+  )
+
+  var previous_bytes = smallest
+  for budget_bytes in smallest..smallest + 700 {
+    bytes = site_of(events, budget_bytes, sharing, has_list: true).bytes()
+    expect bytes <= budget_bytes
+
+    // Each of the three guides' links may be two digits and a comma shorter than the plan supposes.
+    expect bytes <= previous_bytes or budget_bytes - bytes <= 3 * 3
+    previous_bytes = bytes
+  }
+
+  expect previous_bytes > smallest
+}
+
+test "with room to spare, the list changes no other file" (steps: List<Step>, form: Form) {
+  events = stocked(translated + steps)
+  expect mirror_of(site_of(events, plenty, form.sharing, has_list: true))
+    == mirror_of(site_of(events, plenty, form.sharing))
 }
