@@ -1,10 +1,14 @@
 // Puts a site in a folder, in an order that keeps every guide's files there at every moment.
 import io
 import ./bundle { Bundle, File, FoundGuide }
+import ./checksums
 import ./site { Site }
 
 // Something that isn't a guide has the name that one needs.
 pub data NameTaken { name: Text }
+
+// Something that no build wrote has the name that the list of checksums needs.
+pub data ListNameTaken {}
 
 fn names_of_kind(folder: io.Folder, kind: bundle.FileKind) -> List<Text> {
   folder.list_names().filter(name => bundle.kind_of(name) == kind)
@@ -85,6 +89,34 @@ pub fn check_guide_names(folder: io.Folder, published: Site) {
     name = made.guide_file().name
     if folder.exists(name) and read_guide(folder, name) is none { fail NameTaken { name } }
   }
+}
+
+spec fn was_read_as_list() -> Bool {
+  any io.Folder.read(_, path, _) returned contents {
+    path == checksums.file_name and checksums.is_list(contents)
+  }
+}
+
+// Returns false if there's no list, or if someone else's file, folder or link has its name.
+fn has_old_list(folder: io.Folder) -> Bool {
+  contents = folder.read(checksums.file_name) catch io.Error {
+    reason: :missing | :is_folder | :link | :not_file,
+    ..,
+  } {
+    return false
+  }
+
+  checksums.is_list(contents)
+}
+
+pub fn check_list_name(folder: io.Folder) {
+  if folder.exists(checksums.file_name) and not has_old_list(folder) { fail ListNameTaken {} }
+}
+
+fn remove_old_list(folder: io.Folder) {
+  claim before io.Folder.remove(_, name, _) { name == checksums.file_name }
+
+  if has_old_list(folder) { folder.remove(checksums.file_name) }
 }
 
 fn remove_other_guides(folder: io.Folder, published: Site) {
@@ -241,14 +273,17 @@ fn replace_bundles(folder: io.Folder, published: Site) {
   }
 }
 
-// The caller holds the folder's lock, and has checked the guides' names.
+// The caller holds the folder's lock, and has checked the names of the guides and any list.
 pub fn publish(folder: io.Folder, published: Site) {
   // Only files with the catalog's own kinds of name are ever removed.
-  claim before io.Folder.remove(_, name, _) { bundle.kind_of(name) != :foreign }
+  claim before io.Folder.remove(_, name, _) {
+    bundle.kind_of(name) != :foreign or name == checksums.file_name
+  }
 
   // An index or a change file is only removed under the rules of remove_unnamed_files or
   // replace_bundles, and nothing removes the guide of a language that's being published.
   claim never uses io.Folder.remove except [
+    remove_old_list,
     remove_other_guides,
     remove_unnamed_files,
     replace_bundles,
@@ -262,12 +297,20 @@ pub fn publish(folder: io.Folder, published: Site) {
       or every made in published.bundles { name != "{made.language}.guide.json" }
   }
 
-  // Anyone might use a name like a guide's, so only a real guide is removed.
+  // Anyone might use a name like a guide's or the list's, so only a real one is removed.
   claim before io.Folder.remove(_, name, _) {
     bundle.kind_of(name) != :guide or was_read_as_guide(name)
   }
 
-  claim never uses files except [files.read, io.Folder.save, io.Folder.remove, io.Folder.sync]
+  claim before io.Folder.remove(_, name, _) { name != checksums.file_name or was_read_as_list() }
+
+  claim never uses files except [
+    files.read,
+    io.Folder.save,
+    io.Folder.save_new,
+    io.Folder.remove,
+    io.Folder.sync,
+  ]
 
   // Nothing is saved but the site's own files, and every language's guide is.
   claim never uses io.Folder.save except [save_bundle]
@@ -275,11 +318,21 @@ pub fn publish(folder: io.Folder, published: Site) {
     any own in published.bundles { identical(own, made) }
   }
 
+  // The list never takes another file's place, and comes after all that it names.
+  claim before io.Folder.save_new(_, name, contents, _, _) {
+    name == checksums.file_name
+      and published.list is some(list)
+      and contents == list.text.bytes
+      and every made in published.bundles { is_guide_saved(made) }
+  }
+
   claim if succeeds {
     every made in published.bundles { is_guide_saved(made) }
   }
 
+  remove_old_list(folder)  // It's about to go out of date.
   remove_other_guides(folder, published)
   remove_unnamed_files(folder)  // What failed builds left could otherwise fill the disk.
   replace_bundles(folder, published)
+  if published.list is some(list) { folder.save_new(checksums.file_name, list.text) }
 }

@@ -4,18 +4,20 @@ import ./history
 import ./model { Step }
 import ./phone { Mirror }
 import ./site { Sharing }
+import ./volunteer
 
 with Fs, Disk, FileInfo, FileControl = FakeDisk.new()
 
 const earlier: List<Step> = [:release(:notes, :v1, :plain), :next_day, :list(:maps, :odd)]
 const later: List<Step> = earlier + [:next_day, :withdraw(:maps)]
 
-fn site_of(steps: [Step], language: Str, sharing: Sharing = :off) -> Site {
+fn site_of(steps: [Step], language: Str, sharing: Sharing = :off, has_list: Bool = false) -> Site {
   site.build(
     history.parse(model.history_text(model.events_of(steps))),
     language,
     1_000_000,
     sharing,
+    has_list,
   )
 }
 
@@ -279,4 +281,77 @@ test "a language that's dropped is gone before any new file is written" {
     () => data_files("fr").is_empty() or data_files("en").is_empty(),
     () => { publish(folder, next) },
   )
+}
+
+// The hidden files are those of saves that are under way or were cut short.
+fn visible_files() -> Mirror {
+  Map.of_pairs(Fs.files.filter_map((path, contents) => {
+    name = try path.strip_prefix("out/")
+    if name.starts_with(".") { none } else { ("{name}", contents.utf8_lossy()) }
+  }))
+}
+
+fn has_true_list_or_none() -> Bool {
+  files = visible_files()
+  files.get("SHA256SUMS") is not some(list) or list == volunteer.list_of(files)
+}
+
+test "a list is true whenever it's there, and a finished build has one just if it should" {
+  sharing = each(Form.whole, :shared).sharing
+  has_list = each(true, false)
+  steps = earlier + [:translate(:maps, :de, :plain)]
+  next = site_of(steps + [:next_day, :withdraw(:maps)], "en", sharing, has_list)
+  folder = io.Folder.open_or_create("out")
+  publish(folder, site_of(steps, each("en", "fr"), sharing, has_list: true))
+  always(has_true_list_or_none, () => {
+    changes = each(0..=most_changes_for_three)
+    Disk.power_loss_after = changes
+    publish(folder, next) catch _ { expect changes < most_changes_for_three }
+    Disk.restart(changes)
+    publish(io.Folder.open_to_edit("out"), next)
+  })
+
+  expect visible_files().has("SHA256SUMS") == has_list
+}
+
+test "a list that a killed build removed can't come back once the next has finished" {
+  folder = io.Folder.open_or_create("out")
+  publish(folder, site_of(earlier, "en", has_list: true))
+  folder.remove("SHA256SUMS", durable: false)
+  publish(folder, site_of(later, "en"))
+  Disk.restart(each(0..20))
+  expect not mirror().has("SHA256SUMS")
+}
+
+test "a link that's named like the list is kept, even if it leads to a build's list" {
+  folder = io.Folder.open_or_create("out")
+  publish(folder, site_of(earlier, "en", has_list: true))
+  folder.rename("SHA256SUMS", "saved")
+  target: Path = if each(true, false) { "saved" } else { "nowhere" }
+  file_details.make_symlink(target, "out/SHA256SUMS")
+  publish(folder, site_of(later, "en"))
+  expect check_list_name(folder) fails ListNameTaken {}
+  expect folder.stat("SHA256SUMS")?.kind == :link
+}
+
+test "a list that can't be read stops the build, since it may be an earlier build's" {
+  folder = io.Folder.open_or_create("out")
+  publish(folder, site_of(earlier, "en", has_list: true))
+  before = mirror()
+  Fs.denied = ["out/SHA256SUMS"]
+  expect publish(folder, site_of(later, "en")) fails io.Error { reason: :denied, .. }
+  Fs.denied = []
+  expect mirror() == before
+}
+
+test "a list that someone adds after the name was checked isn't replaced" {
+  folder = io.Folder.open_or_create("out")
+  check_list_name(folder)
+  folder.save("SHA256SUMS", "mine")
+  expect publish(folder, site_of(later, "en", has_list: true)) fails io.Error {
+    reason: :exists,
+    ..,
+  }
+
+  expect mirror()["SHA256SUMS"] == "mine"
 }
