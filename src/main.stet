@@ -3,6 +3,7 @@ import file_changes
 import io
 import settings
 import system
+import ./checksums
 import ./continuity
 import ./history
 import ./publish
@@ -11,7 +12,7 @@ import ./site { Sharing, Site }
 // A refused build leaves the published files alone, since only a site that's been built is
 // published. It's built from the history that was read, with the user's options.
 claim before publish.publish(_, published) {
-  any site.build(events, language, budget_bytes, sharing) returned built {
+  any site.build(events, language, budget_bytes, sharing, has_list) returned built {
     identical(built, published)
       and (any history.parse(source) returned parsed {
         parsed == events and io.read returned source
@@ -20,6 +21,7 @@ claim before publish.publish(_, published) {
         language == options.language
           and budget_bytes == options.budget.bytes
           and sharing == options.sharing()
+          and has_list == options.checksums
       }
   }
 }
@@ -32,7 +34,7 @@ spec fn is_forced() -> Bool {
 // catalog than the one in its guide.
 claim before publish.publish(_, published) {
   is_forced() or any publish.read_guides(_) returned guides {
-    any site.build(events, _, _, _) returned built {
+    any site.build(events, _, _, _, _) returned built {
       identical(built, published) and continuity.carries_on(guides, events, published)
     }
   }
@@ -98,6 +100,7 @@ data Options {
   force: Bool,                        // publish even if that undoes what's in the folder
   shared: Bool,                       // store the lines that the languages share only once
   whole: List<Tags>,                  // with --shared, the languages that keep a whole index
+  checksums: Bool,                    // also publish SHA256SUMS, for checking a mirror
 } where shared or whole.is_empty(), "--whole needs --shared"
 
 Options is cli.Cli {
@@ -119,8 +122,10 @@ fn build_and_publish(options: Options) -> Site {
   folder = io.Folder.open_or_create(options.folder.path())
   _lock = folder.lock()
   events = history.parse(io.read(options.history.path()))
-  built = site.build(events, options.language, options.budget.bytes, options.sharing())
+  built =
+    site.build(events, options.language, options.budget.bytes, options.sharing(), options.checksums)
   publish.check_guide_names(folder, built)
+  if options.checksums { publish.check_list_name(folder) }
   if not options.force { continuity.check(publish.read_guides(folder), events, built) }
 
   _ = file_changes.remove_temps(options.folder.path())
@@ -141,6 +146,13 @@ fn print_summary(built: Site, budget: Budget) {
       "{made.language}: {kind} of {own.index.bytes.with_noun("byte", "bytes")}, "
         + "{own.changes.size.with_noun("change file", "change files")}, "
         + "catches up from edition {own.changes_since}"
+    )
+  }
+
+  if built.list is some(list) {
+    Console.print(
+      "{checksums.file_name}: {list.file_count.with_noun("file", "files")} listed, "
+        + "{list.text.size.with_noun("byte", "bytes")}"
     )
   }
 }
@@ -170,6 +182,8 @@ fn main() -> u8 {
         report(1, "the budget is too small: the indexes and guides need {needed} bytes")
       publish.NameTaken(taken) =>
         report(3, "{taken.name} isn't a catalog's guide, so move it out of the way")
+      publish.ListNameTaken(_) =>
+        report(3, "{checksums.file_name} isn't a catalog's list, so move it out of the way")
       continuity.Conflict(conflict) =>
         report(1, "{describe(conflict)} (use --force to publish anyway)")
       io.Error(error) => report(3, "{error}")
