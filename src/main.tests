@@ -654,6 +654,21 @@ test "every guide works if a build is cut short as it changes their form" with s
   })
 }
 
+test "a build that's cut short leaves a true list or none, and the next clears up" with scenarios {
+  set_time_limit(120s)
+  options = each("", "--checksums", "--checksums --shared")
+  with_tool(() => {
+    build("earlier out --checksums")
+    simulate(() => { _ = run_command("later out --budget 1MB {options}") })
+    visible = folder("out").filter((name, _) => not name.starts_with("."))
+    expect visible.get("SHA256SUMS") is not some(list) or list == volunteer.list_of(visible)
+
+    build("later out {options}")
+    build("later fresh {options}")
+    expect folder("out") == folder("fresh")
+  })
+}
+
 test "a build first clears what a failed one left, so that can't fill the disk" with scenarios {
   with_tool(() => {
     build("earlier out")
@@ -683,7 +698,8 @@ test "a rebuild of 21 languages needs room for just one more" with scenarios {
 }
 
 test "two builds at once act as if one ran after the other" (swapped: Bool) with scenarios {
-  options = each("--language fr --force", "--language fr", "", "--shared")
+  set_time_limit(120s)
+  options = each("--language fr --force", "--language fr", "", "--shared", "--checksums")
   commands: List<Text> = ["earlier out --budget 1MB", "later out --budget 1MB {options}"]
   (first, second) = if swapped { (commands[1], commands[0]) } else { (commands[0], commands[1]) }
   with_tool(() => check_concurrent(first, second))

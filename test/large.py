@@ -149,7 +149,14 @@ def catch_up(phones, edition, language):
     return downloaded / sum(map(len, lines.values()))
 
 
-def check_mirror(budget):
+def check_list(names):
+    """Checks the list as the README tells volunteers to, and that it has just these names."""
+    subprocess.run(["sha256sum", "-c", "--quiet", "--strict", "SHA256SUMS"], cwd=MIRROR, check=True)
+    lines = (MIRROR / "SHA256SUMS").read_text().splitlines()
+    assert [line.split("  ")[1] for line in lines] == sorted(names)
+
+
+def check_mirror(budget, options):
     named = set()
     for language in ["en"] + LANGUAGES:
         path = MIRROR / f"{language}.guide.json"
@@ -161,6 +168,9 @@ def check_mirror(budget):
             assert len(part["changes"]) <= 8
             assert part["changes"], f"{language} got none of the room"
             named |= {link["file"] for link in [part["index"]] + part["changes"]}
+    if "--checksums" in options:
+        check_list(named)
+        named.add("SHA256SUMS")
     assert {path.name for path in MIRROR.iterdir()} == named
     assert sum(path.stat().st_size for path in MIRROR.iterdir()) <= budget
 
@@ -175,6 +185,8 @@ def main():
     for budget, options in [
         (smallest * 3, []),
         (smallest_shared * 21 // 20, ["--shared"]),
+        (smallest_shared * 21 // 20, ["--shared", "--checksums"]),
+        (smallest * 21 // 20, ["--checksums"]),
         (smallest, ["--shared", "--whole", "de,fr"]),
         (smallest * 21 // 20, []),
     ]:
@@ -182,7 +194,7 @@ def main():
         if result.returncode != 0:
             sys.exit(result.stderr)
         print(result.stdout)
-        check_mirror(budget)
+        check_mirror(budget, options)
         for edition, language in phones:
             share = catch_up(phones, edition, language)
             days_behind = DAYS - edition / EVENTS_PER_DAY
@@ -191,7 +203,7 @@ def main():
 
     stale = build(smallest * 3, "yesterday.jsonl")
     assert stale.returncode == 1 and "but edition 73000 is published" in stale.stderr
-    check_mirror(budget)
+    check_mirror(budget, options)
 
 
 main()
