@@ -269,11 +269,17 @@ pub fn Bundle.max_link_bytes(self) -> Int {
   json.encode(ChangesLink { until: @guide.edition, file, bytes: @guide.own.index.bytes }).size + 1
 }
 
-pub type FileKind = guide | data | foreign
+// The list of checksums, which is the only file that belongs to no language.
+pub const list_name = "SHA256SUMS"
 
-// Tells the names that this module makes from those of the other files on a mirror. A name alone
-// doesn't make a file a guide.
+pub type FileKind = guide | data | list | foreign
+
+// Tells the names that a build makes from those of the other files on a mirror. A name alone
+// doesn't make a file a guide or a list.
 pub fn kind_of(name: Str) -> FileKind {
+  claim (result == :list) == (name == list_name)
+
+  if name == list_name { return :list }
   match name.split('.').list() {
     [language, "guide", "json"] if history.is_language(language) => :guide
     [language, "index" | "changes", hash, "jsonl"]

@@ -4,8 +4,6 @@ import sha256
 import ./bundle { Bundle, File }
 import ./history
 
-pub const file_name = "SHA256SUMS"
-
 data Line { hash: Text, name: Text }
 
 pub data Checksums { text: Text, file_count: Size }
@@ -19,16 +17,60 @@ fn Line.text(self) -> Text { "{@hash}  {@name}\n" }
 // Returns what a file of this name adds to the list.
 pub fn line_bytes(name: Str) -> Size { Line.of(File { name, contents: "" }).text().size }
 
+spec fn is_line_of(line: Line, file: File) -> Bool {
+  line.name == file.name and line.hash == codec.hex_of(sha256.sha256_of(file.contents))
+}
+
+spec fn files_of(made: Bundle) -> [File] { [made.guide_file(), made.index] + made.change_files }
+
+// True if there's a line for each of the bundles' files, and no other.
+spec fn are_lines_of(lines: [Line], bundles: [Bundle]) -> Bool {
+  lines.size == bundles.sum(made => 2 + made.change_files.size)
+    and (every made in bundles {
+      every file in files_of(made) {
+        any line in lines { is_line_of(line, file) }
+      }
+    })
+    and every line in lines {
+      any made in bundles {
+        any file in files_of(made) { is_line_of(line, file) }
+      }
+    }
+}
+
+// True if the text gives each of the bundles' files its true hash, in the order of their names.
+pub spec fn Checksums.lists(self, bundles: [Bundle]) -> Bool {
+  opaque
+
+  any lines: List<Line> {
+    are_lines_of(lines, bundles)
+      and (every at in 1..lines.size { lines[at - 1].name.bytes <= lines[at].name.bytes })
+      and @text == lines.map(line => "{line.hash}  {line.name}\n").join("")
+      and @file_count == lines.size
+  }
+}
+
 // A bundle holds only its own files, so a shared one is listed once.
+fn lines_of(made: Bundle) -> List<Line> {
+  claim result.size == files_of(made).size
+    and every at, file in files_of(made) { is_line_of(result[at], file) }
+
+  [Line.of(made.guide_file()), Line.of(made.index)] + made.change_files.map(file => Line.of(file))
+}
+
 pub fn Checksums.of(bundles: [Bundle]) -> Checksums {
+  claim result.lists(bundles)
+
   var lines = List<Line>()
-  for made in bundles {
-    lines.push(Line.of(made.guide_file()))
-    lines.push(Line.of(made.index))
-    for file in made.change_files { lines.push(Line.of(file)) }
+  for at, made in bundles {
+    invariant are_lines_of(lines, bundles[..at])
+
+    lines.append(lines_of(made))
   }
 
   lines.sort_by(line => line.name[..])
+  prove are_lines_of(lines, bundles)
+  prove every at in 1..lines.size { lines[at - 1].name.bytes <= lines[at].name.bytes }
   Checksums { text: lines.map(line => line.text()).join(""), file_count: lines.size }
 }
 

@@ -3,7 +3,7 @@ import file_changes
 import io
 import settings
 import system
-import ./checksums
+import ./bundle
 import ./continuity
 import ./history
 import ./publish
@@ -40,10 +40,15 @@ claim before publish.publish(_, published) {
   }
 }
 
+spec fn wants_list() -> Bool {
+  any cli.read<Options>(_, _, _, _, _) returned options { options.checksums }
+}
+
 // Not even a leftover is removed until every check has passed.
 claim before file_changes.remove_temps(_) {
   site.build returned _
     and publish.check_guide_names returned _
+    and (not wants_list() or publish.check_list_name returned _)
     and (is_forced() or continuity.check returned _)
 }
 
@@ -151,7 +156,7 @@ fn print_summary(built: Site, budget: Budget) {
 
   if built.list is some(list) {
     Console.print(
-      "{checksums.file_name}: {list.file_count.with_noun("file", "files")} listed, "
+      "{bundle.list_name}: {list.file_count.with_noun("file", "files")} listed, "
         + "{list.text.size.with_noun("byte", "bytes")}"
     )
   }
@@ -183,7 +188,7 @@ fn main() -> u8 {
       publish.NameTaken(taken) =>
         report(3, "{taken.name} isn't a catalog's guide, so move it out of the way")
       publish.ListNameTaken(_) =>
-        report(3, "{checksums.file_name} isn't a catalog's list, so move it out of the way")
+        report(3, "{bundle.list_name} isn't a catalog's list, so move it out of the way")
       continuity.Conflict(conflict) =>
         report(1, "{describe(conflict)} (use --force to publish anyway)")
       io.Error(error) => report(3, "{error}")

@@ -22,7 +22,10 @@ spec fn is_saved(file: File) -> Bool {
 
 spec fn is_guide_saved(made: Bundle) -> Bool {
   any io.Folder.save(_, name, contents, _, durable) returned _ {
-    name == "{made.language}.guide.json" and bundle.spells_guide(contents, made.guide) and durable
+    name == "{made.language}.guide.json"
+      and bundle.spells_guide(contents, made.guide)
+      and contents == made.guide_file().contents.bytes
+      and durable
   }
 }
 
@@ -93,13 +96,13 @@ pub fn check_guide_names(folder: io.Folder, published: Site) {
 
 spec fn was_read_as_list() -> Bool {
   any io.Folder.read(_, path, _) returned contents {
-    path == checksums.file_name and checksums.is_list(contents)
+    path == bundle.list_name and checksums.is_list(contents)
   }
 }
 
 // Returns false if there's no list, or if someone else's file, folder or link has its name.
 fn has_old_list(folder: io.Folder) -> Bool {
-  contents = folder.read(checksums.file_name) catch io.Error {
+  contents = folder.read(bundle.list_name) catch io.Error {
     reason: :missing | :is_folder | :link | :not_file,
     ..,
   } {
@@ -110,13 +113,23 @@ fn has_old_list(folder: io.Folder) -> Bool {
 }
 
 pub fn check_list_name(folder: io.Folder) {
-  if folder.exists(checksums.file_name) and not has_old_list(folder) { fail ListNameTaken {} }
+  if folder.exists(bundle.list_name) and not has_old_list(folder) { fail ListNameTaken {} }
 }
 
 fn remove_old_list(folder: io.Folder) {
-  claim before io.Folder.remove(_, name, _) { name == checksums.file_name }
+  claim before io.Folder.remove(_, name, durable) { name == bundle.list_name and durable }
+  claim if succeeds { was_read_as_list() == (io.Folder.remove returned _) }
 
-  if has_old_list(folder) { folder.remove(checksums.file_name) }
+  // A list that can't be read mustn't pass for someone else's, or it would go out of date.
+  claim if succeeds {
+    io.Folder.read(path: bundle.list_name) returned _
+      or io.Folder.read(path: bundle.list_name) failed io.Error {
+        reason: :missing | :is_folder | :link | :not_file,
+        ..,
+      }
+  }
+
+  if has_old_list(folder) { folder.remove(bundle.list_name) }
 }
 
 fn remove_other_guides(folder: io.Folder, published: Site) {
@@ -276,9 +289,7 @@ fn replace_bundles(folder: io.Folder, published: Site) {
 // The caller holds the folder's lock, and has checked the names of the guides and any list.
 pub fn publish(folder: io.Folder, published: Site) {
   // Only files with the catalog's own kinds of name are ever removed.
-  claim before io.Folder.remove(_, name, _) {
-    bundle.kind_of(name) != :foreign or name == checksums.file_name
-  }
+  claim before io.Folder.remove(_, name, _) { bundle.kind_of(name) != :foreign }
 
   // An index or a change file is only removed under the rules of remove_unnamed_files or
   // replace_bundles, and nothing removes the guide of a language that's being published.
@@ -302,7 +313,7 @@ pub fn publish(folder: io.Folder, published: Site) {
     bundle.kind_of(name) != :guide or was_read_as_guide(name)
   }
 
-  claim before io.Folder.remove(_, name, _) { name != checksums.file_name or was_read_as_list() }
+  claim before io.Folder.remove(_, name, _) { bundle.kind_of(name) != :list or was_read_as_list() }
 
   claim never uses files except [
     files.read,
@@ -319,8 +330,9 @@ pub fn publish(folder: io.Folder, published: Site) {
   }
 
   // The list never takes another file's place, and comes after all that it names.
-  claim before io.Folder.save_new(_, name, contents, _, _) {
-    name == checksums.file_name
+  claim before io.Folder.save_new(_, name, contents, _, durable) {
+    name == bundle.list_name
+      and durable
       and published.list is some(list)
       and contents == list.text.bytes
       and every made in published.bundles { is_guide_saved(made) }
@@ -330,9 +342,20 @@ pub fn publish(folder: io.Folder, published: Site) {
     every made in published.bundles { is_guide_saved(made) }
   }
 
+  // An earlier build's list is gone before any other file changes, and a new one is there at the
+  // end.
+  claim before io.Folder.remove(_, name, _) {
+    name == bundle.list_name or remove_old_list returned _
+  }
+
+  claim before save_bundle(_, _) { remove_old_list returned _ }
+  claim if succeeds {
+    (published.list is not none) == (io.Folder.save_new returned _)
+  }
+
   remove_old_list(folder)  // It's about to go out of date.
   remove_other_guides(folder, published)
   remove_unnamed_files(folder)  // What failed builds left could otherwise fill the disk.
   replace_bundles(folder, published)
-  if published.list is some(list) { folder.save_new(checksums.file_name, list.text) }
+  if published.list is some(list) { folder.save_new(bundle.list_name, list.text) }
 }

@@ -37,6 +37,7 @@ pub type Site {
   }
 
   claim are_linked(@bundles, @listing_language)
+  claim @list is not some(sums) or sums.lists(@bundles)
 
 // True if the bundle brings phones up to date, in the form that its guide has.
 spec fn serves_its_part(made: Bundle, events: [Event], listing_language: Str) -> Bool {
@@ -123,6 +124,7 @@ pub fn build(
 ) -> Site {
   claim if succeeds { result.bytes() <= budget_bytes }
   claim if succeeds { result.serves(events, listing_language) }
+  claim if succeeds { (result.list is not none) == has_list }
   claim if succeeds {
     every made in result.bundles {
       (made.guide.shared is not none) == has_two_parts(made.language, listing_language, sharing)
