@@ -15,10 +15,11 @@ prints
 
 `--budget` is in bytes, or has a unit such as `20MB` or `1.5GiB`. `--language` names the language
 that the listings are written in, and is `en` by default. The exit code is 1 for a mistake in the
-history, a `--whole` language that the catalog lacks, a budget that the indexes and guides alone
-exceed, or a build that would undo what's published. It's 2 for a wrong command line, and 3 if a
-file can't be read or written, or something else has a guide's name. It's 101 for a panic, or if the
-catalog was published but the summary couldn't be printed.
+history, a `--whole` language that the catalog lacks, a budget that the indexes, guides and any list
+of checksums alone exceed, or a build that would undo what's published. It's 2 for a wrong command
+line, and 3 if a file can't be read or written, or something else has the name of a guide or a list
+that's needed. It's 101 for a panic, or if the catalog was published but the summary couldn't be
+printed.
 
 Run it again on the same folder whenever the history grows. It removes its old files and leaves
 yours alone.
@@ -62,14 +63,45 @@ been replaced. So **if the folder has two-part guides, leave room beyond the bud
 shared files and the largest of the other languages,** and again for what those shrink by. A build
 that's cut short can leave one more set of shared files, until a later build finishes.
 
-To copy the folder to a mirror in as little room, go in the same order. In steps 1 to 3, keep any
+To copy the folder to a mirror in as little room, go in the same order. In steps 2 to 4, keep any
 file that a guide on the mirror still names.
-1. For each language that's gone, delete its guide, and then its `.jsonl` files.
-2. Send the listings' language's new `.jsonl` files, then its guide, and then delete its `.jsonl`
+1. Delete an earlier build's `SHA256SUMS`, even if the folder no longer has one.
+2. For each language that's gone, delete its guide, and then its `.jsonl` files.
+3. Send the listings' language's new `.jsonl` files, then its guide, and then delete its `.jsonl`
    files that the folder no longer has.
-3. Do the same for each other language, one at a time.
-4. Delete the old shared files, which are any `.jsonl` files of the catalog's that the folder no
+4. Do the same for each other language, one at a time.
+5. Delete the old shared files, which are any `.jsonl` files of the catalog's that the folder no
    longer has.
+6. Send the new `SHA256SUMS` last, if there is one, and check the mirror.
+
+## Checking a mirror
+With `--checksums`, a build also publishes `SHA256SUMS`, which lists the hash of each of its
+indexes, change files and guides. Guides don't mention it, and phones never download it.
+
+    tmp/main example/checksums.jsonl tmp/checked --budget 20kB --shared --checksums
+
+prints
+
+    edition 11 of 2027-03-02: 3,752 of 20,000 bytes
+    en: index of 1,224 bytes, 1 change file, catches up from edition 7
+    pt: own index of 292 bytes, 0 change files, catches up from edition 7
+    pt-br: own index of 0 bytes, 0 change files, catches up from edition 11
+    SHA256SUMS: 7 files listed, 832 bytes
+
+Once you've copied the catalog, run this in its folder on the mirror:
+
+    sha256sum -c SHA256SUMS
+
+It prints `OK` for each file that arrived whole. If any is missing or damaged, it prints `FAILED`
+for that one and exits with 1, so send it again. It doesn't look at other files, such as the apps or
+old files that you haven't deleted.
+
+- The list counts toward the budget, at about 150 bytes for each index or change file.
+- A build removes the old list before it changes any published file, and writes the new one last. So
+  one that's cut short may leave none, and one without `--checksums` does. Neither needs `--force`.
+- A `SHA256SUMS` of your own, such as one that lists the apps, is never removed or replaced. Give it
+  another name before you use `--checksums`, or the build is refused. The same goes for a build's
+  list that you've added other files to.
 
 ## The history
 One JSON event on each line, oldest first, as in [example/history.jsonl](example/history.jsonl).
@@ -179,9 +211,9 @@ files. They don't rule out a panic. [src/meaning.stet](src/meaning.stet) says wh
 - A guide gives its files' true names and sizes. The change files that a phone is sent to never add
   up to more bytes than their part's index, and a build's files never add up to more than the
   budget. Both are checked on every build, as each change file is measured and left out if it's too
-  large. With two-part guides the total is measured again, and a build that's over would panic
-  before it saved anything. That the planner counts well enough for neither to happen is only
-  tested.
+  large. With two-part guides or `--checksums` the total is measured again, and a build that's over
+  would panic before it saved anything. That the planner counts well enough for neither to happen is
+  only tested.
 - A history is refused if it's empty, if its dates go back, or if an event is about an app that
   isn't listed or withdraws what isn't there. Once it's been read, any other is refused if it lacks
   a `--whole` language, and otherwise only for the budget. Reading its lines is only tested, and so
@@ -199,6 +231,12 @@ files. They don't rule out a panic. [src/meaning.stet](src/meaning.stet) says wh
   name is removed or replaced only if it was read and held a guide. Telling those names from others
   is only tested, and so is clearing away the hidden files of interrupted saves, which is left to
   Stet's library.
+- A build with `--checksums` that succeeds has saved the list, after all its other files. That has
+  one line for each index, change file and guide, with the hash of the bytes that were saved, in the
+  order of the names' bytes, and no other line. A build without the option saves no list.
+- A build that succeeds has looked for `SHA256SUMS`, and removed it just if it was taken for a
+  build's list, before it changed any other published file. The new list is saved by a call that
+  refuses a name that's taken. Telling a build's list from someone else's is only tested.
 
 **Tested**
 - Phones at every edition of generated histories get a simple model's index, byte for byte, from
@@ -214,4 +252,6 @@ files. They don't rule out a panic. [src/meaning.stet](src/meaning.stet) says wh
   languages' forms or is forced. So it does after a kill and then a power loss in the next build. A
   later build clears up, and running the same one again needs no `--force`. Two builds at once take
   turns.
+- A build leaves a true list or none, even after a kill, a power loss or a failing disk. The real
+  `sha256sum` accepts it on the ten-year catalog.
 - A refused build leaves the published files as they were, and other people's files are left alone.
