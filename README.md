@@ -190,53 +190,60 @@ With `--shared`, the ten years' indexes and guides take 10 MB in place of 41 MB,
 languages takes less time and memory.
 
 ## What's proved, checked and tested
-The proofs start from the events once they've been read, and end at the calls that save and remove
-files. They don't rule out a panic. [src/meaning.stet](src/meaning.stet) says what a history means.
+The proofs start from the events and options once they've been read, and end at the calls that save
+and remove files. They suppose that nothing else changes the folder during a build, and they don't
+rule out a panic. [src/meaning.stet](src/meaning.stet) says what a history means.
+
+These jobs are only tested, and the proved rules rely on them:
+- reading the history's lines and the options
+- telling the catalog's file names from others, and a build's `SHA256SUMS` from someone else's
+- clearing away the hidden files of interrupted saves, which is left to Stet's library
 
 **Proved**
-- For any history and budget, each language that has been used gets a guide, and a phone at any
-  edition that follows it ends up with just the entries that the history gives, in whatever order it
-  applies the lines. A withdrawn app leaves no release behind, and takes nothing of another app's.
+- Each language that has been used gets a guide. A phone at any edition of the same history that
+  follows it ends up with just the current entries, in whatever order it applies the lines. A
+  withdrawn app leaves no release behind, and takes nothing of another app's.
 - With `--shared`, every language but the listings' and the `--whole` ones gets a two-part guide.
-  Its own index has just the entries that differ, and its shared part repeats the listings'
-  language's. A phone that follows both from any edition and merges them has just the entries that
-  it would have without sharing, so no withdrawn translation stays. Reading the options is only
-  tested.
-- A phone that's up to date downloads only the guide. It's only tested that phones that are behind
-  get change files in place of the whole index.
+  Its shared part is that of the listings' language, and its own index has just the entries that
+  differ. A phone that follows both parts and merges them has just the entries that it would have
+  without sharing, so no withdrawn translation stays.
+- A phone that's up to date downloads only the guide, unless its language has just changed to two
+  parts. It's only tested that phones that are behind get change files in place of the whole index.
 - An index has one line for each of its current entries, in the order of the ids' bytes. Each line
   of an index or a change file is the JSON of its change, and the file's name has the hash of its
   bytes. The names of the JSON fields, and that a line is spelled alike in every file, are only
   tested.
-- A guide gives its files' true names and sizes. The change files that a phone is sent to never add
-  up to more bytes than their part's index, and a build's files never add up to more than the
-  budget. Both are checked on every build, as each change file is measured and left out if it's too
-  large. With two-part guides or `--checksums` the total is measured again, and a build that's over
-  would panic before it saved anything. That the planner counts well enough for neither to happen is
-  only tested.
-- A history is refused if it's empty, if its dates go back, or if an event is about an app that
-  isn't listed or withdraws what isn't there. Once it's been read, any other is refused if it lacks
-  a `--whole` language, and otherwise only for the budget. Reading its lines is only tested, and so
-  is that the smallest possible budget is accepted.
+- A guide gives its files' true names and sizes.
+- A history is refused if it's empty, if its dates go back, if an event is about an app that isn't
+  listed or withdraws what isn't there, or if it lacks a `--whole` language. Any other gets its
+  files made, unless the budget is too small. It's only tested that the smallest possible budget is
+  accepted.
 - Without `--force`, nothing is saved or removed unless each guide in the folder is for one of the
-  build's languages, isn't of a later edition, and has the hash of each index that the history
-  gives it at its edition. It's only tested that such a build goes ahead, and which refusal is
-  given.
-- Nothing is saved or removed until the whole site has been built, and then only its files are
-  saved. A build that succeeds has saved every guide, each one after all the files that it names,
-  shared ones too.
-- An index or a change file is removed only after the folder has been synced and its guides have
-  been read. Each of them that had that name in it has been replaced by then, by one that doesn't.
-- Nothing is removed unless its name is of one of the catalog's kinds, and a file with a guide's
-  name is removed or replaced only if it was read and held a guide. Telling those names from others
-  is only tested, and so is clearing away the hidden files of interrupted saves, which is left to
-  Stet's library.
-- A build with `--checksums` that succeeds has saved the list, after all its other files. That has
-  one line for each index, change file and guide, with the hash of the bytes that were saved, in the
-  order of the names' bytes, and no other line. A build without the option saves no list.
-- A build that succeeds has looked for `SHA256SUMS`, and removed it just if it was taken for a
-  build's list, before it changed any other published file. The new list is saved by a call that
-  refuses a name that's taken. Telling a build's list from someone else's is only tested.
+  build's languages, isn't of a later edition, and has the index hashes that the history gives at
+  the guide's edition. Editions before that one aren't compared. It's only tested that a build that
+  passes these checks goes ahead, and which refusal the others get.
+- Nothing is saved or removed until all of a build's files have been made, and only those are saved.
+  A build that succeeds has saved every guide, each one after all the files that it names, shared
+  ones too.
+- An index or a change file isn't removed while a guide in the folder has its name in it.
+- Only files with the catalog's kinds of name are removed. A file with a guide's name is removed or
+  replaced only if it held a guide.
+- A build that succeeds has removed any earlier build's `SHA256SUMS`, before it changed any other
+  published file. Someone else's is never removed or replaced.
+- With `--checksums`, a build that succeeds has saved a new list, after all its other files. Without
+  the option it saves none. The list has one line for each index, change file and guide, with the
+  hash of the bytes that were saved, in the order of the names' bytes, and no other line. That the
+  list is still there when the build ends is only tested.
+
+**Checked on every build**
+- The change files that a phone is sent to never add up to more bytes than the index. With a
+  two-part guide that goes for each part alone, so the two together may cost more than a whole
+  index.
+- A build's files never add up to more than the budget.
+
+It's proved that no build gets past these two checks. A change file that would break either rule is
+left out. If two-part guides or the list then took the total over the budget, the build would panic
+before it saved anything. It's only tested that the planner counts well enough to avoid both.
 
 **Tested**
 - Phones at every edition of generated histories get a simple model's index, byte for byte, from
@@ -245,7 +252,8 @@ files. They don't rule out a panic. [src/meaning.stet](src/meaning.stet) says wh
 - A finished build leaves none of its old files, so the folder itself fits the budget.
 - At every moment of a build, shared files aside, at most one language has both old and new files,
   even after a power loss or with guides copied over each other. A rebuild of a finished build needs
-  no more room than is given above.
+  no more room than is given above. Both can fail with tags such as `br` and `pt-br`, which the
+  tests leave out (see [REVIEWS.md](REVIEWS.md)).
 - No choice of spans beats the planner's, on small cases, and its count of bytes is enough for
   editions of up to 16 digits. The split among languages is a heuristic.
 - Every guide still works after a kill, a power loss or a failing disk, even in a build that changes
