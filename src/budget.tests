@@ -38,3 +38,37 @@ test "every language gets its recent changes before any gets its old ones" {
   plans = offer([(9, 200), (99, 20)])
   expect choose([plans, plans, plans], 120).map(plan => plan.bytes) == [10, 10, 10]
 }
+
+type FewSteps = List<(u8, u8)> where it.size <= 4
+
+// Every room up to that for all the largest plans is tried, since a fault may show in just a few.
+fn most_bytes(offers: [List<Plan>]) -> Int { offers.sum(plans => plans[plans.size - 1].bytes) }
+
+test "more room never saves less" (steps: [FewSteps; 3]) {
+  offers = steps.map(each_language => offer(each_language))
+  var previous = 0.0
+  for room in 0..=most_bytes(offers) {
+    saving = choose(offers, room).sum(plan => plan.saving)
+    expect saving >= previous
+    previous = saving
+  }
+}
+
+test "without ties, the order of the languages plays no part" (steps: [FewSteps; 3]) {
+  // No ratio of these is a fraction, so a byte never saves the same in two languages.
+  scales = [2.0, 3.0, 5.0].map(prime => prime.sqrt())
+  offers = List.filled_by(3, at => {
+    offer(steps[at]).map(plan => Plan { ..plan, saving: plan.saving * scales[at] })
+  })
+
+  for room in 0..=most_bytes(offers) {
+    expect choose(offers.reversed(), room).reversed() == choose(offers, room)
+  }
+}
+
+test "of languages that are alike, an earlier one never gets less" (steps: FewSteps) {
+  offers = List.filled(3, offer(steps))
+  for room in 0..=most_bytes(offers) {
+    expect choose(offers, room).map(plan => plan.bytes).reversed().is_sorted()
+  }
+}
