@@ -174,10 +174,19 @@ In a part with no change files, `changes_since` is the last edition that changed
 ## How spans are chosen
 A change file holds the changes of one span of history that still stand, so no line is stored in
 two of them. For each language and amount of storage, the planner finds the spans that make the
-average phone's download smallest, supposing that most phones are only a few days behind. The
-budget then goes to the languages where a byte saves the most. Some may be left unspent. Each
+average phone's download smallest, supposing that most phones are only a few days behind. Each
 part's spans are chosen in that way, and what a shared span saves counts for every language that
 uses it.
+
+The room is then given out a step at a time. Each step moves one language or part to a larger choice
+of spans: of all the moves that still fit, the one where a byte saves the most. A tie goes to the
+tag that sorts first, though a longer tag makes a link cost a little more. By the planner's count a
+larger budget never saves less in all, but it may trade one language's change file for another's.
+
+The split isn't always the best possible, since no step is taken back. A small change file that
+saves more for each byte can take the last bytes that a far larger one needed. The larger one is
+then left out, even if it would have saved much more in all, and its room may stay unspent. That
+matters most when the budget has room for only a few change files.
 
 Spans start only where a day ends. So a phone that updated during a day downloads that day's changes
 again, or the index if they're too large.
@@ -255,7 +264,9 @@ before it saved anything. It's only tested that the planner counts well enough t
   no more room than is given above. Both can fail with tags such as `br` and `pt-br`, which the
   tests leave out (see [REVIEWS.md](REVIEWS.md)).
 - No choice of spans beats the planner's, on small cases, and its count of bytes is enough for
-  editions of up to 16 digits. The split among languages is a heuristic.
+  editions of up to 16 digits.
+- The split among languages is that of a slow model of the steps above, on small cases. More room
+  never saves less, and the languages' order only breaks ties.
 - Every guide still works after a kill, a power loss or a failing disk, even in a build that changes
   languages' forms or is forced. So it does after a kill and then a power loss in the next build. A
   later build clears up, and running the same one again needs no `--force`. Two builds at once take

@@ -72,3 +72,28 @@ test "of languages that are alike, an earlier one never gets less" (steps: FewSt
     expect choose(offers, room).map(plan => plan.bytes).reversed().is_sorted()
   }
 }
+
+// A slow model, which looks at every plan of every language for each move.
+fn choose_slowly(offers: [List<Plan>], room: Int) -> List<Plan> {
+  var chosen = List.filled(offers.size, Plan {})
+  loop {
+    spare = room - chosen.sum(plan => plan.bytes)
+    var best: (Size, Plan)? = none, best_rate = 0.0
+    for at, plans in offers {
+      for plan in plans {
+        added_bytes = plan.bytes - chosen[at].bytes
+        if added_bytes <= 0 or added_bytes > spare { continue }
+        rate = (plan.saving - chosen[at].saving) / F64(added_bytes)
+        if rate > best_rate { (best, best_rate) = ((at, plan), rate) }
+      }
+    }
+
+    (at, plan) = best else return chosen
+    chosen[at] = plan
+  }
+}
+
+test "all of the room goes where a byte saves the most" (steps: [FewSteps; 3]) {
+  offers = steps.map(each_language => offer(each_language))
+  for room in 0..=most_bytes(offers) { expect choose(offers, room) == choose_slowly(offers, room) }
+}
