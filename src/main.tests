@@ -1,4 +1,5 @@
 // These tests run the real main on a simulated machine.
+import file_details
 import server/scenarios {
   CommandResult, check_concurrent, main_host, read_file, remove_file, run_command, write_file,
 }
@@ -33,6 +34,27 @@ fn folder(name: Str) -> Mirror {
     }
 
     files
+  })
+}
+
+// `folder` has only the plain files, so this is how a test sees a link or an empty folder.
+fn kind_at(name: Str) -> system.FileKind? {
+  main_host().edit_disk(disk => {
+    with Fs, Disk, FileInfo, FileControl = edit disk {
+      io.Folder.open_to_read("out").stat(name)?.kind catch e { panic("{e}") }
+    }
+  })
+}
+
+// Puts a symbolic link in place of any file at the path.
+fn write_link(path: Str, target: Str) {
+  remove_file(path)
+  main_host().edit_disk(disk => {
+    with Fs, Disk, FileInfo, FileControl = edit disk {
+      file_details.make_symlink(system.any_path(target), system.any_path(path)) catch e {
+        panic("{e}")
+      }
+    }
   })
 }
 
@@ -234,6 +256,44 @@ test "a stale or different history, or a wrong language, doesn't undo the exampl
     expect run_history(example + release_line("radio", "1.0"), "--language fr")
       == conflict("en.guide.json would be removed")
     expect folder("out") == before
+  })
+}
+
+fn damaged_guide(language: Str) -> CommandResult {
+  conflict(
+    "{language}.guide.json isn't a catalog's guide, and the files of {language} would be removed"
+  )
+}
+
+test "a language whose guide is damaged or a link is only removed by force" with scenarios {
+  is_link = each(true, false)
+  with_tool(() => {
+    expect run_history(example).exit_code == 0
+    guide = folder("out")["en.guide.json"]
+    if is_link {
+      write_file("out/saved.json", guide)
+      write_link("out/en.guide.json", "saved.json")
+    } else {
+      write_file("out/en.guide.json", guide[..100])
+    }
+
+    before = folder("out")
+    expect run_history(example, "--language fr") == damaged_guide("en")
+    expect folder("out") == before
+
+    // Once its files are gone, the damaged guide stops nothing.
+    for options in ["--language fr --force", "--language fr"] {
+      expect run_history(example, options).stdout.lines() == [
+        "edition 13 of 2027-01-08: 2,822 of 5,000 bytes",
+        "de: index of 1,066 bytes, 1 change file, catches up from edition 11",
+        "fr: index of 1,064 bytes, 1 change file, catches up from edition 11",
+      ]
+
+      expect not folder("out")
+        .any((name, _) => name.starts_with("en.") and name.ends_with(".jsonl"))
+      expect folder("out").get("en.guide.json") == before.get("en.guide.json")
+      expect kind_at("en.guide.json") == if is_link { :link } else { :file }
+    }
   })
 }
 
