@@ -40,6 +40,16 @@ claim before publish.publish(_, published) {
   }
 }
 
+// Nor does it remove a language whose guide is damaged or a link. Whatever has the name of a guide
+// for the files in the folder is a real one, which the claim above covers.
+claim before publish.publish(_, _) {
+  is_forced() or any io.Folder.list_names(_, _) returned names {
+    every name in names {
+      bundle.kind_of(name) != :data or publish.is_name_free(name.cut('.').0)
+    }
+  }
+}
+
 spec fn wants_list() -> Bool {
   any cli.read<Options>(_, _, _, _, _) returned options { options.checksums }
 }

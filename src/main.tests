@@ -161,7 +161,14 @@ test "a build is refused if a guide would replace someone else's file" with scen
 // The build below publishes de and en, and drops fr.
 type Tag = de | en | fr | user
 
-type Stranger = text(Text) | json_file | cut_guide(size: u8) | names_old_index | folder
+type Stranger =
+  | text(Text)
+  | json_file
+  | cut_guide(size: u8)
+  | names_old_index
+  | folder
+  | link_to_guide
+  | broken_link
 
 // Puts something that isn't a guide at a guide's name.
 fn plant(stranger: Stranger, path: Str) {
@@ -173,6 +180,11 @@ fn plant(stranger: Stranger, path: Str) {
     :cut_guide(size) => write_file(path, guide.first_bytes(size % (guide.size - 1)))
     :names_old_index => write_file(path, "Here's a sample: {guide}")
     :folder => write_file("{path}/page", "mine")
+    :link_to_guide => {
+      write_file("{path}.saved", guide)
+      write_link(path, "{path.trim_prefix("out/")}.saved")
+    }
+    :broken_link => write_link(path, "nowhere")
   }
 }
 
@@ -197,6 +209,56 @@ test "whatever else is named like a guide is kept, and only stops a build that n
 
       expect exit_code == 0 and folder("out") == expected
     }
+  })
+}
+
+test "without force, a language only loses its files if nothing has its guide's name" (
+  stranger: Stranger?,
+  has_index: Bool,
+  has_changes: Bool,
+  is_shared: Bool,
+) with scenarios {
+  with_tool(() => {
+    build("earlier out --language fr {if is_shared { "--shared" } else { "" }}")
+    match stranger {
+      some(thing) => plant(thing, "out/fr.guide.json")
+      none => remove_file("out/fr.guide.json")
+    }
+
+    for name, _ in folder("out") {
+      if not has_index and name.starts_with("fr.index.") { remove_file("out/{name}") }
+      if not has_changes and name.starts_with("fr.changes.") { remove_file("out/{name}") }
+    }
+
+    before = folder("out")
+    kind = kind_at("fr.guide.json")
+    result = run_command("later out --budget 1MB")
+    expect kind_at("fr.guide.json") == kind
+    if stranger is not none and (has_index or has_changes) {
+      expect result == damaged_guide("fr") and folder("out") == before
+    } else {
+      expect result == run_command("later fresh --budget 1MB")
+      var expected = folder("fresh")
+      for path, contents in before {
+        if path.starts_with("fr.guide.json") { expected[path] = contents }
+      }
+
+      expect folder("out") == expected
+    }
+  })
+}
+
+test "the first damaged guide by name is reported, after the other conflicts" with scenarios {
+  with_tool(() => {
+    build("later out")
+    for tag in ["pt", "pt-br"] {
+      write_file("out/{tag}.guide.json", "damaged")
+      write_file("out/{tag}.index.{"0f".repeat(32)}.jsonl", "")
+    }
+
+    expect run_command("later out --budget 1MB --language fr")
+      == conflict("en.guide.json would be removed")
+    expect run_command("later out --budget 1MB") == damaged_guide("pt-br")
   })
 }
 
