@@ -14,8 +14,9 @@ None.
    changes a language's form or is forced.
 5. A refused build leaves what we published as it was.
 6. A build never removes or replaces a file that isn't one of the catalog's.
-7. Unless I force it, a build never takes a language back to an earlier edition, removes it, or
-   carries on from a different catalog than the one it published.
+7. Unless I force it, a build never takes a language back to an earlier edition, or carries on from
+   a different catalog than the one it published. Nor does it remove a language, even one whose
+   guide is damaged or a link.
 8. Shared files aside, the folder never holds both the old and the new files of more than one
    language, even if a build is cut short. Old shared files stay while any guide names them, and a
    finished build leaves none.
@@ -55,7 +56,8 @@ None.
   list, and the hidden files that an interrupted save leaves. No other file counts toward the
   budget.
 - A file that only has a guide's name is someone else's, and so is a link or a damaged guide. A
-  build that needs that name is refused until it's been moved away, and any other leaves it alone.
+  build that needs that name is refused until it's been moved away. Any other leaves it alone, and
+  needs `--force` only if the folder has an index or a change file of that name's language.
 - A `SHA256SUMS` holds a build's list if it has just that form, whoever made it and however old it
   is: sorted lines for one guide, one index and any change files of each of its languages, where a
   hash in a name is that line's hash. Any other is someone else's, such as a list of the apps, an

@@ -124,14 +124,17 @@ whose name sorts first.
 2. It would replace a guide of edition N, and the first N events don't give that guide's index. For
    a two-part guide they have to give both, with this build's listings' language as the shared one.
 3. It would remove a guide, as with a wrong `--language`, or a copy of a guide under another name.
+4. It would remove a language's index or change file while something other than a guide has that
+   language's guide's name, such as a damaged guide or a link. That's never touched, even by force.
 
-Each guide is judged by its own edition, so a build that was cut short can simply be run again. Only
-the guides count, and a missing or damaged index is published anew. An edit to an old event isn't
-noticed if it leaves those indexes the same, such as one to an app that has since been withdrawn.
-A phone that's behind may then fail its check of the hash, and download the index.
+Each guide is judged by its own edition, so a build that was cut short can simply be run again. A
+missing or damaged index is published anew, and files whose guide is missing are cleared away. An
+edit to an old event isn't noticed if it leaves those indexes the same, such as one to an app that
+has since been withdrawn. A phone that's behind may then fail its check of the hash, and download
+the index.
 
 **The usual way to undo an event is to add another,** such as a withdrawal or the old listing again.
-`--force` skips these three checks and no others. After a forced rollback, phones that are ahead
+`--force` skips these four checks and no others. After a forced rollback, phones that are ahead
 take the mirror to be behind, and keep what they have until the history reaches their edition again.
 Then they download the whole index if their lines don't match its hash. Phones whose language was
 removed find no guide.
@@ -229,8 +232,9 @@ These jobs are only tested, and the proved rules rely on them:
   accepted.
 - Without `--force`, nothing is saved or removed unless each guide in the folder is for one of the
   build's languages, isn't of a later edition, and has the index hashes that the history gives at
-  the guide's edition. Editions before that one aren't compared. It's only tested that a build that
-  passes these checks goes ahead, and which refusal the others get.
+  the guide's edition. Editions before that one aren't compared. Each language that has an index or
+  a change file in the folder must also have a real guide, or nothing at that name. It's only tested
+  that a build that passes these checks goes ahead, and which refusal the others get.
 - Nothing is saved or removed until all of a build's files have been made, and only those are saved.
   A build that succeeds has saved every guide, each one after all the files that it names, shared
   ones too.

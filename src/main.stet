@@ -42,13 +42,7 @@ claim before publish.publish(_, published) {
 
 // Nor does it remove a language whose guide is damaged or a link. Whatever has the name of a guide
 // for the files in the folder is a real one, which the claim above covers.
-claim before publish.publish(_, _) {
-  is_forced() or any io.Folder.list_names(_, _) returned names {
-    every name in names {
-      bundle.kind_of(name) != :data or publish.is_name_free(name.cut('.').0)
-    }
-  }
-}
+claim before publish.publish(_, _) { is_forced() or publish.has_no_damaged_language() }
 
 spec fn wants_list() -> Bool {
   any cli.read<Options>(_, _, _, _, _) returned options { options.checksums }
@@ -59,7 +53,7 @@ claim before file_changes.remove_temps(_) {
   site.build returned _
     and publish.check_guide_names returned _
     and (not wants_list() or publish.check_list_name returned _)
-    and (is_forced() or continuity.check returned _)
+    and (is_forced() or (continuity.check returned _ and publish.check_damaged_guides returned _))
 }
 
 // Anyone might use a name like a guide's, so only a real guide is replaced, even by force.
@@ -141,7 +135,10 @@ fn build_and_publish(options: Options) -> Site {
     site.build(events, options.language, options.budget.bytes, options.sharing(), options.checksums)
   publish.check_guide_names(folder, built)
   if options.checksums { publish.check_list_name(folder) }
-  if not options.force { continuity.check(publish.read_guides(folder), events, built) }
+  if not options.force {
+    continuity.check(publish.read_guides(folder), events, built)
+    publish.check_damaged_guides(folder)
+  }
 
   _ = file_changes.remove_temps(options.folder.path())
   publish.publish(folder, built)
@@ -176,6 +173,8 @@ fn report(exit_code: u8, message: Str) -> u8 {
   io.report(exit_code, "catchup: {system.unquoted_line(message)}")
 }
 
+fn report_unforced(message: Str) -> u8 { report(1, "{message} (use --force to publish anyway)") }
+
 fn describe(conflict: continuity.Conflict) -> Text {
   match conflict {
     :ends_early(last, published) =>
@@ -199,8 +198,11 @@ fn main() -> u8 {
         report(3, "{taken.name} isn't a catalog's guide, so move it out of the way")
       publish.ListNameTaken(_) =>
         report(3, "{bundle.list_name} isn't a catalog's list, so move it out of the way")
-      continuity.Conflict(conflict) =>
-        report(1, "{describe(conflict)} (use --force to publish anyway)")
+      continuity.Conflict(conflict) => report_unforced(describe(conflict))
+      publish.GuideDamaged(damaged) => report_unforced(
+        "{damaged.language}.guide.json isn't a catalog's guide, "
+          + "and the files of {damaged.language} would be removed"
+      )
       io.Error(error) => report(3, "{error}")
     }
   }

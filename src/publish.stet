@@ -7,6 +7,9 @@ import ./site { Site }
 // Something that isn't a guide has the name that one needs.
 pub data NameTaken { name: Text }
 
+// A language has files in the folder, but something that isn't a guide has its guide's name.
+pub data GuideDamaged { language: Text }
+
 // Something that no build wrote has the name that the list of checksums needs.
 pub data ListNameTaken {}
 
@@ -83,14 +86,49 @@ pub spec fn is_name_free(language: Str) -> Bool {
     or io.Folder.exists(path: "{language}.guide.json") returned false
 }
 
+fn is_name_taken(folder: io.Folder, language: Str) -> Bool {
+  claim if succeeds { result or is_name_free(language) }
+
+  name = "{language}.guide.json"
+  folder.exists(name) and read_guide(folder, name) is none
+}
+
 pub fn check_guide_names(folder: io.Folder, published: Site) {
   claim if succeeds {
     every made in published.bundles { is_name_free(made.language) }
   }
 
   for made in published.bundles {
-    name = made.guide_file().name
-    if folder.exists(name) and read_guide(folder, name) is none { fail NameTaken { name } }
+    if is_name_taken(folder, made.language) { fail NameTaken { name: made.guide_file().name } }
+  }
+}
+
+// True if each language with files in the folder was found to have a real guide, or none.
+pub spec fn has_no_damaged_language() -> Bool {
+  any io.Folder.list_names(_, _) returned names {
+    every name in names {
+      bundle.kind_of(name) != :data or is_name_free(name.cut('.').0)
+    }
+  }
+}
+
+// The build's own languages have passed `check_guide_names`, so any that fails here would lose all
+// its files.
+pub fn check_damaged_guides(folder: io.Folder) {
+  claim if succeeds { has_no_damaged_language() }
+
+  var checked = Set<Text>()
+  names = folder.list_names()
+  for at, name in names {
+    invariant every language in checked { is_name_free(language) }
+    invariant every done in names[..at] {
+      bundle.kind_of(done) != :data or is_name_free(done.cut('.').0)
+    }
+
+    language = name.cut('.').0
+    if bundle.kind_of(name) != :data or checked.has(language) { continue }
+    if is_name_taken(folder, language) { fail GuideDamaged { language } }
+    checked.add(language)
   }
 }
 
