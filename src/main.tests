@@ -359,6 +359,44 @@ test "a language whose guide is damaged or a link is only removed by force" with
   })
 }
 
+fn not_a_file(name: Str) -> CommandResult {
+  refusal(3, "{name} isn't a file, so move it out of the way")
+}
+
+test "a link in place of a change file is refused before anything changes" with scenarios {
+  hash = "7008b11ea5d16fbe3d275ef0b44e433e131e8fcf2643ce5b0c11c03c05f8d974"
+  with_tool(() => {
+    expect run_history(example, "--checksums").exit_code == 0
+    write_link("out/en.changes.{hash}.jsonl", "de.changes.{hash}.jsonl")
+    before = folder("out")
+    for options in ["--checksums", "--checksums --force"] {
+      expect run_history(example, options) == not_a_file("en.changes.{hash}.jsonl")
+      expect folder("out") == before
+    }
+  })
+}
+
+test "a folder that's named like an index only stops a build that needs its name" with scenarios {
+  name = "en.index.7c52648ffd8abcb2675b342cca27d468178d6a75ecd1dbb875b2829dba3e4208.jsonl"
+  next = example + `{"date":"2027-01-09","type":"withdrawal","app":"maps","version":"3.1"}`
+  with_tool(() => {
+    first = run_history(example, "--checksums")
+    expect first.stdout.lines() == [
+      "edition 13 of 2027-01-08: 3,570 of 5,000 bytes",
+      "de: index of 1,066 bytes, 1 change file, catches up from edition 11",
+      "en: index of 1,064 bytes, 1 change file, catches up from edition 11",
+      "SHA256SUMS: 6 files listed, 748 bytes",
+    ]
+
+    write_file("out/{name}/note.txt", "Someone else's.\n")
+    before = folder("out")
+    expect run_history(next, "--checksums --force") == not_a_file(name)
+    expect folder("out") == before
+    expect run_history(example, "--checksums") == first
+    expect folder("out") == before
+  })
+}
+
 test "an edit that leaves the index alike is accepted, and a rollback is if it's forced"
     with scenarios {
   edited = example.replace("Light the way", "Lights the way") + release_line("radio", "1.0")
