@@ -59,6 +59,9 @@ claim before file_changes.remove_temps(_) {
 // Anyone might use a name like a guide's, so only a real guide is replaced, even by force.
 claim before publish.save_bundle(_, made) { publish.is_name_free(made.language) }
 
+// Nothing changes if a link or a folder would stop the build halfway.
+claim before publish.publish(_, published) { publish.are_file_names_free(published) }
+
 claim never uses files except [
   files.read,
   io.Folder.open_or_create,

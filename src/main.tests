@@ -262,6 +262,88 @@ test "the first damaged guide by name is reported, after the other conflicts" wi
   })
 }
 
+// Something that isn't a file, at the name of an index or a change file.
+table Obstacle | kind: system.FileKind {
+  link         | :link
+  broken_link  | :link
+  full_folder  | :folder
+  empty_folder | :folder
+  pipe         | :pipe
+}
+
+fn obstruct(name: Str, obstacle: Obstacle) {
+  remove_file("out/{name}")
+  match obstacle {
+    :link => write_link("out/{name}", "de.guide.json")
+    :broken_link => write_link("out/{name}", "nowhere")
+    :full_folder => write_file("out/{name}/page", "mine")
+    :empty_folder => {
+      write_file("out/{name}/page", "mine")
+      remove_file("out/{name}/page")
+    }
+    :pipe => main_host().edit_disk(disk => {
+      with Fs, Disk, FileInfo, FileControl = edit disk {
+        file_details.make_pipe("out/{name}", 0x1a4) catch e { panic("{e}") }
+      }
+    })
+  }
+}
+
+type SomeObstacles = List<(u8, Obstacle)> where it.size <= 3
+
+test "what isn't a file stops a build that needs its name at the start, and no other build" (
+  obstacles: SomeObstacles,
+  is_rerun: Bool,
+  is_shared: Bool,
+  is_forced: Bool,
+) with scenarios {
+  options = "--budget 1MB --checksums {if is_shared { "--shared" } else { "" }}"
+  with_tool(() => {
+    fresh = run_command("later fresh {options}")
+    expect run_command("{if is_rerun { "later" } else { "earlier" }} out {options}").exit_code == 0
+    names = (
+      folder("fresh").keys() + folder("out").keys() + ["fr.index.{"0f".repeat(32)}.jsonl"]
+    ).filter(name => name.ends_with(".jsonl"))
+    planted = Map.of(obstacles, ((at, obstacle)) => (names[at % names.size], obstacle))
+    for name, obstacle in planted { obstruct(name, obstacle) }
+    before = folder("out")
+
+    result = run_command("later out {options} {if is_forced { "--force" } else { "" }}")
+    if planted.keys().sorted().first_where(name => folder("fresh").has(name)) is some(needed) {
+      expect result == not_a_file(needed) and folder("out") == before
+      for name, obstacle in planted { expect kind_at(name) == obstacle.kind }
+    } else {
+      for name, obstacle in planted {
+        expect kind_at(name) == if obstacle.kind == :folder { :folder } else { none }
+        if obstacle == :full_folder { write_file("fresh/{name}/page", "mine") }
+      }
+
+      expect result == fresh and folder("out") == folder("fresh")
+    }
+  })
+}
+
+test "the first name by its bytes is reported, between the other checks" with scenarios {
+  history_text = model.history_text(model.events_of(later)).replace(`"de"`, `"pt-br"`)
+  with_tool(() => {
+    write_file("history", history_text)
+    build("history out --language pt")
+    names = folder("out").keys().filter(name => name.ends_with(".jsonl")).sorted()
+    expect names[0].starts_with("pt-br.changes.")
+    for name in names { obstruct(name, :broken_link) }
+
+    command = "history out --budget 1MB --language pt --checksums"
+    write_file("out/copy.guide.json", folder("out")["pt.guide.json"])
+    expect run_command(command) == not_a_file(names[0])
+    write_file("out/SHA256SUMS", "mine")
+    expect run_command(command)
+      == refusal(3, "SHA256SUMS isn't a catalog's list, so move it out of the way")
+    write_file("out/pt.guide.json", "mine")
+    expect run_command(command)
+      == refusal(3, "pt.guide.json isn't a catalog's guide, so move it out of the way")
+  })
+}
+
 test "a build that's refused changes nothing" with scenarios {
   force = each("", "--force")
   with_tool(() => {

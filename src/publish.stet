@@ -17,6 +17,10 @@ fn names_of_kind(folder: io.Folder, kind: bundle.FileKind) -> List<Text> {
   folder.list_names().filter(name => bundle.kind_of(name) == kind)
 }
 
+spec fn was_not_folder(name: Str) -> Bool {
+  any io.Folder.stat(_, path) returned found { path == name and found?.kind != :folder }
+}
+
 spec fn is_saved(file: File) -> Bool {
   any io.Folder.save(_, name, contents, _, durable) returned _ {
     name == file.name and contents == file.contents.bytes and durable
@@ -129,6 +133,21 @@ pub fn check_damaged_guides(folder: io.Folder) {
     if bundle.kind_of(name) != :data or checked.has(language) { continue }
     if is_name_taken(folder, language) { fail GuideDamaged { language } }
     checked.add(language)
+  }
+}
+
+// True if the name was found to hold a plain file, or nothing.
+spec fn was_file_or_free(name: Str) -> Bool {
+  any io.Folder.stat(_, path) returned found {
+    path == name and (found is not some(stat) or stat.kind == :file)
+  }
+}
+
+// True if nothing is in the way of the site's indexes and change files.
+pub spec fn are_file_names_free(published: Site) -> Bool {
+  every made in published.bundles {
+    was_file_or_free(made.index.name)
+      and every file in made.change_files { was_file_or_free(file.name) }
   }
 }
 
@@ -352,6 +371,11 @@ pub fn publish(folder: io.Folder, published: Site) {
   }
 
   claim before io.Folder.remove(_, name, _) { bundle.kind_of(name) != :list or was_read_as_list() }
+
+  // No build makes a folder, whatever its name.
+  claim before io.Folder.remove(_, name, _) {
+    bundle.kind_of(name) != :data or was_not_folder(name)
+  }
 
   claim never uses files except [
     files.read,
