@@ -12,7 +12,8 @@ None.
 3. A finished build never takes more of our mirror than the budget.
 4. A guide never names a file that isn't there, even if a build is cut short, and even one that
    changes a language's form or is forced.
-5. A refused build leaves what we published as it was.
+5. A refused build leaves what we published as it was, even one that's refused for something in its
+   way.
 6. A build never removes or replaces a file that isn't one of the catalog's.
 7. Unless I force it, a build never takes a language back to an earlier edition, or carries on from
    a different catalog than the one it published. Nor does it remove a language, even one whose
@@ -51,10 +52,12 @@ None.
   options always give the same files.
 - An app's id has only ASCII letters, digits, `.`, `_` and `-`. A language tag starts with a letter,
   and has at most 64 lower-case letters, digits and `-`, since it's part of a file's name.
-- The catalog's files are any `TAG.guide.json` that holds a guide, even a copy of one, anything
-  named `TAG.index.HASH.jsonl` or `TAG.changes.HASH.jsonl`, a `SHA256SUMS` that holds a build's
-  list, and the hidden files that an interrupted save leaves. No other file counts toward the
-  budget.
+- The catalog's files are any `TAG.guide.json` that holds a guide, even a copy of one, anything but
+  a folder that's named `TAG.index.HASH.jsonl` or `TAG.changes.HASH.jsonl`, a `SHA256SUMS` that
+  holds a build's list, and the hidden files that an interrupted save leaves. No other file counts
+  toward the budget.
+- The names that a build needs are checked in this order: the guides', the list's, and then those of
+  the indexes and change files. The checks that `--force` skips come after them.
 - A file that only has a guide's name is someone else's, and so is a link or a damaged guide. A
   build that needs that name is refused until it's been moved away. Any other leaves it alone, and
   needs `--force` only if the folder has an index or a change file of that name's language.

@@ -17,12 +17,16 @@ prints
 that the listings are written in, and is `en` by default. The exit code is 1 for a mistake in the
 history, a `--whole` language that the catalog lacks, a budget that the indexes, guides and any list
 of checksums alone exceed, or a build that would undo what's published. It's 2 for a wrong command
-line, and 3 if a file can't be read or written, or something else has the name of a guide or a list
-that's needed. It's 101 for a panic, or if the catalog was published but the summary couldn't be
-printed.
+line, and 3 if a file can't be read or written, or something else has a name that's needed. It's 101
+for a panic, or if the catalog was published but the summary couldn't be printed.
 
 Run it again on the same folder whenever the history grows. It removes its old files and leaves
 yours alone.
+
+If a symbolic link, a folder or anything else but a file has the name of an index or a change file
+that the build needs, it's refused before anything changes, even with `--force`. At such a name that
+isn't needed, a folder is left alone, and a link is removed as an old file. So keep tools that turn
+identical files into symbolic links away from the folder.
 
 ## Storing shared lines once
 Most lines are the same in every language. With `--shared`, the index and change files of the
@@ -240,7 +244,10 @@ These jobs are only tested, and the proved rules rely on them:
   ones too.
 - An index or a change file isn't removed while a guide in the folder has its name in it.
 - Only files with the catalog's kinds of name are removed. A file with a guide's name is removed or
-  replaced only if it held a guide.
+  replaced only if it held a guide. A folder that's named like an index or a change file is never
+  removed.
+- Nothing is saved or removed unless each index and change file of the build has a name that's free
+  or holds a plain file.
 - A build that succeeds has removed any earlier build's `SHA256SUMS`, before it changed any other
   published file. Someone else's is never removed or replaced.
 - With `--checksums`, a build that succeeds has saved a new list, after all its other files. Without

@@ -254,6 +254,11 @@ pub fn Bundle.guide_file(self) -> File {
   File { name: "{@language}.guide.json", contents: guide_text(@guide) }
 }
 
+// Returns the names of the index and the change files.
+pub fn Bundle.file_names(self) -> List<Text> {
+  [copy @index.name] + @change_files.map(file => file.name)
+}
+
 pub fn Bundle.bytes(self) -> Int {
   claim result == ([@guide_file(), @index] + @change_files).sum(file => file.contents.size)
 

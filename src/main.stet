@@ -53,6 +53,7 @@ claim before file_changes.remove_temps(_) {
   site.build returned _
     and publish.check_guide_names returned _
     and (not wants_list() or publish.check_list_name returned _)
+    and publish.check_file_names returned _
     and (is_forced() or (continuity.check returned _ and publish.check_damaged_guides returned _))
 }
 
@@ -138,6 +139,7 @@ fn build_and_publish(options: Options) -> Site {
     site.build(events, options.language, options.budget.bytes, options.sharing(), options.checksums)
   publish.check_guide_names(folder, built)
   if options.checksums { publish.check_list_name(folder) }
+  publish.check_file_names(folder, built)
   if not options.force {
     continuity.check(publish.read_guides(folder), events, built)
     publish.check_damaged_guides(folder)
@@ -201,6 +203,8 @@ fn main() -> u8 {
         report(3, "{taken.name} isn't a catalog's guide, so move it out of the way")
       publish.ListNameTaken(_) =>
         report(3, "{bundle.list_name} isn't a catalog's list, so move it out of the way")
+      publish.FileNameTaken(taken) =>
+        report(3, "{taken.name} isn't a file, so move it out of the way")
       continuity.Conflict(conflict) => report_unforced(describe(conflict))
       publish.GuideDamaged(damaged) => report_unforced(
         "{damaged.language}.guide.json isn't a catalog's guide, "

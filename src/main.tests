@@ -323,6 +323,21 @@ test "what isn't a file stops a build that needs its name at the start, and no o
   })
 }
 
+test "beside a damaged guide, a link counts as a language's file and a folder doesn't"
+    with scenarios {
+  obstacle = each(Obstacle.all)
+  with_tool(() => {
+    write_file("out/fr.guide.json", "damaged")
+    obstruct("fr.index.{"0f".repeat(32)}.jsonl", obstacle)
+    expect run_command("later out --budget 1MB")
+      == if obstacle.kind == :folder {
+        run_command("later fresh --budget 1MB")
+      } else {
+        damaged_guide("fr")
+      }
+  })
+}
+
 test "the first name by its bytes is reported, between the other checks" with scenarios {
   history_text = model.history_text(model.events_of(later)).replace(`"de"`, `"pt-br"`)
   with_tool(() => {

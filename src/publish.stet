@@ -13,12 +13,28 @@ pub data GuideDamaged { language: Text }
 // Something that no build wrote has the name that the list of checksums needs.
 pub data ListNameTaken {}
 
+// Something that isn't a plain file has the name that an index or a change file needs.
+pub data FileNameTaken { name: Text }
+
 fn names_of_kind(folder: io.Folder, kind: bundle.FileKind) -> List<Text> {
   folder.list_names().filter(name => bundle.kind_of(name) == kind)
 }
 
+spec fn was_folder(name: Str) -> Bool {
+  any io.Folder.stat(_, path) returned found { path == name and found?.kind == :folder }
+}
+
 spec fn was_not_folder(name: Str) -> Bool {
   any io.Folder.stat(_, path) returned found { path == name and found?.kind != :folder }
+}
+
+// A folder is someone else's, even if it's named like an index or a change file.
+fn is_folder(folder: io.Folder, name: Str) -> Bool {
+  claim if succeeds {
+    if result { was_folder(name) } else { was_not_folder(name) }
+  }
+
+  folder.stat(name)?.kind == :folder
 }
 
 spec fn is_saved(file: File) -> Bool {
@@ -111,7 +127,7 @@ pub fn check_guide_names(folder: io.Folder, published: Site) {
 pub spec fn has_no_damaged_language() -> Bool {
   any io.Folder.list_names(_, _) returned names {
     every name in names {
-      bundle.kind_of(name) != :data or is_name_free(name.cut('.').0)
+      bundle.kind_of(name) != :data or was_folder(name) or is_name_free(name.cut('.').0)
     }
   }
 }
@@ -126,11 +142,14 @@ pub fn check_damaged_guides(folder: io.Folder) {
   for at, name in names {
     invariant every language in checked { is_name_free(language) }
     invariant every done in names[..at] {
-      bundle.kind_of(done) != :data or is_name_free(done.cut('.').0)
+      bundle.kind_of(done) != :data or was_folder(done) or is_name_free(done.cut('.').0)
     }
 
     language = name.cut('.').0
-    if bundle.kind_of(name) != :data or checked.has(language) { continue }
+    if bundle.kind_of(name) != :data or checked.has(language) or is_folder(folder, name) {
+      continue
+    }
+
     if is_name_taken(folder, language) { fail GuideDamaged { language } }
     checked.add(language)
   }
@@ -148,6 +167,16 @@ pub spec fn are_file_names_free(published: Site) -> Bool {
   every made in published.bundles {
     was_file_or_free(made.index.name)
       and every file in made.change_files { was_file_or_free(file.name) }
+  }
+}
+
+// Only a plain file can be saved over. Of the names that hold anything else, the first is reported.
+pub fn check_file_names(folder: io.Folder, published: Site) {
+  claim if succeeds { are_file_names_free(published) }
+
+  names = published.bundles.flat_map(made => made.file_names()).sorted()
+  for name in names {
+    if folder.stat(name) is some(found) and found.kind != :file { fail FileNameTaken { name } }
   }
 }
 
@@ -244,7 +273,9 @@ fn remove_unnamed_files(folder: io.Folder) {
   folder.sync()
   guides = read_guides(folder)
   for name in names_of_kind(folder, :data) {
-    if not guides.any(guide => guide.contents.contains(name)) { folder.remove(name) }
+    if not guides.any(guide => guide.contents.contains(name)) and not is_folder(folder, name) {
+      folder.remove(name)
+    }
   }
 }
 
@@ -336,14 +367,15 @@ fn replace_bundles(folder: io.Folder, published: Site) {
     for name in old_files {
       if replaced.contents.contains(name)
           and not standing.any(guide => guide.contents.contains(name))
-          and not published.bundles.any(kept => kept.guide.own.names(name)) {
+          and not published.bundles.any(kept => kept.guide.own.names(name))
+          and not is_folder(folder, name) {
         folder.remove(name)
       }
     }
   }
 }
 
-// The caller holds the folder's lock, and has checked the names of the guides and any list.
+// The caller holds the folder's lock, and has checked the names of all the site's files.
 pub fn publish(folder: io.Folder, published: Site) {
   // Only files with the catalog's own kinds of name are ever removed.
   claim before io.Folder.remove(_, name, _) { bundle.kind_of(name) != :foreign }
