@@ -235,6 +235,29 @@ test "guides that were copied over each other don't double a second language" {
   check_rebuilds(builds, copies, each(0..90))
 }
 
+const example: Str = embed "../example/history.jsonl"
+
+test "Breton's old files are gone before English's new ones come, even beside pt-br" {
+  other = each("pt", "pt-br")
+  german = example.lines()[9]
+  first = example.replace(
+    german,
+    german.replace(`"de"`, `"br"`) + "\n" + german.replace(`"de"`, "\"{other}\""),
+  )
+
+  second = first + `{"date":"2027-01-08","type":"withdrawal","app":"maps","version":"3.1"}`
+  builds = [first, second].map(text => site.build(history.parse(text), "en", 20_000))
+  folder = io.Folder.open_or_create("out")
+  publish(folder, builds[0])
+  old_breton = data_files("br")
+  old_english = data_files("en")
+  always(
+    () => data_files("en").all(name => old_english.has(name))
+      or not data_files("br").any(name => old_breton.has(name)),
+    () => publish(folder, builds[1]),
+  )
+}
+
 fn folder_bytes() -> Int { Fs.files.values().sum(contents => contents.size) }
 
 fn bytes_of(built: Site, language: Str) -> Int {
