@@ -124,8 +124,9 @@ fn shared_bundle(built: Site) -> read Bundle? {
 // same build.
 fn doubled_languages(builds: [Site]) -> Int {
   shared = builds.filter_map(built => files_of(try shared_bundle(built))).join([])
-  Tag.all.count(tag => {
-    names = data_files(tag.name).filter(name => not shared.has(name))
+  languages = Set.of(builds.flat_map(built => built.bundles.map(made => made.language)))
+  languages.count(language => {
+    names = data_files(language).filter(name => not shared.has(name))
     names.size > 0 and not builds.any(built => {
       built.bundles.any(made => names.all(name => files_of(made).has(name)))
     })
@@ -201,6 +202,26 @@ test "that holds, shared files aside, as languages change form" (
   changes: u8,
 ) {
   check_rebuilds(rebuilds.map(((form, rebuild)) => site_in(form, rebuild)), copies, changes)
+}
+
+// Each of these starts or ends with another, or is a word of the files' names.
+const odd_tags: [Str] = ["br", "pt-br", "pt", "abr", "r", "index"]
+
+test "that holds whatever the tags" (rebuilds: [List<Step>; 2], changes: u8) {
+  tags = List.filled_by(3, _ => each(odd_tags))
+  if Set.of(tags).size < 3 { return }
+  sharing = each<Sharing>(:off, :on([]), :on([tags[0]]))
+
+  // These change no line, so the files' names often differ in nothing but their tags.
+  first: List<Step> = [:translate(:maps, :de, :bare), :translate(:notes, :fr, :bare)]
+  builds = [[], rebuilds[0] + [:list(:notes, :odd)], rebuilds[1]].map(steps => {
+    lines = model.history_text(model.events_of(first + later + steps))
+      .replace(`"language":"de"`, "\"language\":\"{tags[0]}\"")
+      .replace(`"language":"fr"`, "\"language\":\"{tags[1]}\"")
+    site.build(history.parse(lines), tags[2], 1_000_000, sharing)
+  })
+
+  check_rebuilds(builds, [], changes)
 }
 
 test "any change of form or of the shared language can be cut short at any point" {
