@@ -18,9 +18,9 @@ None.
 7. Unless I force it, a build never takes a language back to an earlier edition, or carries on from
    a different catalog than the one it published. Nor does it remove a language, even one whose
    guide is damaged or a link.
-8. Shared files aside, the folder never holds both the old and the new files of more than one
-   language, even if a build is cut short. Old shared files stay while any guide names them, and a
-   finished build leaves none.
+8. Whatever the tags, and shared files aside, the folder never holds both the old and the new files
+   of more than one language, even if a build is cut short. Old shared files stay while any guide
+   names them, and a finished build leaves none.
 9. Once a build with `--checksums` has finished, `SHA256SUMS` names every index, change file and
    guide that it published, each with its true hash.
 10. A finished build never leaves an earlier build's list out of date.

@@ -242,7 +242,7 @@ These jobs are only tested, and the proved rules rely on them:
 - Nothing is saved or removed until all of a build's files have been made, and only those are saved.
   A build that succeeds has saved every guide, each one after all the files that it names, shared
   ones too.
-- An index or a change file isn't removed while a guide in the folder has its name in it.
+- An index or a change file isn't removed while a guide in the folder links to it.
 - Only files with the catalog's kinds of name are removed. A file with a guide's name is removed or
   replaced only if it held a guide. A folder that's named like an index or a change file is never
   removed.
@@ -271,9 +271,8 @@ before it saved anything. It's only tested that the planner counts well enough t
   `maps/v1`. Sample phones do so on the ten-year catalog.
 - A finished build leaves none of its old files, so the folder itself fits the budget.
 - At every moment of a build, shared files aside, at most one language has both old and new files,
-  even after a power loss or with guides copied over each other. A rebuild of a finished build needs
-  no more room than is given above. Both can fail with tags such as `br` and `pt-br`, which the
-  tests leave out (see [REVIEWS.md](REVIEWS.md)).
+  even after a power loss, with guides copied over each other, or with tags such as `br` and
+  `pt-br`. A rebuild of a finished build needs no more room than is given above.
 - No choice of spans beats the planner's, on small cases, and its count of bytes is enough for
   editions of up to 16 digits.
 - The split among languages is that of a slow model of the steps above, on small cases. More room

@@ -224,7 +224,7 @@ pub spec fn holds_a_guide(contents: [u8]) -> Bool {
 }
 
 // A file that was found to hold a guide.
-pub data FoundGuide { name: Text, contents: List<u8>, guide: Guide }
+pub data FoundGuide { name: Text, guide: Guide }
 
 pub fn parse_guide(contents: [u8]) -> Guide? {
   claim (result is not none) == holds_a_guide(contents)
@@ -237,6 +237,15 @@ pub fn parse_guide(contents: [u8]) -> Guide? {
 
 pub fn Part.names(self, file: Str) -> Bool {
   @index.file == file or @changes.any(link => link.file == file)
+}
+
+pub fn FoundGuide.names(self, file: Str) -> Bool {
+  // The claims on removing files rely on this to overlook no link that a phone could follow.
+  claim result or every links in [@guide.own, @guide.shared else @guide.own] {
+    links.index.file != file and every link in links.changes { link.file != file }
+  }
+
+  @guide.own.names(file) or (@guide.shared is some(links) and links.names(file))
 }
 
 // Returns the name that the guide was published under, going by its index's.

@@ -10,7 +10,7 @@ fn events_of(all: [Step]) -> List<Event> { history.parse(model.history_text(mode
 // part.
 fn check_against(published: [Step], next: [Step], language: Str, sharing: Sharing) {
   made = site.build(events_of(published), "en", 1_000_000, :on([])).bundles[0]
-  found = FoundGuide { name: "de.guide.json", contents: [], guide: made.guide }
+  found = FoundGuide { name: "de.guide.json", guide: made.guide }
   check([found], events_of(next), site.build(events_of(next), language, 1_000_000, sharing))
 }
 

@@ -81,9 +81,9 @@ spec fn was_read_as_guide(name: Str) -> Bool {
 fn read_guide(folder: io.Folder, name: Str) -> FoundGuide? {
   claim if succeeds { (result is not none) == was_read_as_guide(name) }
   claim if succeeds and result is some(found) {
-    found.name == name
-      and io.Folder.read(path: name) returned found.contents
-      and bundle.holds(found.contents, found.guide)
+    found.name == name and any io.Folder.read(_, path, _) returned contents {
+      path == name and bundle.holds(contents, found.guide)
+    }
   }
 
   // A guide that can't be read mustn't pass for someone else's, or its files would be removed.
@@ -97,7 +97,7 @@ fn read_guide(folder: io.Folder, name: Str) -> FoundGuide? {
   }
 
   guide = try bundle.parse_guide(contents)
-  FoundGuide { name, contents, guide }
+  FoundGuide { name, guide }
 }
 
 // True if the name of the language's guide was found to hold a real guide, or nothing.
@@ -265,15 +265,13 @@ fn remove_unnamed_files(folder: io.Folder) {
   // A file is removed only if none of the guides names it.
   claim before io.Folder.remove(_, _, _) { has_read_every_guide() }
   claim before io.Folder.remove(_, name, _) {
-    every read_guide(_, _) returned found {
-      found is not some(guide) or not guide.contents.contains(name)
-    }
+    every read_guide(_, _) returned found { found is not some(guide) or not guide.names(name) }
   }
 
   folder.sync()
   guides = read_guides(folder)
   for name in names_of_kind(folder, :data) {
-    if not guides.any(guide => guide.contents.contains(name)) and not is_folder(folder, name) {
+    if not guides.any(guide => guide.names(name)) and not is_folder(folder, name) {
       folder.remove(name)
     }
   }
@@ -326,7 +324,7 @@ fn replace_bundles(folder: io.Folder, published: Site) {
   claim before io.Folder.remove(_, _, _) { has_read_every_guide() }
   claim before io.Folder.remove(_, name, _) {
     every read_guide(_, _) returned found {
-      found is not some(guide) or not guide.contents.contains(name) or was_replaced(guide.name)
+      found is not some(guide) or not guide.names(name) or was_replaced(guide.name)
     }
   }
 
@@ -365,8 +363,8 @@ fn replace_bundles(folder: io.Folder, published: Site) {
     guide_name = made.guide_file().name
     replaced = standing.remove(standing.find_where(guide => guide.name == guide_name) else continue)
     for name in old_files {
-      if replaced.contents.contains(name)
-          and not standing.any(guide => guide.contents.contains(name))
+      if replaced.names(name)
+          and not standing.any(guide => guide.names(name))
           and not published.bundles.any(kept => kept.guide.own.names(name))
           and not is_folder(folder, name) {
         folder.remove(name)
