@@ -201,9 +201,13 @@ again, or the index if they're too large.
 Ten years of history (73,000 events, 11 languages, indexes of 3.8 MB) take about 1.5 s and 150 MB.
 With 5% more storage than the indexes need, a phone that's a week behind downloads under 1% of one.
 The time grows with events times languages, so 400,000 events in 100 languages take about 30 s.
-Checking the published guides adds up to about 40% with one language, and much less with many.
 With `--shared`, the ten years' indexes and guides take 10 MB in place of 41 MB, and a build of many
 languages takes less time and memory.
+
+Checking the published guides adds up to about 40% with one language, and about 10% with many. Two
+builds can take longer. The first with `--shared` has to hash each language's old whole index, which
+can more than double its time. One that follows a build that was cut short replays the history again
+wherever a guide's edition differs from that of the one before it.
 
 ## What's proved, checked and tested
 The proofs start from the events and options once they've been read, and end at the calls that save
@@ -284,3 +288,5 @@ before it saved anything. It's only tested that the planner counts well enough t
 - A build leaves a true list or none, even after a kill, a power loss or a failing disk. The real
   `sha256sum` accepts it on the ten-year catalog.
 - A refused build leaves the published files as they were, and other people's files are left alone.
+- With `--shared`, checking two-part guides adds at most half to the processor's time, on large
+  catalogs of five shapes.

@@ -85,6 +85,8 @@ pub type Bundle {
   // No phone is sent to more of the bundle's bytes than its index has.
   claim every edition: Int { download_bytes(@guide.own, edition) <= @index.contents.size }
 
+pub fn hash_of(contents: Str) -> Text { codec.hex(sha256.sha256(contents)) }
+
 // The name has the hash of the contents, so no cache can serve an old file for a new guide, and a
 // build never alters a file that the previous guide names.
 fn data_file(language: Str, kind: Str, changes: [Change]) -> File {
@@ -92,7 +94,7 @@ fn data_file(language: Str, kind: Str, changes: [Change]) -> File {
 
   contents = ledger.text_of(changes)
   File {
-    name: "{language}.{kind}.{codec.hex(sha256.sha256(contents))}.jsonl",
+    name: "{language}.{kind}.{hash_of(contents)}.jsonl",
     contents,
     changes: proof_only(changes),
   }
@@ -252,9 +254,7 @@ pub fn FoundGuide.names(self, file: Str) -> Bool {
 pub fn Guide.own_name(self) -> Text { "{@own.index.file.cut('.').0}.guide.json" }
 
 // The language in the index's name plays no part, since a phone only checks the hash.
-pub fn Part.has_hash_of(self, index: Str) -> Bool {
-  @index.file.ends_with(".index.{codec.hex(sha256.sha256(index))}.jsonl")
-}
+pub fn Part.has_hash(self, hash: Str) -> Bool { @index.file.ends_with(".index.{hash}.jsonl") }
 
 pub fn Bundle.guide_file(self) -> File {
   claim holds_a_guide(result.contents)

@@ -20,6 +20,12 @@ spec fn spells_index(text: Str, events: [Event], language: Str, base: Str?) -> B
   }
 }
 
+spec fn is_index_hash(hash: Str, events: [Event], language: Str, base: Str?) -> Bool {
+  any index: Text {
+    spells_index(index, events, language, base) and hash == codec.hex_of(sha256.sha256_of(index))
+  }
+}
+
 spec fn has_index_of(links: Part, events: [Event], language: Str, base: Str?) -> Bool {
   any index: Text {
     spells_index(index, events, language, base)
@@ -55,44 +61,67 @@ pub spec fn carries_on(guides: [FoundGuide], events: [Event], built: Site) -> Bo
 }
 
 // A past edition, from which each language's index can be made without another replay. A replay for
-// each guide would make a large build half as slow again.
-type Snapshot { catalog: Catalog, lines: List<Change>, events: ProofOnly<List<Event>> }
+// each guide would make a large build half as slow again. Every two-part guide names the listings'
+// language's index, so that's hashed just once.
+type Snapshot {
+  catalog: Catalog,
+  lines: List<Change>,
+  listing_language: Text,
+  listing_hash: Text,
+  events: ProofOnly<List<Event>>,
+}
   claim @catalog.reflects(@events) and ledger.is_in_order(@lines)
   claim any language: Text { catalog.is_index(@lines, @events, language, none) }
+  claim is_index_hash(@listing_hash, @events, @listing_language, none)
 
-fn Snapshot.new(events: [Event]) -> Snapshot {
-  claim if succeeds { result.events == events }
+fn Snapshot.new(events: [Event], listing_language: Str) -> Snapshot {
+  claim if succeeds {
+    result.events == events and result.listing_language == listing_language
+  }
 
-  replay = Replay(events, "")  // No translation is to this language.
+  replay = Replay(events, listing_language)
   lines = Ledger(replay.edits).index()
-  Snapshot { catalog: replay.catalog, lines, events: proof_only(events) }
+  listing_hash = bundle.hash_of(ledger.text_of(lines))
+  Snapshot {
+    catalog: replay.catalog,
+    lines,
+    listing_language,
+    listing_hash,
+    events: proof_only(events),
+  }
 }
 
-fn Snapshot.index(edit self, language: Str) -> Text {
-  claim @events == old @events and spells_index(result, @events, language, none)
+fn Snapshot.whole_hash(edit self, language: Str) -> Text {
+  claim @events == old @events and @listing_language == old @listing_language
+  claim is_index_hash(result, @events, language, none)
 
+  if language == @listing_language { return @listing_hash }
   @catalog.translate(edit @lines, language, @events)
-  ledger.text_of(@lines)
+  bundle.hash_of(ledger.text_of(@lines))
 }
 
-fn Snapshot.own_index(edit self, language: Str, base: Str) -> Text {
-  claim @events == old @events and spells_index(result, @events, language, base)
+// Only the lines that differ are made, since copying every listing would cost more than building
+// the language does.
+fn Snapshot.own_hash(self, language: Str) -> Text {
+  claim is_index_hash(result, @events, language, @listing_language)
 
-  @catalog.translate(edit @lines, language, @events)
-  own = @lines.filter(line => @catalog.own_entry(line.id, language, base, @events) is not none)
+  own = @lines.filter_map(line => {
+    entry = try @catalog.own_entry(line.id, language, @listing_language, @events)
+    Change { id: line.id, entry }
+  })
+
   prove ledger.is_in_order(own)
-  prove catalog.is_index(own, @events, language, base)
-  ledger.text_of(own)
+  prove catalog.is_index(own, @events, language, @listing_language)
+  bundle.hash_of(ledger.text_of(own))
 }
 
 // A guide is judged in the form that it has, whichever the new one will have.
-fn Snapshot.matches(edit self, guide: Guide, language: Str, listing_language: Str) -> Bool {
-  claim @events == old @events
-  claim if result { has_indexes_of(guide, @events, language, listing_language) }
+fn Snapshot.matches(edit self, guide: Guide, language: Str) -> Bool {
+  claim @events == old @events and @listing_language == old @listing_language
+  claim if result { has_indexes_of(guide, @events, language, @listing_language) }
 
-  shared = guide.shared else return guide.own.has_hash_of(@index(language))
-  shared.has_hash_of(@index(listing_language))
-    and guide.own.has_hash_of(@own_index(language, listing_language))
+  shared = guide.shared else return guide.own.has_hash(@whole_hash(language))
+  shared.has_hash(@listing_hash) and guide.own.has_hash(@own_hash(language))
 }
 
 // Returns the language whose new guide would take this name.
@@ -112,9 +141,10 @@ pub fn check(guides: [FoundGuide], events: [Event], built: Site) {
     }
   }
 
-  var edition: Edition = 0, past = Snapshot([])
+  var edition: Edition = 0, past = Snapshot([], built.listing_language)
   for at, found in guides {
     invariant edition <= events.size and past.events == events[..edition]
+    invariant past.listing_language == built.listing_language
     invariant every done in guides[..at] {
       language_at(built, done.name) is not some(language)
         or is_edition_of(done.guide, events, language, built.listing_language)
@@ -123,12 +153,10 @@ pub fn check(guides: [FoundGuide], events: [Event], built: Site) {
     language = language_at(built, found.name) else continue
     if found.guide.edition != edition {
       edition = found.guide.edition
-      past = Snapshot(events[..edition])
+      past = Snapshot(events[..edition], built.listing_language)
     }
 
-    if not past.matches(found.guide, language, built.listing_language) {
-      fail Conflict.mismatch(found.name, edition)
-    }
+    if not past.matches(found.guide, language) { fail Conflict.mismatch(found.name, edition) }
   }
 
   for found in guides {
