@@ -1,7 +1,14 @@
 # Notes
 
 ## Open questions
-None.
+1. **Should a link at a name that the build doesn't need stop it too, if a published guide names
+   it?** The ticket has it removed as an old file, so it is. But if English's old change file is a
+   link to German's, it leads nowhere from when German is replaced until English is, or until the
+   next build if this one is cut short. Keeping its target that long would break rule 8, so rule 4
+   holds for the link's name and not for what it leads to.
+2. **May the checks add more than half to the first build with `--shared`?** They do on a catalog of
+   long listings in 100 languages, since each old whole index has to be hashed for them to catch
+   what they do. They're left as they are.
 
 ## Rules that must always hold
 1. Whichever earlier edition my phone has, following the guide gives it exactly the current index.

@@ -25,8 +25,9 @@ yours alone.
 
 If a symbolic link, a folder or anything else but a file has the name of an index or a change file
 that the build needs, it's refused before anything changes, even with `--force`. At such a name that
-isn't needed, a folder is left alone, and a link is removed as an old file. So keep tools that turn
-identical files into symbolic links away from the folder.
+isn't needed, a folder is left alone, and a link is removed as an old file. Its target may go first,
+which breaks the link's guide until that's replaced too. So keep tools that turn identical files
+into symbolic links away from the folder.
 
 ## Storing shared lines once
 Most lines are the same in every language. With `--shared`, the index and change files of the

@@ -1,4 +1,6 @@
 # Reviews
+The three bugs below have been fixed, and so has question 6. On the other questions, the owner has
+decided that the program stays as it is.
 
 ## 2027-01-09, at 64503d3
 One bug, which costs room during a build. No wrong index, guide or list, lost data or panic was

@@ -40,8 +40,7 @@ claim before publish.publish(_, published) {
   }
 }
 
-// Nor does it remove a language whose guide is damaged or a link. Whatever has the name of a guide
-// for the files in the folder is a real one, which the claim above covers.
+// Nor does it remove a language whose guide is damaged or a link, which the claim above can't see.
 claim before publish.publish(_, _) { is_forced() or publish.has_no_damaged_language() }
 
 spec fn wants_list() -> Bool {

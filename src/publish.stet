@@ -7,14 +7,14 @@ import ./site { Site }
 // Something that isn't a guide has the name that one needs.
 pub data NameTaken { name: Text }
 
-// A language has files in the folder, but something that isn't a guide has its guide's name.
-pub data GuideDamaged { language: Text }
-
 // Something that no build wrote has the name that the list of checksums needs.
 pub data ListNameTaken {}
 
 // Something that isn't a plain file has the name that an index or a change file needs.
 pub data FileNameTaken { name: Text }
+
+// A language has files in the folder, but something that isn't a guide has its guide's name.
+pub data GuideDamaged { language: Text }
 
 fn names_of_kind(folder: io.Folder, kind: bundle.FileKind) -> List<Text> {
   folder.list_names().filter(name => bundle.kind_of(name) == kind)
