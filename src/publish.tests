@@ -207,10 +207,15 @@ test "that holds, shared files aside, as languages change form" (
 // Each of these starts or ends with another, or is a word of the files' names.
 const odd_tags: [Str] = ["br", "pt-br", "pt", "abr", "r", "index"]
 
-test "that holds whatever the tags" (rebuilds: [List<Step>; 2], changes: u8) {
-  tags = List.filled_by(3, _ => each(odd_tags))
-  if Set.of(tags).size < 3 { return }
-  sharing = each<Sharing>(:off, :on([]), :on([tags[0]]))
+test "that holds whatever the tags" (
+  picks: [u8; 3],
+  form: Form,
+  rebuilds: [List<Step>; 2],
+  changes: u8,
+) {
+  var unused = copy odd_tags, tags = List<Str>()
+  for pick in picks { tags.push(unused.remove(pick % unused.size)) }
+  sharing: Sharing = if form == :but_de { :on([tags[0]]) } else { form.sharing }
 
   // These change no line, so the files' names often differ in nothing but their tags.
   first: List<Step> = [:translate(:maps, :de, :bare), :translate(:notes, :fr, :bare)]
