@@ -21,7 +21,8 @@ line, and 3 if a file can't be read or written, or something else has a name tha
 for a panic, or if the catalog was published but the summary couldn't be printed.
 
 Run it again on the same folder whenever the history grows. It removes its old files and leaves
-yours alone.
+yours alone. If one of yours has the name of a guide that the build needs, it's refused until you've
+moved that away, even with `--force`. A build waits for another that's using the same folder.
 
 If a symbolic link, a folder or anything else but a file has the name of an index or a change file
 that the build needs, it's refused before anything changes, even with `--force`. At such a name that
