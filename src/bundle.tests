@@ -1,13 +1,11 @@
 import ./catalog
-import ./history
+import ./fixtures { mirror_of, parsed, plenty, total_bytes }
 import ./model { Dated, Step }
 import ./phone
 
-fn ledger_of(events: [Dated]) -> Ledger {
-  Ledger(catalog.edits(history.parse(model.history_text(events)), "de"))
-}
+fn ledger_of(events: [Dated]) -> Ledger { Ledger(catalog.edits(parsed(events), "de")) }
 
-fn bundle_of(events: [Dated], starts: [Edition], room: Size = 1_000_000) -> Bundle {
+fn bundle_of(events: [Dated], starts: [Edition], room: Size = plenty) -> Bundle {
   current = Current { edition: events.size, date: events[events.size - 1].date }
   Bundle("de", current, ledger_of(events), starts, room)
 }
@@ -24,18 +22,18 @@ fn chosen_starts(latest: Ledger, chosen: [Bool]) -> List<Edition> {
 test "whichever spans are chosen, every phone catches up" (steps: List<Step>, chosen: List<Bool>) {
   events = model.events_of(steps)
   bundle = bundle_of(events, chosen_starts(ledger_of(events), chosen))
-  files = bundle.change_files + [bundle.index, bundle.guide_file()]
-  phone.check_every_edition(Map.of(files, file => (file.name, file.contents)), "de", events)
-  expect bundle.bytes() == files.sum(file => file.contents.size)
+  mirror = mirror_of([bundle])
+  phone.check_every_edition(mirror, "de", events)
+  expect bundle.bytes() == total_bytes(mirror)
 }
 
 // Makes the German bundle, and one for French that shares it.
 fn two_parts(events: [Dated], shared_spans: [Bool], own_spans: [Bool]) -> (Bundle, Bundle) {
   shared = bundle_of(events, chosen_starts(ledger_of(events), shared_spans))
-  latest = Ledger(catalog.edits(history.parse(model.history_text(events)), "fr", "de"))
+  latest = Ledger(catalog.edits(parsed(events), "fr", "de"))
   current = Current { edition: events.size, date: shared.guide.date }
   starts = chosen_starts(latest, own_spans)
-  (shared, Bundle("fr", current, latest, starts, 1_000_000, shared.guide.own))
+  (shared, Bundle("fr", current, latest, starts, plenty, shared.guide.own))
 }
 
 test "whichever spans each part has, every phone catches up" (
@@ -45,8 +43,7 @@ test "whichever spans each part has, every phone catches up" (
 ) {
   events = model.events_of(steps)
   (shared, own) = two_parts(events, shared_spans, own_spans)
-  files = [shared, own].flat_map(made => made.change_files + [made.index, made.guide_file()])
-  phone.check_every_edition(Map.of(files, file => (file.name, file.contents)), "fr", events)
+  phone.check_every_edition(mirror_of([shared, own]), "fr", events)
   expect own.index.contents == model.own_text(events, "fr", "de")
   for made in [shared, own] { expect parse_guide(made.guide_file().contents) == made.guide }
 }

@@ -1,3 +1,4 @@
+import ./fixtures { parsed }
 import ./model { App, Dated, Step }
 
 fn replay(source: Str, language: Str) -> List<Edit> { edits(history.parse(source), language) }
@@ -27,7 +28,7 @@ test "an own part has the lines that differ, and an edit only when one changes" 
 ) {
   events = model.events_of(steps)
   for (language, base) in [("de", "en"), ("de", "fr"), ("en", "de")] {
-    all = edits(history.parse(model.history_text(events)), language, base)
+    all = edits(parsed(events), language, base)
     var before = ""
     for edition in 0..=events.size {
       own = model.own_text(events[..edition], language, base)
@@ -43,7 +44,7 @@ test "a line leaves the own part however it stops differing" {
     each<Step>(:withdraw_translation(:maps, :de), :translate(:maps, :de, :bare), :withdraw(:maps))
 
   events = model.events_of([:translate(:maps, :de, :plain), last])
-  all = edits(history.parse(model.history_text(events)), "de", "en")
+  all = edits(parsed(events), "de", "en")
   expect all.size == 2 and all[1] == Edit { edition: 4, change: Change { id: "maps" } }
 }
 
@@ -114,7 +115,7 @@ test "a language is still published after its translations are withdrawn" {
     :translate(:notes, :de, :plain),
     :withdraw(:maps),
   ])
-  expect languages(history.parse(model.history_text(events)), "en") == ["de", "en", "fr"]
+  expect languages(parsed(events), "en") == ["de", "en", "fr"]
 }
 
 test "withdrawing an app takes all its releases, and none of an app with a longer id" {

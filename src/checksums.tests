@@ -1,6 +1,5 @@
-import ./history
+import ./fixtures { mirror_of, site_of }
 import ./model { Step }
-import ./phone { Mirror }
 import ./site { Sharing }
 import ./volunteer
 
@@ -25,9 +24,8 @@ table Listings | language: Str {
 }
 
 fn bundles_of(steps: [Step], listings: Listings, is_shared: Bool) -> List<Bundle> {
-  events = history.parse(model.history_text(model.events_of(first_day + steps)))
   sharing: Sharing = if is_shared { :on([]) } else { :off }
-  site.build(events, listings.language, 1_000_000, sharing).bundles
+  site_of(first_day + steps, listings.language, sharing).bundles
 }
 
 test "the list has a line for each file, in the order of the names' bytes" (
@@ -36,8 +34,7 @@ test "the list has a line for each file, in the order of the names' bytes" (
   is_shared: Bool,
 ) {
   bundles = bundles_of(steps, listings, is_shared)
-  files = bundles.flat_map(made => made.change_files + [made.index, made.guide_file()])
-  mirror: Mirror = Map.of(files, file => (file.name, file.contents))
+  mirror = mirror_of(bundles)
   expect Checksums.of(bundles)
     == Checksums { text: volunteer.list_of(mirror), file_count: mirror.size }
 }

@@ -1,17 +1,15 @@
-import ./history
+import ./fixtures { history_of, site_of }
 import ./model { Step }
 import ./site { Sharing }
 
 const steps: List<Step> = [:translate(:maps, :de, :plain), :translate(:maps, :fr, :plain)]
 
-fn events_of(all: [Step]) -> List<Event> { history.parse(model.history_text(model.events_of(all))) }
-
 // Checks a build against just the German guide that these steps gave, with English as the shared
 // part.
 fn check_against(published: [Step], next: [Step], language: Str, sharing: Sharing) {
-  made = site.build(events_of(published), "en", 1_000_000, :on([])).bundles[0]
+  made = site_of(published, "en", :on([])).bundles[0]
   found = FoundGuide { name: "de.guide.json", guide: made.guide }
-  check([found], events_of(next), site.build(events_of(next), language, 1_000_000, sharing))
+  check([found], history_of(next), site_of(next, language, sharing))
 }
 
 test "a build of either form carries on from a two-part guide" {

@@ -1,9 +1,10 @@
 import random
+import ./fixtures { history_of }
 import ./history
 import ./model { Step }
 
-pub fn ledger_of(steps: [Step], language: Str) -> Ledger {
-  Ledger(catalog.edits(history.parse(model.history_text(model.events_of(steps))), language))
+fn ledger_of(steps: [Step], language: Str) -> Ledger {
+  Ledger(catalog.edits(history_of(steps), language))
 }
 
 test "the index is the model's, byte for byte" (steps: List<Step>) {

@@ -3,6 +3,7 @@ import file_details
 import server/scenarios {
   CommandResult, check_concurrent, main_host, read_file, remove_file, run_command, write_file,
 }
+import ./fixtures { example, total_bytes }
 import ./model { Dated, Step }
 import ./phone { Mirror }
 import ./volunteer
@@ -69,7 +70,7 @@ fn refusal(exit_code: Int, message: Str) -> CommandResult {
 test "a build publishes each language, and says what it took" with scenarios {
   with_tool(() => {
     result = run_command("later out --budget 10kB")
-    bytes = folder("out").values().sum(contents => contents.size)
+    bytes = total_bytes(folder("out"))
     expect result.stdout.lines() == [
       "edition 8 of 2024-10-06: {bytes.with_commas()} of 10,000 bytes",
       "de: index of 577 bytes, 1 change file, catches up from edition 7",
@@ -381,8 +382,6 @@ test "a build that's refused changes nothing" with scenarios {
   })
 }
 
-const example: Str = embed "../example/history.jsonl"
-
 fn example_until(edition: Size) -> Text { example.lines()[..edition].join("\n") + "\n" }
 
 fn release_line(app: Str, version: Str) -> Text {
@@ -630,7 +629,7 @@ test "languages change form without force" with scenarios {
       "fr: index of 1,256 bytes, 1 change file, catches up from edition 10",
     ]
 
-    expect folder("out").values().sum(contents => contents.size) == 5400
+    expect total_bytes(folder("out")) == 5400
   })
 }
 
@@ -776,7 +775,7 @@ test "the budget has to hold the list too, and a refused build keeps the old one
     expect folder("out") == before
 
     expect run_command("later out --budget 1958 --checksums").exit_code == 0 and has_true_list()
-    expect folder("out").values().sum(contents => contents.size) == 1958
+    expect total_bytes(folder("out")) == 1958
   })
 }
 
@@ -1001,7 +1000,7 @@ test "a rebuild of 21 languages needs room for just one more" with scenarios {
     write_file("today", translated)
     write_file("tomorrow", translated + release_line("radio", "1.0"))
     expect run_command("today out --budget 44kB").exit_code == 0
-    used = folder("out").values().sum(contents => contents.size)
+    used = total_bytes(folder("out"))
     main_host().edit_disk(disk => { disk.free_bytes = 46_500 - used })
     result = run_command("tomorrow out --budget 44kB")
     expect result.stderr == "" and result.stdout.lines().size == 1 + 21

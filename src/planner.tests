@@ -1,15 +1,12 @@
 import time
 import ./bundle { Bundle, Current }
 import ./catalog { Change, Edit }
+import ./fixtures { history_of }
 import ./model { Step }
-
-fn events_of(steps: [Step]) -> List<Event> {
-  history.parse(model.history_text(model.events_of(steps)))
-}
 
 test "an edition's share covers every day on which it was current" {
   again: Step = :list(:maps, :plain)
-  found = cohorts(events_of([:next_day, :next_day, again, again, :next_day, again]))
+  found = cohorts(history_of([:next_day, :next_day, again, again, :next_day, again]))
 
   // Edition 4 is one day behind, and edition 2 is two or three.
   expect found
@@ -17,7 +14,7 @@ test "an edition's share covers every day on which it was current" {
 }
 
 test "the planner's sizes are those of the real files" (steps: List<Step>) {
-  events = events_of(steps)
+  events = history_of(steps)
   latest = Ledger(catalog.edits(events, "de"))
   index_bytes = ledger.text_of(latest.index()).size
   var expected = List<Start>()

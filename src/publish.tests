@@ -1,5 +1,6 @@
 import file_details
 import system { FakeDisk }
+import ./fixtures { Form, example, mirror_of, plenty, site_of }
 import ./history
 import ./model { Step }
 import ./phone { Mirror }
@@ -10,16 +11,6 @@ with Fs, Disk, FileInfo, FileControl = FakeDisk.new()
 
 const earlier: List<Step> = [:release(:notes, :v1, :plain), :next_day, :list(:maps, :odd)]
 const later: List<Step> = earlier + [:next_day, :withdraw(:maps)]
-
-fn site_of(steps: [Step], language: Str, sharing: Sharing = :off, has_list: Bool = false) -> Site {
-  site.build(
-    history.parse(model.history_text(model.events_of(steps))),
-    language,
-    1_000_000,
-    sharing,
-    has_list,
-  )
-}
 
 fn mirror() -> Mirror {
   folder = io.Folder.open_to_read("out")
@@ -169,9 +160,7 @@ fn check_rebuilds(builds: [Site], copies: [(Tag, Tag)], changes: Int) {
     },
   )
 
-  files = builds[2].bundles.flat_map(made => made.change_files + [made.index, made.guide_file()])
-  expect mirror().filter((name, _) => not name.starts_with("."))
-    == Map.of(files, file => (file.name, file.contents))
+  expect mirror().filter((name, _) => not name.starts_with(".")) == mirror_of(builds[2].bundles)
 }
 
 data Rebuild { steps: List<Step>, language: Tag }
@@ -183,13 +172,6 @@ test "at most one language ever has old and new files, and no guide's file is mi
 ) {
   builds = rebuilds.map(rebuild => translated_site(rebuild.steps, rebuild.language))
   check_rebuilds(builds, copies, changes)
-}
-
-// Which languages are in two parts.
-table Form | sharing: Sharing {
-  whole    | :off
-  shared   | :on([])
-  but_de   | :on(["de"])
 }
 
 fn site_in(form: Form, rebuild: Rebuild) -> Site {
@@ -223,7 +205,7 @@ test "that holds whatever the tags" (
     lines = model.history_text(model.events_of(first + later + steps))
       .replace(`"language":"de"`, "\"language\":\"{tags[0]}\"")
       .replace(`"language":"fr"`, "\"language\":\"{tags[1]}\"")
-    site.build(history.parse(lines), tags[2], 1_000_000, sharing)
+    site.build(history.parse(lines), tags[2], plenty, sharing)
   })
 
   check_rebuilds(builds, [], changes)
@@ -260,8 +242,6 @@ test "guides that were copied over each other don't double a second language" {
   builds = List.filled_by(3, count => translated_site(steps[..count], :ar, form.sharing))
   check_rebuilds(builds, copies, each(0..90))
 }
-
-const example: Str = embed "../example/history.jsonl"
 
 test "Breton's old files are gone before English's new ones come, even beside pt-br" {
   other = each("pt", "pt-br")

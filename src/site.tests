@@ -1,9 +1,8 @@
 import time
+import ./fixtures { Form, mirror_of, parsed, plenty, total_bytes }
 import ./model { App, Dated, Step, Version }
-import ./phone { Mirror }
+import ./phone
 import ./volunteer
-
-const plenty = 1_000_000
 
 // With six releases listed first, the index is large enough for change files to pay.
 fn stocked(steps: [Step]) -> List<Dated> {
@@ -22,12 +21,7 @@ fn site_of(
   language: Str = "en",
   has_list: Bool = false,
 ) -> Site {
-  build(history.parse(model.history_text(events)), language, budget_bytes, sharing, has_list)
-}
-
-fn mirror_of(site: Site) -> Mirror {
-  files = site.bundles.flat_map(made => made.change_files + [made.index, made.guide_file()])
-  Map.of(files, file => (file.name, file.contents))
+  build(parsed(events), language, budget_bytes, sharing, has_list)
 }
 
 fn smallest_budget(
@@ -50,8 +44,8 @@ test "with any budget, the files fit and every phone catches up" (steps: List<St
   events = stocked(steps)
   budget_bytes = smallest_budget(events) + room
   site = site_of(events, budget_bytes)
-  mirror = mirror_of(site)
-  expect mirror.values().sum(contents => contents.size) == site.bytes()
+  mirror = mirror_of(site.bundles)
+  expect total_bytes(mirror) == site.bytes()
   expect site.bytes() <= budget_bytes
   for made in site.bundles { phone.check_every_edition(mirror, made.language, events) }
 }
@@ -84,7 +78,7 @@ test "dates far in the past and the future hold nothing back" {
   events[events.size - 1].date = time.Date.from_day_number(2_900_000)
   site = site_of(events, plenty)
   expect site.bundles[0].change_files.size > 0
-  phone.check_every_edition(mirror_of(site), "en", events)
+  phone.check_every_edition(mirror_of(site.bundles), "en", events)
 }
 
 const translated: List<Step> = [:translate(:maps, :de, :full), :translate(:notes, :fr, :full)]
@@ -100,8 +94,8 @@ test "with sharing and any budget, the files fit and every phone catches up" (
   whole: List<Text> = if whole_tag is some(tag) { [tag.name] } else { [] }
   budget_bytes = smallest_budget(events, :on(whole), language) + room
   site = site_of(events, budget_bytes, :on(whole), language)
-  mirror = mirror_of(site)
-  expect mirror.values().sum(contents => contents.size) == site.bytes()
+  mirror = mirror_of(site.bundles)
+  expect total_bytes(mirror) == site.bytes()
   expect site.bytes() <= budget_bytes
 
   shared = site.bundles.first_where(made => made.language == language)?.guide.own
@@ -124,9 +118,9 @@ test "with sharing, each budget near the smallest is met, down to the byte" {
 
 test "with room to spare, sharing doesn't change a whole language's files" (steps: List<Step>) {
   events = stocked(translated + steps)
-  unshared = mirror_of(site_of(events, plenty))
-  expect mirror_of(site_of(events, plenty, :on(["fr", "en", "de", "fr"]))) == unshared
-  for name, contents in mirror_of(site_of(events, plenty, :on(["de"]))) {
+  unshared = mirror_of(site_of(events, plenty).bundles)
+  expect mirror_of(site_of(events, plenty, :on(["fr", "en", "de", "fr"])).bundles) == unshared
+  for name, contents in mirror_of(site_of(events, plenty, :on(["de"])).bundles) {
     expect name.starts_with("fr.") or unshared.get(name) == contents
   }
 }
@@ -146,13 +140,6 @@ test "the first whole language that the catalog lacks is refused, before the bud
   )
 }
 
-// Which languages are in two parts.
-table Form | sharing: Sharing {
-  whole    | :off
-  shared   | :on([])
-  but_de   | :on(["de"])
-}
-
 test "with any budget, the list fits too, and has each file's hash" (
   steps: List<Step>,
   room: Room,
@@ -163,10 +150,10 @@ test "with any budget, the list fits too, and has each file's hash" (
   language = if has_long_tag { "x".repeat(64) } else { "en" }
   budget_bytes = smallest_budget(events, form.sharing, language, has_list: true) + room
   site = site_of(events, budget_bytes, form.sharing, language, has_list: true)
-  mirror = mirror_of(site)
+  mirror = mirror_of(site.bundles)
   list = volunteer.list_of(mirror)
   expect site.list?.text == list
-  expect mirror.values().sum(contents => contents.size) + list.size == site.bytes()
+  expect total_bytes(mirror) + list.size == site.bytes()
   expect site.bytes() <= budget_bytes
   for made in site.bundles { phone.check_every_edition(mirror, made.language, events) }
 }
@@ -195,6 +182,6 @@ test "with a list, each budget near the smallest is met, and buys a span as soon
 
 test "with room to spare, the list changes no other file" (steps: List<Step>, form: Form) {
   events = stocked(translated + steps)
-  expect mirror_of(site_of(events, plenty, form.sharing, has_list: true))
-    == mirror_of(site_of(events, plenty, form.sharing))
+  expect mirror_of(site_of(events, plenty, form.sharing, has_list: true).bundles)
+    == mirror_of(site_of(events, plenty, form.sharing).bundles)
 }
