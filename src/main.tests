@@ -162,30 +162,61 @@ test "a build is refused if a guide would replace someone else's file" with scen
 // The build below publishes de and en, and drops fr.
 type Tag = de | en | fr | user
 
+// Something that no build made, to put at one of the catalog's names.
 type Stranger =
   | text(Text)
   | json_file
   | cut_guide(size: u8)
-  | names_old_index
-  | folder
+  | quoted_guide
+  | link_to_copy
   | link_to_guide
   | broken_link
+  | full_folder
+  | empty_folder
+  | pipe
 
-// Puts something that isn't a guide at a guide's name.
-fn plant(stranger: Stranger, path: Str) {
-  guide = folder("out")["fr.guide.json"]
-  if read_file(path) is not none { remove_file(path) }
+fn Stranger.kind(self) -> system.FileKind {
+  match self {
+    :text(_) | :json_file | :cut_guide(_) | :quoted_guide => :file
+    :link_to_copy | :link_to_guide | :broken_link => :link
+    :full_folder | :empty_folder => :folder
+    :pipe => :pipe
+  }
+}
+
+// These aren't files, so they can't be saved over, and they need no French guide to be made from.
+const non_files: List<Stranger> = [:link_to_guide, :broken_link, :full_folder, :empty_folder, :pipe]
+
+// Puts the stranger in place of any file of that name. Those that are made from a guide use the
+// French one.
+fn plant(stranger: Stranger, name: Str) {
+  before = folder("out")
+  path = "out/{name}"
+  remove_file(path)
   match stranger {
     :text(text) => write_file(path, text)
     :json_file => write_file(path, `{"edition":2,"date":"2027-01-01","index":"contents.html"}`)
-    :cut_guide(size) => write_file(path, guide.first_bytes(size % (guide.size - 1)))
-    :names_old_index => write_file(path, "Here's a sample: {guide}")
-    :folder => write_file("{path}/page", "mine")
-    :link_to_guide => {
-      write_file("{path}.saved", guide)
-      write_link(path, "{path.trim_prefix("out/")}.saved")
+    :cut_guide(size) => {
+      guide = before["fr.guide.json"]
+      write_file(path, guide.first_bytes(size % (guide.size - 1)))
     }
+    :quoted_guide => write_file(path, "Here's a sample: {before["fr.guide.json"]}")
+    :link_to_copy => {
+      write_file("{path}.saved", before["fr.guide.json"])
+      write_link(path, "{name}.saved")
+    }
+    :link_to_guide => write_link(path, "de.guide.json")
     :broken_link => write_link(path, "nowhere")
+    :full_folder => write_file("{path}/page", "mine")
+    :empty_folder => {
+      write_file("{path}/page", "mine")
+      remove_file("{path}/page")
+    }
+    :pipe => main_host().edit_disk(disk => {
+      with Fs, Disk, FileInfo, FileControl = edit disk {
+        file_details.make_pipe("out/{name}", 0x1a4) catch e { panic("{e}") }
+      }
+    })
   }
 }
 
@@ -197,7 +228,7 @@ test "whatever else is named like a guide is kept, and only stops a build that n
     build("later fresh")
     build("earlier out --language fr")
     name = "{tag.name}.guide.json"
-    plant(stranger, "out/{name}")
+    plant(stranger, name)
     before = folder("out")
     exit_code = run_command("later out --budget 1MB --force").exit_code
     if tag is :de | :en {
@@ -222,7 +253,7 @@ test "without force, a language only loses its files if nothing has its guide's 
   with_tool(() => {
     build("earlier out --language fr {if is_shared { "--shared" } else { "" }}")
     match stranger {
-      some(thing) => plant(thing, "out/fr.guide.json")
+      some(thing) => plant(thing, "fr.guide.json")
       none => remove_file("out/fr.guide.json")
     }
 
@@ -263,34 +294,8 @@ test "the first damaged guide by name is reported, after the other conflicts" wi
   })
 }
 
-// Something that isn't a file, at the name of an index or a change file.
-table Obstacle | kind: system.FileKind {
-  link         | :link
-  broken_link  | :link
-  full_folder  | :folder
-  empty_folder | :folder
-  pipe         | :pipe
-}
-
-fn obstruct(name: Str, obstacle: Obstacle) {
-  remove_file("out/{name}")
-  match obstacle {
-    :link => write_link("out/{name}", "de.guide.json")
-    :broken_link => write_link("out/{name}", "nowhere")
-    :full_folder => write_file("out/{name}/page", "mine")
-    :empty_folder => {
-      write_file("out/{name}/page", "mine")
-      remove_file("out/{name}/page")
-    }
-    :pipe => main_host().edit_disk(disk => {
-      with Fs, Disk, FileInfo, FileControl = edit disk {
-        file_details.make_pipe("out/{name}", 0x1a4) catch e { panic("{e}") }
-      }
-    })
-  }
-}
-
-type SomeObstacles = List<(u8, Obstacle)> where it.size <= 3
+// Each pair picks a name, and one of the `non_files` to put there.
+type SomeObstacles = List<(u8, u8)> where it.size <= 3
 
 test "what isn't a file stops a build that needs its name at the start, and no other build" (
   obstacles: SomeObstacles,
@@ -305,17 +310,20 @@ test "what isn't a file stops a build that needs its name at the start, and no o
     names = (
       folder("fresh").keys() + folder("out").keys() + ["fr.index.{"0f".repeat(32)}.jsonl"]
     ).filter(name => name.ends_with(".jsonl"))
-    planted = Map.of(obstacles, ((at, obstacle)) => (names[at % names.size], obstacle))
-    for name, obstacle in planted { obstruct(name, obstacle) }
+    planted = Map.of(obstacles, ((name_at, obstacle_at)) => {
+      (names[name_at % names.size], non_files[obstacle_at % non_files.size])
+    })
+
+    for name, obstacle in planted { plant(obstacle, name) }
     before = folder("out")
 
     result = run_command("later out {options} {if is_forced { "--force" } else { "" }}")
     if planted.keys().sorted().first_where(name => folder("fresh").has(name)) is some(needed) {
       expect result == not_a_file(needed) and folder("out") == before
-      for name, obstacle in planted { expect kind_at(name) == obstacle.kind }
+      for name, obstacle in planted { expect kind_at(name) == obstacle.kind() }
     } else {
       for name, obstacle in planted {
-        expect kind_at(name) == if obstacle.kind == :folder { :folder } else { none }
+        expect kind_at(name) == if obstacle.kind() == :folder { :folder } else { none }
         if obstacle == :full_folder { write_file("fresh/{name}/page", "mine") }
       }
 
@@ -326,12 +334,12 @@ test "what isn't a file stops a build that needs its name at the start, and no o
 
 test "beside a damaged guide, a link counts as a language's file and a folder doesn't"
     with scenarios {
-  obstacle = each(Obstacle.all)
+  obstacle = each(non_files)
   with_tool(() => {
     write_file("out/fr.guide.json", "damaged")
-    obstruct("fr.index.{"0f".repeat(32)}.jsonl", obstacle)
+    plant(obstacle, "fr.index.{"0f".repeat(32)}.jsonl")
     expect run_command("later out --budget 1MB")
-      == if obstacle.kind == :folder {
+      == if obstacle.kind() == :folder {
         run_command("later fresh --budget 1MB")
       } else {
         damaged_guide("fr")
@@ -346,7 +354,7 @@ test "the first name by its bytes is reported, between the other checks" with sc
     build("history out --language pt")
     names = folder("out").keys().filter(name => name.ends_with(".jsonl")).sorted()
     expect names[0].starts_with("pt-br.changes.")
-    for name in names { obstruct(name, :broken_link) }
+    for name in names { plant(:broken_link, name) }
 
     command = "history out --budget 1MB --language pt --checksums"
     write_file("out/copy.guide.json", folder("out")["pt.guide.json"])
@@ -382,16 +390,16 @@ test "a build that's refused changes nothing" with scenarios {
   })
 }
 
-fn example_until(edition: Size) -> Text { example.lines()[..edition].join("\n") + "\n" }
+fn first_lines(text: Str, count: Size) -> Text { text.lines()[..count].join("\n") + "\n" }
 
 fn release_line(app: Str, version: Str) -> Text {
   "\{\"date\":\"2027-01-09\",\"type\":\"release\",\"app\":\"{app}\",\"version\":\"{version}\","
     + "\"url\":\"apks/{app}-{version}.apk\",\"bytes\":1048576,\"sha256\":\"{"0f".repeat(32)}\"}\n"
 }
 
-fn run_history(history_text: Str, options: Str = "") -> CommandResult {
+fn run_history(history_text: Str, options: Str = "", budget: Str = "5kB") -> CommandResult {
   write_file("history", history_text)
-  run_command("history out --budget 5kB {options}")
+  run_command("history out --budget {budget} {options}")
 }
 
 fn conflict(message: Str) -> CommandResult {
@@ -399,7 +407,7 @@ fn conflict(message: Str) -> CommandResult {
 }
 
 test "a stale or different history, or a wrong language, doesn't undo the example" with scenarios {
-  forked = example_until(11)
+  forked = first_lines(example, 11)
     + release_line("maps", "3.3")
     + release_line("radio", "1.0")
     + release_line("notes", "1.2")
@@ -407,7 +415,7 @@ test "a stale or different history, or a wrong language, doesn't undo the exampl
   with_tool(() => {
     expect run_history(example).exit_code == 0
     before = folder("out")
-    expect run_history(example_until(9))
+    expect run_history(first_lines(example, 9))
       == conflict("the history ends at edition 9, but edition 13 is published")
     expect run_history(forked) == mismatch
     expect run_history(example.replace("Notizen", "Notizblock")) == mismatch
@@ -510,7 +518,7 @@ test "an edit that leaves the index alike is accepted, and a rollback is if it's
       "en: index of 1,249 bytes, 1 change file, catches up from edition 11",
     ]
 
-    expect run_history(example_until(9), "--force").stdout.lines() == [
+    expect run_history(first_lines(example, 9), "--force").stdout.lines() == [
       "edition 9 of 2027-01-02: 1,529 of 5,000 bytes",
       "en: index of 1,352 bytes, 0 change files, catches up from edition 9",
     ]
@@ -664,11 +672,6 @@ test "a wrong --whole changes nothing, and comes after the history's mistakes" w
 
 const birds: Str = embed "../example/checksums.jsonl"
 
-fn run_birds(edition: Size, options: Str) -> CommandResult {
-  write_file("history", birds.lines()[..edition].join("\n") + "\n")
-  run_command("history out --budget 20kB {options}")
-}
-
 fn has_true_list() -> Bool {
   folder("out").get("SHA256SUMS") == volunteer.list_of(folder("out"))
 }
@@ -682,7 +685,7 @@ test "each build writes the list afresh, and one without the option removes it" 
   ]
 
   with_tool(() => {
-    expect run_birds(7, "--checksums").stdout.lines() == [
+    expect run_history(first_lines(birds, 7), "--checksums", "20kB").stdout.lines() == [
       "edition 7 of 2027-03-01: 3,252 of 20,000 bytes",
       "en: index of 1,224 bytes, 0 change files, catches up from edition 6",
       "pt: index of 1,222 bytes, 0 change files, catches up from edition 7",
@@ -690,8 +693,9 @@ test "each build writes the list afresh, and one without the option removes it" 
     ]
 
     expect has_true_list()
-    expect run_birds(9, "--checksums").stdout.lines() == ninth and has_true_list()
-    expect run_birds(11, "--shared --checksums").stdout.lines() == [
+    expect run_history(first_lines(birds, 9), "--checksums", "20kB").stdout.lines() == ninth
+      and has_true_list()
+    expect run_history(first_lines(birds, 11), "--shared --checksums", "20kB").stdout.lines() == [
       "edition 11 of 2027-03-02: 3,752 of 20,000 bytes",
       "en: index of 1,224 bytes, 1 change file, catches up from edition 7",
       "pt: own index of 292 bytes, 0 change files, catches up from edition 7",
@@ -699,12 +703,16 @@ test "each build writes the list afresh, and one without the option removes it" 
       "SHA256SUMS: 7 files listed, 832 bytes",
     ]
 
-    expect run_birds(9, "--shared --checksums")
+    expect run_history(first_lines(birds, 9), "--shared --checksums", "20kB")
       == conflict("the history ends at edition 9, but edition 11 is published")
     expect has_true_list()
-    expect run_birds(9, "--shared --whole pt --force --checksums").stdout.lines() == ninth
+    expect run_history(
+      first_lines(birds, 9),
+      "--shared --whole pt --force --checksums",
+      "20kB",
+    ).stdout.lines() == ninth
     expect has_true_list()
-    expect run_birds(9, "").stdout.lines()
+    expect run_history(first_lines(birds, 9), "", "20kB").stdout.lines()
       == ["edition 9 of 2027-03-02: 3,436 of 20,000 bytes", ninth[1], ninth[2]]
     expect not folder("out").has("SHA256SUMS")
   })
@@ -989,7 +997,7 @@ test "a build first clears what a failed one left, so that can't fill the disk" 
 }
 
 test "a rebuild of 21 languages needs room for just one more" with scenarios {
-  var translated = example_until(13)
+  var translated = copy example
   for number in 1..=19 {
     translated.add(
       `{"date":"2027-01-08","type":"translation","app":"maps","language":"` + "l{number}\"}\n"
