@@ -1,11 +1,11 @@
 // These tests run the real main on a simulated machine.
-import file_details
 import server/scenarios {
   CommandResult, check_concurrent, main_host, read_file, remove_file, run_command, write_file,
 }
 import ./fixtures { example, total_bytes }
 import ./model { Dated, Step }
 import ./phone { Mirror }
+import ./scenes/strangers { Stranger, kind_at, non_files, plant, write_link }
 import ./volunteer
 
 const earlier: List<Step> = [
@@ -17,9 +17,9 @@ const earlier: List<Step> = [
   :release(:notes, :v3, :plain),
 ]
 
-const later: List<Step> = earlier + [:next_day, :withdraw(:maps)]
+pub const later: List<Step> = earlier + [:next_day, :withdraw(:maps)]
 
-fn with_tool(scene: fn()) {
+pub fn with_tool(scene: fn()) {
   scenarios.run(main, autostart: false, () => {
     write_file("earlier", model.history_text(model.events_of(earlier)))
     write_file("later", model.history_text(model.events_of(later)))
@@ -27,7 +27,7 @@ fn with_tool(scene: fn()) {
   })
 }
 
-fn folder(name: Str) -> Mirror {
+pub fn folder(name: Str) -> Mirror {
   main_host().edit_disk(disk => {
     var files = Mirror()
     for path, contents in disk.files {
@@ -38,32 +38,11 @@ fn folder(name: Str) -> Mirror {
   })
 }
 
-// `folder` has only the plain files, so this is how a test sees a link or an empty folder.
-fn kind_at(name: Str) -> system.FileKind? {
-  main_host().edit_disk(disk => {
-    with Fs, Disk, FileInfo, FileControl = edit disk {
-      io.Folder.open_to_read("out").stat(name)?.kind catch e { panic("{e}") }
-    }
-  })
-}
-
-// Puts a symbolic link in place of any file at the path.
-fn write_link(path: Str, target: Str) {
-  remove_file(path)
-  main_host().edit_disk(disk => {
-    with Fs, Disk, FileInfo, FileControl = edit disk {
-      file_details.make_symlink(system.any_path(target), system.any_path(path)) catch e {
-        panic("{e}")
-      }
-    }
-  })
-}
-
-fn build(arguments: Str) {
+pub fn build(arguments: Str) {
   expect run_command("{arguments} --budget 1MB").exit_code == 0
 }
 
-fn refusal(exit_code: Int, message: Str) -> CommandResult {
+pub fn refusal(exit_code: Int, message: Str) -> CommandResult {
   CommandResult { exit_code, stderr: "catchup: {message}\n" }
 }
 
@@ -92,157 +71,8 @@ test "nothing of an earlier build stays, even a language that's gone" with scena
   })
 }
 
-test "other files in the folder are left alone" with scenarios {
-  hash = "0f".repeat(32)
-  others: List<Text> = [
-    "app.apk",
-    "en.index.jsonl",
-    "en.index.old.jsonl",
-    "en.guide.json.bak",
-    "My.guide.json",
-    "en.guide.jsonl",
-    "en.notes.json",
-    "1.guide.json",
-    ".guide.json",
-    "old.en.guide.json",
-    "en.index.{hash}.json",
-    "en.index.{hash}.jsonl.asc",
-    "en.index.{hash[1..]}.jsonl",
-    "en.index.{hash.upper_ascii()}.jsonl",
-    "EN.index.{hash}.jsonl",
-    "en.icons.{hash}.jsonl",
-    "old/fr.guide.json",
-    "old/en.index.{hash}.jsonl",
-    ".htaccess",
-    ".app.apk.Xy12Zq",
-    ".partial-app.apk",
-  ]
-
-  with_tool(() => {
-    build("earlier out")
-    for name in others { write_file("out/{name}", "mine") }
-    build("later out")
-    for name in others { expect folder("out").get(name) == "mine" }
-  })
-}
-
-test "a file that's only named like a guide is left alone, even the history" with scenarios {
-  with_tool(() => {
-    history_text = model.history_text(model.events_of(later))
-    write_file("out/apps.guide.json", history_text)
-    write_file("out/user.guide.json", `{"title":"How to install"}`)
-    build("out/apps.guide.json out")
-    expect folder("out").get("user.guide.json") == `{"title":"How to install"}`
-    expect folder("out").get("apps.guide.json") == history_text
-  })
-}
-
-test "a folder that's named like a guide doesn't stop a build" with scenarios {
-  with_tool(() => {
-    write_file("out/user.guide.json/page", "mine")
-    build("later out")
-    expect folder("out").get("user.guide.json/page") == "mine"
-  })
-}
-
-test "a build is refused if a guide would replace someone else's file" with scenarios {
-  with_tool(() => {
-    build("earlier out --language fr")
-    write_file("out/en.guide.json", `{"title":"How to install"}`)
-    before = folder("out")
-    for options in ["", "--force"] {
-      expect run_command("later out --budget 1MB {options}")
-        == refusal(3, "en.guide.json isn't a catalog's guide, so move it out of the way")
-    }
-
-    expect folder("out") == before
-  })
-}
-
 // The build below publishes de and en, and drops fr.
 type Tag = de | en | fr | user
-
-// Something that no build made, to put at one of the catalog's names.
-type Stranger =
-  | text(Text)
-  | json_file
-  | cut_guide(size: u8)
-  | quoted_guide
-  | link_to_copy
-  | link_to_guide
-  | broken_link
-  | full_folder
-  | empty_folder
-  | pipe
-
-fn Stranger.kind(self) -> system.FileKind {
-  match self {
-    :text(_) | :json_file | :cut_guide(_) | :quoted_guide => :file
-    :link_to_copy | :link_to_guide | :broken_link => :link
-    :full_folder | :empty_folder => :folder
-    :pipe => :pipe
-  }
-}
-
-// These aren't files, so they can't be saved over, and they need no French guide to be made from.
-const non_files: List<Stranger> = [:link_to_guide, :broken_link, :full_folder, :empty_folder, :pipe]
-
-// Puts the stranger in place of any file of that name. Those that are made from a guide use the
-// French one.
-fn plant(stranger: Stranger, name: Str) {
-  before = folder("out")
-  path = "out/{name}"
-  remove_file(path)
-  match stranger {
-    :text(text) => write_file(path, text)
-    :json_file => write_file(path, `{"edition":2,"date":"2027-01-01","index":"contents.html"}`)
-    :cut_guide(size) => {
-      guide = before["fr.guide.json"]
-      write_file(path, guide.first_bytes(size % (guide.size - 1)))
-    }
-    :quoted_guide => write_file(path, "Here's a sample: {before["fr.guide.json"]}")
-    :link_to_copy => {
-      write_file("{path}.saved", before["fr.guide.json"])
-      write_link(path, "{name}.saved")
-    }
-    :link_to_guide => write_link(path, "de.guide.json")
-    :broken_link => write_link(path, "nowhere")
-    :full_folder => write_file("{path}/page", "mine")
-    :empty_folder => {
-      write_file("{path}/page", "mine")
-      remove_file("{path}/page")
-    }
-    :pipe => main_host().edit_disk(disk => {
-      with Fs, Disk, FileInfo, FileControl = edit disk {
-        file_details.make_pipe("out/{name}", 0x1a4) catch e { panic("{e}") }
-      }
-    })
-  }
-}
-
-test "whatever else is named like a guide is kept, and only stops a build that needs its name" (
-  tag: Tag,
-  stranger: Stranger,
-) with scenarios {
-  with_tool(() => {
-    build("later fresh")
-    build("earlier out --language fr")
-    name = "{tag.name}.guide.json"
-    plant(stranger, name)
-    before = folder("out")
-    exit_code = run_command("later out --budget 1MB --force").exit_code
-    if tag is :de | :en {
-      expect exit_code == 3 and folder("out") == before
-    } else {
-      var expected = folder("fresh")
-      for path, contents in before {
-        if path.starts_with(name) { expected[path] = contents }
-      }
-
-      expect exit_code == 0 and folder("out") == expected
-    }
-  })
-}
 
 test "without force, a language only loses its files if nothing has its guide's name" (
   stranger: Stranger?,
@@ -294,44 +124,6 @@ test "the first damaged guide by name is reported, after the other conflicts" wi
   })
 }
 
-// Each pair picks a name, and one of the `non_files` to put there.
-type SomeObstacles = List<(u8, u8)> where it.size <= 3
-
-test "what isn't a file stops a build that needs its name at the start, and no other build" (
-  obstacles: SomeObstacles,
-  is_rerun: Bool,
-  is_shared: Bool,
-  is_forced: Bool,
-) with scenarios {
-  options = "--budget 1MB --checksums {if is_shared { "--shared" } else { "" }}"
-  with_tool(() => {
-    fresh = run_command("later fresh {options}")
-    expect run_command("{if is_rerun { "later" } else { "earlier" }} out {options}").exit_code == 0
-    names = (
-      folder("fresh").keys() + folder("out").keys() + ["fr.index.{"0f".repeat(32)}.jsonl"]
-    ).filter(name => name.ends_with(".jsonl"))
-    planted = Map.of(obstacles, ((name_at, obstacle_at)) => {
-      (names[name_at % names.size], non_files[obstacle_at % non_files.size])
-    })
-
-    for name, obstacle in planted { plant(obstacle, name) }
-    before = folder("out")
-
-    result = run_command("later out {options} {if is_forced { "--force" } else { "" }}")
-    if planted.keys().sorted().first_where(name => folder("fresh").has(name)) is some(needed) {
-      expect result == not_a_file(needed) and folder("out") == before
-      for name, obstacle in planted { expect kind_at(name) == obstacle.kind() }
-    } else {
-      for name, obstacle in planted {
-        expect kind_at(name) == if obstacle.kind() == :folder { :folder } else { none }
-        if obstacle == :full_folder { write_file("fresh/{name}/page", "mine") }
-      }
-
-      expect result == fresh and folder("out") == folder("fresh")
-    }
-  })
-}
-
 test "beside a damaged guide, a link counts as a language's file and a folder doesn't"
     with scenarios {
   obstacle = each(non_files)
@@ -344,27 +136,6 @@ test "beside a damaged guide, a link counts as a language's file and a folder do
       } else {
         damaged_guide("fr")
       }
-  })
-}
-
-test "the first name by its bytes is reported, between the other checks" with scenarios {
-  history_text = model.history_text(model.events_of(later)).replace(`"de"`, `"pt-br"`)
-  with_tool(() => {
-    write_file("history", history_text)
-    build("history out --language pt")
-    names = folder("out").keys().filter(name => name.ends_with(".jsonl")).sorted()
-    expect names[0].starts_with("pt-br.changes.")
-    for name in names { plant(:broken_link, name) }
-
-    command = "history out --budget 1MB --language pt --checksums"
-    write_file("out/copy.guide.json", folder("out")["pt.guide.json"])
-    expect run_command(command) == not_a_file(names[0])
-    write_file("out/SHA256SUMS", "mine")
-    expect run_command(command)
-      == refusal(3, "SHA256SUMS isn't a catalog's list, so move it out of the way")
-    write_file("out/pt.guide.json", "mine")
-    expect run_command(command)
-      == refusal(3, "pt.guide.json isn't a catalog's guide, so move it out of the way")
   })
 }
 
@@ -390,19 +161,19 @@ test "a build that's refused changes nothing" with scenarios {
   })
 }
 
-fn first_lines(text: Str, count: Size) -> Text { text.lines()[..count].join("\n") + "\n" }
+pub fn first_lines(text: Str, count: Size) -> Text { text.lines()[..count].join("\n") + "\n" }
 
-fn release_line(app: Str, version: Str) -> Text {
+pub fn release_line(app: Str, version: Str) -> Text {
   "\{\"date\":\"2027-01-09\",\"type\":\"release\",\"app\":\"{app}\",\"version\":\"{version}\","
     + "\"url\":\"apks/{app}-{version}.apk\",\"bytes\":1048576,\"sha256\":\"{"0f".repeat(32)}\"}\n"
 }
 
-fn run_history(history_text: Str, options: Str = "", budget: Str = "5kB") -> CommandResult {
+pub fn run_history(history_text: Str, options: Str = "", budget: Str = "5kB") -> CommandResult {
   write_file("history", history_text)
   run_command("history out --budget {budget} {options}")
 }
 
-fn conflict(message: Str) -> CommandResult {
+pub fn conflict(message: Str) -> CommandResult {
   refusal(1, "{message} (use --force to publish anyway)")
 }
 
@@ -460,44 +231,6 @@ test "a language whose guide is damaged or a link is only removed by force" with
       expect folder("out").get("en.guide.json") == before.get("en.guide.json")
       expect kind_at("en.guide.json") == if is_link { :link } else { :file }
     }
-  })
-}
-
-fn not_a_file(name: Str) -> CommandResult {
-  refusal(3, "{name} isn't a file, so move it out of the way")
-}
-
-test "a link in place of a change file is refused before anything changes" with scenarios {
-  hash = "7008b11ea5d16fbe3d275ef0b44e433e131e8fcf2643ce5b0c11c03c05f8d974"
-  with_tool(() => {
-    expect run_history(example, "--checksums").exit_code == 0
-    write_link("out/en.changes.{hash}.jsonl", "de.changes.{hash}.jsonl")
-    before = folder("out")
-    for options in ["--checksums", "--checksums --force"] {
-      expect run_history(example, options) == not_a_file("en.changes.{hash}.jsonl")
-      expect folder("out") == before
-    }
-  })
-}
-
-test "a folder that's named like an index only stops a build that needs its name" with scenarios {
-  name = "en.index.7c52648ffd8abcb2675b342cca27d468178d6a75ecd1dbb875b2829dba3e4208.jsonl"
-  next = example + `{"date":"2027-01-09","type":"withdrawal","app":"maps","version":"3.1"}`
-  with_tool(() => {
-    first = run_history(example, "--checksums")
-    expect first.stdout.lines() == [
-      "edition 13 of 2027-01-08: 3,570 of 5,000 bytes",
-      "de: index of 1,066 bytes, 1 change file, catches up from edition 11",
-      "en: index of 1,064 bytes, 1 change file, catches up from edition 11",
-      "SHA256SUMS: 6 files listed, 748 bytes",
-    ]
-
-    write_file("out/{name}/note.txt", "Someone else's.\n")
-    before = folder("out")
-    expect run_history(next, "--checksums --force") == not_a_file(name)
-    expect folder("out") == before
-    expect run_history(example, "--checksums") == first
-    expect folder("out") == before
   })
 }
 
