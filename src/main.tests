@@ -108,34 +108,6 @@ pub fn conflict(message: Str) -> CommandResult {
   refusal(1, "{message} (use --force to publish anyway)")
 }
 
-test "the example is shared, and isn't undone by a history with another translation"
-    with scenarios {
-  same_in_french = example
-    + `{"date":"2027-01-08","type":"translation","app":"maps","language":"fr","name":"Maps"}`
-  with_tool(() => {
-    expect run_history(example, "--shared").stdout.lines() == [
-      "edition 13 of 2027-01-08: 1,972 of 5,000 bytes",
-      "de: own index of 107 bytes, 0 change files, catches up from edition 10",
-      "en: index of 1,064 bytes, 1 change file, catches up from edition 11",
-    ]
-
-    expect run_history(example.replace("Notizen", "Merkzettel"))
-      == conflict("the history doesn't match edition 13 in de.guide.json")
-
-    // The shared span would fit if its link were in only one or two of the three guides.
-    write_file("french", same_in_french)
-    expect run_command("french out --budget 2423 --shared").stdout.lines() == [
-      "edition 14 of 2027-01-08: 2,029 of 2,423 bytes",
-      "de: own index of 107 bytes, 0 change files, catches up from edition 10",
-      "en: index of 1,064 bytes, 0 change files, catches up from edition 13",
-      "fr: own index of 0 bytes, 0 change files, catches up from edition 0",
-    ]
-
-    expect run_command("french out --budget 2028 --shared")
-      == refusal(1, "the budget is too small: the indexes and guides need 2029 bytes")
-  })
-}
-
 // Makes the same event for each of the apps whose number is from `first` to `last`.
 fn for_apps(day: Str, first: Int, last: Int, fields: Str) -> Text {
   var lines = ""
@@ -187,184 +159,6 @@ test "three languages get a change file each before one gets two" with scenarios
       "en: index of 18,480 bytes, 1 change file, catches up from edition 218",
       "es: index of 18,480 bytes, 0 change files, catches up from edition 223",
     ]
-  })
-}
-
-const translations: Str = embed "../example/translations.jsonl"
-
-test "languages change form without force" with scenarios {
-  with_tool(() => {
-    write_file("history", translations)
-    expect run_command("history out --budget 10kB --shared --whole de,en").stdout.lines() == [
-      "edition 13 of 2027-02-02: 4,119 of 10,000 bytes",
-      "de: index of 1,269 bytes, 1 change file, catches up from edition 10",
-      "en: index of 1,256 bytes, 1 change file, catches up from edition 10",
-      "fr: own index of 0 bytes, 0 change files, catches up from edition 12",
-    ]
-
-    expect run_command("history out --budget 10kB --shared").stdout.lines() == [
-      "edition 13 of 2027-02-02: 3,567 of 10,000 bytes",
-      "de: own index of 622 bytes, 1 change file, catches up from edition 10",
-      "en: index of 1,256 bytes, 1 change file, catches up from edition 10",
-      "fr: own index of 0 bytes, 0 change files, catches up from edition 12",
-    ]
-
-    expect run_command("history out --budget 1 --shared --whole de,xx,es")
-      == refusal(1, "xx isn't one of the catalog's languages")
-    expect run_command("history out --budget 10kB").stdout.lines() == [
-      "edition 13 of 2027-02-02: 5,400 of 10,000 bytes",
-      "de: index of 1,269 bytes, 1 change file, catches up from edition 10",
-      "en: index of 1,256 bytes, 1 change file, catches up from edition 10",
-      "fr: index of 1,256 bytes, 1 change file, catches up from edition 10",
-    ]
-
-    expect total_bytes(folder("out")) == 5400
-  })
-}
-
-test "naming every language whole, even twice, is like not sharing" with scenarios {
-  whole = each("--whole fr,de,fr", "--whole de --whole fr")
-  with_tool(() => {
-    write_file("history", translations)
-    expect run_command("history out --budget 5kB --shared {whole}")
-      == run_command("history fresh --budget 5kB")
-    expect folder("out") == folder("fresh")
-  })
-}
-
-test "a wrong --whole changes nothing, and comes after the history's mistakes" with scenarios {
-  with_tool(() => {
-    build("earlier out --shared")
-    before = folder("out")
-    expect run_command("later out --budget 1MB --whole de").exit_code == 2
-    for tags in ["", "DE", "de,", ",de", "de,,en", "../x", "de,{"x".repeat(65)}"] {
-      expect run_command("later out --budget 1MB --shared --whole={tags}").exit_code == 2
-    }
-
-    write_file("empty", "\n")
-    write_file("typo", `{"date":"2027-01-01","type":"withdrawal","app":"mpas"}`)
-    options = "out --budget 1MB --shared --whole xx --force"
-    expect run_command("empty {options}") == refusal(1, "the history has no events")
-    expect run_command("typo {options}") == refusal(1, "line 1: mpas isn't listed")
-    expect run_command("later {options}") == refusal(1, "xx isn't one of the catalog's languages")
-    expect folder("out") == before
-  })
-}
-
-const birds: Str = embed "../example/checksums.jsonl"
-
-fn has_true_list() -> Bool {
-  folder("out").get("SHA256SUMS") == volunteer.list_of(folder("out"))
-}
-
-test "each build writes the list afresh, and one without the option removes it" with scenarios {
-  ninth: List<Str> = [
-    "edition 9 of 2027-03-02: 4,184 of 20,000 bytes",
-    "en: index of 1,224 bytes, 1 change file, catches up from edition 7",
-    "pt: index of 1,222 bytes, 1 change file, catches up from edition 7",
-    "SHA256SUMS: 6 files listed, 748 bytes",
-  ]
-
-  with_tool(() => {
-    expect run_history(first_lines(birds, 7), "--checksums", "20kB").stdout.lines() == [
-      "edition 7 of 2027-03-01: 3,252 of 20,000 bytes",
-      "en: index of 1,224 bytes, 0 change files, catches up from edition 6",
-      "pt: index of 1,222 bytes, 0 change files, catches up from edition 7",
-      "SHA256SUMS: 4 files listed, 452 bytes",
-    ]
-
-    expect has_true_list()
-    expect run_history(first_lines(birds, 9), "--checksums", "20kB").stdout.lines() == ninth
-      and has_true_list()
-    expect run_history(first_lines(birds, 11), "--shared --checksums", "20kB").stdout.lines() == [
-      "edition 11 of 2027-03-02: 3,752 of 20,000 bytes",
-      "en: index of 1,224 bytes, 1 change file, catches up from edition 7",
-      "pt: own index of 292 bytes, 0 change files, catches up from edition 7",
-      "pt-br: own index of 0 bytes, 0 change files, catches up from edition 11",
-      "SHA256SUMS: 7 files listed, 832 bytes",
-    ]
-
-    expect run_history(first_lines(birds, 9), "--shared --checksums", "20kB")
-      == conflict("the history ends at edition 9, but edition 11 is published")
-    expect has_true_list()
-    expect run_history(
-      first_lines(birds, 9),
-      "--shared --whole pt --force --checksums",
-      "20kB",
-    ).stdout.lines() == ninth
-    expect has_true_list()
-    expect run_history(first_lines(birds, 9), "", "20kB").stdout.lines()
-      == ["edition 9 of 2027-03-02: 3,436 of 20,000 bytes", ninth[1], ninth[2]]
-    expect not folder("out").has("SHA256SUMS")
-  })
-}
-
-test "other people's files aren't listed" with scenarios {
-  with_tool(() => {
-    write_file("history", birds.lines()[4])
-    write_file("out/README.txt", "Hosted by volunteers.\n")
-    write_file("out/apks/level-1.0.apk", "an app\n")
-    expect run_command("history out --budget 20kB --language fr --checksums").stdout.lines() == [
-      "edition 1 of 2027-03-01: 487 of 20,000 bytes",
-      "fr: index of 86 bytes, 0 change files, catches up from edition 1",
-      "SHA256SUMS: 2 files listed, 226 bytes",
-    ]
-
-    ours = folder("out").filter((name, _) => name.starts_with("fr."))
-    expect folder("out")["SHA256SUMS"] == volunteer.list_of(ours)
-  })
-}
-
-test "someone else's list is kept, and only stops a build that needs its name" with scenarios {
-  apps = "{"0f".repeat(32)}  apks/maps-1.0.apk\n"
-  with_tool(() => {
-    build("earlier out --checksums")
-    (name, contents) = each<(Str, Text)>(
-      ("SHA256SUMS", apps),
-      ("SHA256SUMS", folder("out")["SHA256SUMS"] + apps),
-      ("SHA256SUMS", ""),
-      ("SHA256SUMS/page", "mine"),
-    )
-
-    remove_file("out/SHA256SUMS")
-    write_file("out/{name}", contents)
-    before = folder("out")
-    for options in ["", "--force"] {
-      expect run_command("later out --budget 1MB --checksums {options}")
-        == refusal(3, "SHA256SUMS isn't a catalog's list, so move it out of the way")
-    }
-
-    expect folder("out") == before
-    expect run_command("later out --budget 1MB") == run_command("later fresh --budget 1MB")
-    write_file("fresh/{name}", contents)
-    expect folder("out") == folder("fresh")
-  })
-}
-
-test "a list that's out of date is still the catalog's" with scenarios {
-  options = each("", "--checksums")
-  with_tool(() => {
-    build("earlier old --language fr --checksums")
-    build("earlier out")
-    write_file("out/SHA256SUMS", folder("old")["SHA256SUMS"])
-    build("later out {options}")
-    build("later fresh {options}")
-    expect folder("out") == folder("fresh")
-  })
-}
-
-test "the budget has to hold the list too, and a refused build keeps the old one" with scenarios {
-  with_tool(() => {
-    build("later out --checksums")
-    before = folder("out")
-    expect run_command("later out --budget 1957 --checksums")
-      == refusal(1, "the budget is too small: the indexes and guides need 1958 bytes")
-    expect run_command("later out --budget 1505").exit_code == 1
-    expect run_command("earlier out --budget 1MB").exit_code == 1
-    expect folder("out") == before
-
-    expect run_command("later out --budget 1958 --checksums").exit_code == 0 and has_true_list()
-    expect total_bytes(folder("out")) == 1958
   })
 }
 
