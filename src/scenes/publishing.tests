@@ -1,0 +1,68 @@
+// A build publishes the history, or else refuses it and changes nothing.
+import server/scenarios { remove_file, run_command, write_file }
+import /src/fixtures { total_bytes }
+import /src/main { build, folder, later, refusal, with_tool }
+import /src/model
+import /src/phone
+
+test "a build publishes each language, and says what it took" with scenarios {
+  with_tool(() => {
+    result = run_command("later out --budget 10kB")
+    bytes = total_bytes(folder("out"))
+    expect result.stdout.lines() == [
+      "edition 8 of 2024-10-06: {bytes.with_commas()} of 10,000 bytes",
+      "de: index of 577 bytes, 1 change file, catches up from edition 7",
+      "en: index of 577 bytes, 1 change file, catches up from edition 7",
+    ]
+
+    for language in ["de", "en"] {
+      phone.check_every_edition(folder("out"), language, model.events_of(later))
+    }
+  })
+}
+
+test "nothing of an earlier build stays, even a language that's gone" with scenarios {
+  with_tool(() => {
+    build("earlier out --language fr")
+    build("later out --force")
+    build("later fresh")
+    expect folder("out") == folder("fresh")
+  })
+}
+
+test "a missing or damaged index is published anew" with scenarios {
+  form = each("", "--shared", "--checksums")
+  with_tool(() => {
+    build("later out {form}")
+    before = folder("out")
+    for name, _ in before {
+      if name.starts_with("de.index.") { remove_file("out/{name}") }
+      if name.starts_with("en.index.") { write_file("out/{name}", "damaged") }
+    }
+
+    build("later out {form}")
+    expect folder("out") == before
+  })
+}
+
+test "a build that's refused changes nothing" with scenarios {
+  force = each("", "--force")
+  with_tool(() => {
+    build("earlier out --language fr")
+    before = folder("out")
+    write_file("empty", "\n")
+    write_file("typo", `{"date":"2027-01-01","type":"withdrawal","app":"mpas"}`)
+
+    expect run_command("typo out --budget 1MB {force}") == refusal(1, "line 1: mpas isn't listed")
+    expect run_command("empty out --budget 1MB {force}") == refusal(1, "the history has no events")
+    expect run_command("later out --budget 100 {force}")
+      == refusal(1, "the budget is too small: the indexes and guides need 1506 bytes")
+    expect run_command("lost out --budget 1MB {force}")
+      == refusal(3, `"lost": no such file or folder`)
+    for options in ["", "--budget lots", "--budget=-1", "--budget 1MB --language ../x"] {
+      expect run_command("later out {options}").exit_code == 2
+    }
+
+    expect folder("out") == before
+  })
+}
