@@ -1,9 +1,7 @@
 // Runs the real main on a simulated machine, for the tests in scenes/, which has a file for each
 // subject.
-import server/scenarios {
-  CommandResult, check_concurrent, main_host, read_file, remove_file, run_command, write_file,
-}
-import ./model { Dated, Step }
+import server/scenarios { CommandResult, main_host, run_command, write_file }
+import ./model { Step }
 import ./phone { Mirror }
 
 const earlier: List<Step> = [

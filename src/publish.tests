@@ -1,3 +1,4 @@
+// These tests publish on a fake disk, and so can look at the folder at every moment of a build.
 import file_details
 import system { FakeDisk }
 import ./fixtures { Form, example, mirror_of, plenty, site_of }
@@ -12,48 +13,51 @@ with Fs, Disk, FileInfo, FileControl = FakeDisk.new()
 const earlier: List<Step> = [:release(:notes, :v1, :plain), :next_day, :list(:maps, :odd)]
 const later: List<Step> = earlier + [:next_day, :withdraw(:maps)]
 
+// The first two are always translated, and the others are only there as the listings' language.
+type Tag = de | fr | ar | en
+
+data Rebuild { steps: List<Step>, language: Tag }
+
+fn translated_site(steps: [Step], language: Tag, sharing: Sharing = :off) -> Site {
+  first: List<Step> = [:translate(:maps, :de, :plain), :translate(:notes, :fr, :plain)]
+  site_of(first + earlier + [:next_day] + steps, language.name, sharing)
+}
+
+fn site_in(form: Form, rebuild: Rebuild) -> Site {
+  translated_site(rebuild.steps, rebuild.language, form.sharing)
+}
+
+// A build of one language, or of three, changes the disk fewer times than this.
+const most_changes = 30
+const most_changes_for_three = 70
+
 fn mirror() -> Mirror {
   folder = io.Folder.open_to_read("out")
   Map.of(folder.list_names(), name => (name, folder.read(name).utf8_lossy()))
 }
 
-// Leaves the folder as a build does if it's killed just after it has renamed its guide into place.
-fn save_without_last_sync(folder: io.Folder, made: Bundle) {
-  for file in made.change_files + [made.index] { folder.save(file.name, file.contents) }
-  guide = made.guide_file()
-  folder.save("draft", guide.contents)
-  folder.rename("draft", guide.name, durable: false)
+// The hidden files are those of saves that are under way or were cut short.
+fn visible_files() -> Mirror {
+  Map.of_pairs(Fs.files.filter_map((path, contents) => {
+    name = try path.strip_prefix("out/")
+    if name.starts_with(".") { none } else { ("{name}", contents.utf8_lossy()) }
+  }))
 }
 
-const most_changes = 30
-const most_changes_for_three = 70
-
-// Publishes, and cuts the power at each change to the disk in turn. Whichever guides are there
-// afterward have to work.
-fn check_power_loss(folder: io.Folder, published: Site) {
-  changes = each(0..=most_changes)
-  Disk.power_loss_after = changes
-  publish(folder, published) catch _ { expect changes < most_changes }
-  Disk.restart(each(0..20))
-  phone.check_every_guide(mirror(), model.events_of(later))
+fn data_files(language: Str) -> List<Text> {
+  Fs.files.filter_map((path, _) => {
+    name = try path.strip_prefix("out/")
+    if name.starts_with("{language}.") and name.ends_with(".jsonl") { "{name}" } else { none }
+  })
 }
 
-test "a guide that a killed build replaced can't come back without its files" {
-  folder = io.Folder.open_or_create("out")
-  publish(folder, site_of(earlier, "en"))
-  next = site_of(later, "en")
-  save_without_last_sync(folder, next.bundles[0])
-  check_power_loss(folder, next)
+// Returns the bundle that a two-part guide shares, if there is one.
+fn shared_bundle(built: Site) -> read Bundle? {
+  if built.bundles.all(made => made.guide.shared is none) { return none }
+  built.bundles.first_where(made => made.language == built.listing_language)
 }
 
-test "a guide that a killed build removed can't come back without its files" {
-  folder = io.Folder.open_or_create("out")
-  publish(folder, site_of(earlier, "fr"))
-  next = site_of(later, "en")
-  save_bundle(folder, next.bundles[0])
-  folder.remove("fr.guide.json", durable: false)
-  check_power_loss(folder, next)
-}
+// Only the catalog's own guides are removed.
 
 test "a link that's named like a guide is kept, wherever it leads" {
   folder = io.Folder.open_or_create("out")
@@ -86,40 +90,54 @@ test "a guide that can't be read stops the build, and keeps its files" {
   expect mirror() == before
 }
 
-// The first two are always translated, and the others are only there as the listings' language.
-type Tag = de | fr | ar | en
+// What a killed build hadn't synced doesn't break a guide later.
 
-fn translated_site(steps: [Step], language: Tag, sharing: Sharing = :off) -> Site {
-  first: List<Step> = [:translate(:maps, :de, :plain), :translate(:notes, :fr, :plain)]
-  site_of(first + earlier + [:next_day] + steps, language.name, sharing)
+// Leaves the folder as a build does if it's killed just after it has renamed its guide into place.
+fn save_without_last_sync(folder: io.Folder, made: Bundle) {
+  for file in made.change_files + [made.index] { folder.save(file.name, file.contents) }
+  guide = made.guide_file()
+  folder.save("draft", guide.contents)
+  folder.rename("draft", guide.name, durable: false)
 }
 
-fn files_of(made: Bundle) -> List<Text> {
-  (made.change_files + [made.index]).map(file => file.name)
+// Publishes, and cuts the power at each change to the disk in turn. Whichever guides are there
+// afterward have to work.
+fn check_power_loss(folder: io.Folder, published: Site) {
+  changes = each(0..=most_changes)
+  Disk.power_loss_after = changes
+  publish(folder, published) catch _ { expect changes < most_changes }
+  Disk.restart(each(0..20))
+  phone.check_every_guide(mirror(), model.events_of(later))
 }
 
-fn data_files(language: Str) -> List<Text> {
-  Fs.files.filter_map((path, _) => {
-    name = try path.strip_prefix("out/")
-    if name.starts_with("{language}.") and name.ends_with(".jsonl") { "{name}" } else { none }
-  })
+test "a guide that a killed build replaced can't come back without its files" {
+  folder = io.Folder.open_or_create("out")
+  publish(folder, site_of(earlier, "en"))
+  next = site_of(later, "en")
+  save_without_last_sync(folder, next.bundles[0])
+  check_power_loss(folder, next)
 }
 
-// Returns the bundle that a two-part guide shares, if there is one.
-fn shared_bundle(built: Site) -> read Bundle? {
-  if built.bundles.all(made => made.guide.shared is none) { return none }
-  built.bundles.first_where(made => made.language == built.listing_language)
+test "a guide that a killed build removed can't come back without its files" {
+  folder = io.Folder.open_or_create("out")
+  publish(folder, site_of(earlier, "fr"))
+  next = site_of(later, "en")
+  save_bundle(folder, next.bundles[0])
+  folder.remove("fr.guide.json", durable: false)
+  check_power_loss(folder, next)
 }
+
+// Languages are replaced one at a time, and no guide's file is ever missing.
 
 // Counts the languages whose indexes and change files, but for shared ones, aren't all from the
 // same build.
 fn doubled_languages(builds: [Site]) -> Int {
-  shared = builds.filter_map(built => files_of(try shared_bundle(built))).join([])
+  shared = builds.filter_map(built => (try shared_bundle(built)).file_names()).join([])
   languages = Set.of(builds.flat_map(built => built.bundles.map(made => made.language)))
   languages.count(language => {
     names = data_files(language).filter(name => not shared.has(name))
     names.size > 0 and not builds.any(built => {
-      built.bundles.any(made => names.all(name => files_of(made).has(name)))
+      built.bundles.any(made => names.all(name => made.file_names().has(name)))
     })
   })
 }
@@ -160,10 +178,8 @@ fn check_rebuilds(builds: [Site], copies: [(Tag, Tag)], changes: Int) {
     },
   )
 
-  expect mirror().filter((name, _) => not name.starts_with(".")) == mirror_of(builds[2].bundles)
+  expect visible_files() == mirror_of(builds[2].bundles)
 }
-
-data Rebuild { steps: List<Step>, language: Tag }
 
 test "at most one language ever has old and new files, and no guide's file is missing" (
   rebuilds: [Rebuild; 3],
@@ -174,11 +190,7 @@ test "at most one language ever has old and new files, and no guide's file is mi
   check_rebuilds(builds, copies, changes)
 }
 
-fn site_in(form: Form, rebuild: Rebuild) -> Site {
-  translated_site(rebuild.steps, rebuild.language, form.sharing)
-}
-
-test "that holds, shared files aside, as languages change form" (
+test "shared files aside, at most one language has old and new files as forms change" (
   rebuilds: [(Form, Rebuild); 3],
   copies: List<(Tag, Tag)>,
   changes: u8,
@@ -189,7 +201,7 @@ test "that holds, shared files aside, as languages change form" (
 // Each of these starts or ends with another, or is a word of the files' names.
 const odd_tags: [Str] = ["br", "pt-br", "pt", "abr", "r", "index"]
 
-test "that holds whatever the tags" (
+test "at most one language has old and new files, whatever the tags" (
   picks: [u8; 3],
   form: Form,
   rebuilds: [List<Step>; 2],
@@ -264,6 +276,18 @@ test "Breton's old files are gone before English's new ones come, even beside pt
   )
 }
 
+test "a language that's dropped is gone before any new file is written" {
+  folder = io.Folder.open_or_create("out")
+  publish(folder, site_of(earlier, "fr"))
+  next = site_of(later, "en")
+  always(
+    () => data_files("fr").is_empty() or data_files("en").is_empty(),
+    () => { publish(folder, next) },
+  )
+}
+
+// A build needs no more room than README.md says.
+
 fn folder_bytes() -> Int { Fs.files.values().sum(contents => contents.size) }
 
 fn bytes_of(built: Site, language: Str) -> Int {
@@ -302,23 +326,7 @@ test "old shared files need room too, beside the largest of the other languages"
   always(() => folder_bytes() <= room, () => publish(folder, after))
 }
 
-test "a language that's dropped is gone before any new file is written" {
-  folder = io.Folder.open_or_create("out")
-  publish(folder, site_of(earlier, "fr"))
-  next = site_of(later, "en")
-  always(
-    () => data_files("fr").is_empty() or data_files("en").is_empty(),
-    () => { publish(folder, next) },
-  )
-}
-
-// The hidden files are those of saves that are under way or were cut short.
-fn visible_files() -> Mirror {
-  Map.of_pairs(Fs.files.filter_map((path, contents) => {
-    name = try path.strip_prefix("out/")
-    if name.starts_with(".") { none } else { ("{name}", contents.utf8_lossy()) }
-  }))
-}
+// The list is true or absent, and someone else's is left alone.
 
 fn has_true_list_or_none() -> Bool {
   files = visible_files()
