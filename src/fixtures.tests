@@ -6,6 +6,7 @@ import ./phone { Mirror }
 import ./site { Sharing, Site }
 
 pub const example: Str = embed "../example/history.jsonl"
+pub const tides: Str = embed "../example/tides.jsonl"
 
 // A budget that holds every change file that's worth having.
 pub const plenty = 1_000_000

@@ -1,8 +1,8 @@
 // A build leaves other people's files alone, and is refused at the start if one is in its way.
 // Someone else's SHA256SUMS is in checksums.tests.
 import server/scenarios { CommandResult, run_command, write_file }
-import /src/fixtures { example }
-import /src/main { build, folder, later, refusal, run_history, with_tool }
+import /src/fixtures { example, tides }
+import /src/main { build, first_lines, folder, later, refusal, run_history, with_tool }
 import /src/model
 import ./strangers { Stranger, kind_at, non_files, plant, write_link }
 
@@ -194,5 +194,27 @@ test "the first name by its bytes is reported, between the other checks" with sc
     write_file("out/pt.guide.json", "mine")
     expect run_command(command)
       == refusal(3, "pt.guide.json isn't a catalog's guide, so move it out of the way")
+  })
+}
+
+test "a damaged guide and someone else's list each stop just the builds that need their names"
+    with scenarios {
+  without_dutch = first_lines(tides, 6)
+  with_tool(() => {
+    write_file("out/SHA256SUMS", "{"ab".repeat(32)}  apks/tides-1.0.apk\n")
+    write_file("out/nl.guide.json", `{"edition":7,"date":"2027-04-`)
+    before = folder("out")
+    expect run_history(tides, "--checksums --force", "20kB")
+      == refusal(3, "nl.guide.json isn't a catalog's guide, so move it out of the way")
+    expect run_history(without_dutch, "--checksums --force", "20kB")
+      == refusal(3, "SHA256SUMS isn't a catalog's list, so move it out of the way")
+    expect folder("out") == before
+
+    expect run_history(without_dutch, "", "20kB").stdout.lines() == [
+      "edition 6 of 2027-04-01: 1,108 of 20,000 bytes",
+      "en: index of 932 bytes, 0 change files, catches up from edition 6",
+    ]
+
+    for name, contents in before { expect folder("out").get(name) == contents }
   })
 }

@@ -1,7 +1,7 @@
 // A build publishes the history, or else refuses it and changes nothing.
 import server/scenarios { remove_file, run_command, write_file }
-import /src/fixtures { total_bytes }
-import /src/main { build, folder, later, refusal, with_tool }
+import /src/fixtures { tides, total_bytes }
+import /src/main { build, folder, later, refusal, run_history, with_tool }
 import /src/model
 import /src/phone
 
@@ -64,5 +64,33 @@ test "a build that's refused changes nothing" with scenarios {
     }
 
     expect folder("out") == before
+  })
+}
+
+test "an app that's listed again starts afresh, and every app may be withdrawn" with scenarios {
+  lines = tides.lines()
+  with_blank_lines = (lines[..4] + ["", "  "] + lines[4..]).join("\r\n") + "\r\n"
+  old_release = `{"date":"2027-04-03","type":"withdrawal","app":"tides.lite","version":"0.9"}`
+  all_withdrawn = tides + """
+    \{"date":"2027-04-03","type":"withdrawal","app":"tides"}
+    \{"date":"2027-04-03","type":"withdrawal","app":"tides.lite"}
+    """
+
+  with_tool(() => {
+    expect run_history(with_blank_lines, "", "4.5KiB").stdout.lines() == [
+      "edition 9 of 2027-04-02: 2,320 of 4,608 bytes",
+      "en: index of 748 bytes, 1 change file, catches up from edition 7",
+      "nl: index of 748 bytes, 1 change file, catches up from edition 7",
+    ]
+
+    expect run_history("{tides}\n{old_release}\n", "--force", "4.5KiB")
+      == refusal(1, "line 11: tides.lite has no release 0.9")
+    expect run_history("\n\n", "--force", "4.5KiB") == refusal(1, "the history has no events")
+    expect run_history(all_withdrawn, "--shared --checksums", "4.5KiB").stdout.lines() == [
+      "edition 11 of 2027-04-03: 963 of 4,608 bytes",
+      "en: index of 0 bytes, 0 change files, catches up from edition 11",
+      "nl: own index of 0 bytes, 0 change files, catches up from edition 8",
+      "SHA256SUMS: 4 files listed, 452 bytes",
+    ]
   })
 }

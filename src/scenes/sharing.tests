@@ -1,6 +1,6 @@
 // With --shared, each language but the listings' and the --whole ones has two parts.
 import server/scenarios { run_command, write_file }
-import /src/fixtures { example, total_bytes }
+import /src/fixtures { example, tides, total_bytes }
 import /src/main { build, conflict, folder, refusal, run_history, with_tool }
 
 const translations: Str = embed "../../example/translations.jsonl"
@@ -89,5 +89,13 @@ test "a wrong --whole changes nothing, and comes after the history's mistakes" w
     expect run_command("typo {options}") == refusal(1, "line 1: mpas isn't listed")
     expect run_command("later {options}") == refusal(1, "xx isn't one of the catalog's languages")
     expect folder("out") == before
+  })
+}
+
+test "--whole is refused without --shared" with scenarios {
+  with_tool(() => {
+    result = run_history(tides, "--whole nl", "20kB")
+    expect result.exit_code == 2 and result.stdout == ""
+    expect result.stderr.contains("--whole needs --shared")
   })
 }
