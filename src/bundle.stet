@@ -4,8 +4,8 @@ import json { Json }
 import sha256
 import time
 import ./catalog { Change, Edition }
-import ./history
 import ./ledger { Ledger }
+import ./naming { DataKind }
 
 // For proofs, an index or a change file remembers the changes that its lines were written from.
 pub data File { name: Text, contents: Text, changes: ProofOnly<List<Change>> = proof_only([]) }
@@ -85,19 +85,12 @@ pub type Bundle {
   // No phone is sent to more of the bundle's bytes than its index has.
   claim every edition: Int { download_bytes(@guide.own, edition) <= @index.contents.size }
 
-pub fn hash_of(contents: Str) -> Text { codec.hex(sha256.sha256(contents)) }
-
-// The name has the hash of the contents, so no cache can serve an old file for a new guide, and a
-// build never alters a file that the previous guide names.
-fn data_file(language: Str, kind: Str, changes: [Change]) -> File {
-  claim result.changes == changes and is_data_file(result, language, kind)
+fn data_file(language: Str, kind: DataKind, changes: [Change]) -> File {
+  claim result.changes == changes and is_data_file(result, language, kind.name)
 
   contents = ledger.text_of(changes)
-  File {
-    name: "{language}.{kind}.{hash_of(contents)}.jsonl",
-    contents,
-    changes: proof_only(changes),
-  }
+  name = naming.data_name(language, kind, naming.hash_of(contents))
+  File { name, contents, changes: proof_only(changes) }
 }
 
 pub spec fn is_from(latest: Ledger, file: File) -> Bool {
@@ -127,7 +120,7 @@ pub fn Bundle.index_only(
   latest: Ledger,
   shared: Part? = none,
 ) -> Bundle {
-  index = data_file(language, "index", latest.index())
+  index = data_file(language, :index, latest.index())
   own = Part {
     index: IndexLink { file: index.name, bytes: index.contents.size },
     changes_since: latest.last_changed(),
@@ -174,7 +167,7 @@ pub fn Bundle.new(
 
     until = guide.own.changes_since
     if start >= until { panic("each span starts before the one that follows it") }
-    file = data_file(language, "changes", latest.span(start, until))
+    file = data_file(language, :changes, latest.span(start, until))
     link = ChangesLink { until, file: file.name, bytes: file.contents.size }
     own = Part { ..guide.own, changes_since: start, changes: guide.own.changes + [link] }
     longer = Guide { ..guide, own }
@@ -251,16 +244,13 @@ pub fn FoundGuide.names(self, file: Str) -> Bool {
 }
 
 // Returns the name that the guide was published under, going by its index's.
-pub fn Guide.own_name(self) -> Text { "{@own.index.file.cut('.').0}.guide.json" }
-
-// The language in the index's name plays no part, since a phone only checks the hash.
-pub fn Part.has_hash(self, hash: Str) -> Bool { @index.file.ends_with(".index.{hash}.jsonl") }
+pub fn Guide.own_name(self) -> Text { naming.guide_name(naming.language_of(@own.index.file)) }
 
 pub fn Bundle.guide_file(self) -> File {
   claim holds_a_guide(result.contents)
   claim result.name == "{@language}.guide.json" and spells_guide(result.contents, @guide)
 
-  File { name: "{@language}.guide.json", contents: guide_text(@guide) }
+  File { name: naming.guide_name(@language), contents: guide_text(@guide) }
 }
 
 // Returns the names of the index and the change files.
@@ -274,30 +264,8 @@ pub fn Bundle.bytes(self) -> Int {
   guide_text(@guide).size + @index.contents.size + @change_files.sum(file => file.contents.size)
 }
 
-// All of a language's change files have names of this length.
-pub fn sample_change_name(language: Str) -> Text { data_file(language, "changes", []).name }
-
 // Returns the most that one more change file could add to the guide, with its comma.
 pub fn Bundle.max_link_bytes(self) -> Int {
-  file = sample_change_name(@language)
+  file = naming.data_name(@language, :changes, naming.placeholder_hash)
   json.encode(ChangesLink { until: @guide.edition, file, bytes: @guide.own.index.bytes }).size + 1
-}
-
-// The list of checksums, which is the only file that belongs to no language.
-pub const list_name = "SHA256SUMS"
-
-pub type FileKind = guide | data | list | foreign
-
-// Tells the names that a build makes from those of the other files on a mirror. A name alone
-// doesn't make a file a guide or a list.
-pub fn kind_of(name: Str) -> FileKind {
-  claim (result == :list) == (name == list_name)
-
-  if name == list_name { return :list }
-  match name.split('.').list() {
-    [language, "guide", "json"] if history.is_language(language) => :guide
-    [language, "index" | "changes", hash, "jsonl"]
-      if history.is_language(language) and history.is_sha256(hash) => :data
-    else => :foreign
-  }
 }

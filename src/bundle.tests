@@ -100,8 +100,8 @@ test "a bundle's files are known as the catalog's, and its guide has their names
   current = Current { edition: 3, date: events[2].date }
   made = Bundle(language, current, ledger_of(events), [2], 1000)
   guide = made.guide_file()
-  expect kind_of(guide.name) == :guide
+  expect naming.kind_of(guide.name) == :guide
   for file in [made.index, made.change_files[0]] {
-    expect kind_of(file.name) == :data and guide.contents.contains(file.name)
+    expect naming.kind_of(file.name) == :data and guide.contents.contains(file.name)
   }
 }

@@ -3,19 +3,20 @@ import codec
 import sha256
 import ./bundle { Bundle, File }
 import ./history
+import ./naming
 
 data Line { hash: Text, name: Text }
 
 pub data Checksums { text: Text, file_count: Size }
 
 fn Line.of(file: File) -> Line {
-  Line { hash: codec.hex(sha256.sha256(file.contents)), name: file.name }
+  Line { hash: naming.hash_of(file.contents), name: file.name }
 }
 
 fn Line.text(self) -> Text { "{@hash}  {@name}\n" }
 
 // Returns what a file of this name adds to the list.
-pub fn line_bytes(name: Str) -> Size { Line.of(File { name, contents: "" }).text().size }
+pub fn line_bytes(name: Str) -> Size { Line { hash: naming.placeholder_hash, name }.text().size }
 
 spec fn is_line_of(line: Line, file: File) -> Bool {
   line.name == file.name and line.hash == codec.hex_of(sha256.sha256_of(file.contents))
@@ -77,8 +78,8 @@ pub fn Checksums.of(bundles: [Bundle]) -> Checksums {
 // Returns the name in a line that a build could have written.
 fn listed_name(line: Str) -> Str? {
   (hash, some(name)) = line.cut_text("  ") else return none
-  kind = bundle.kind_of(name)
-  is_ours = kind == :guide or (kind == :data and name.ends_with(".{hash}.jsonl"))
+  kind = naming.kind_of(name)
+  is_ours = kind == :guide or (kind == :data and naming.has_hash(name, hash))
   if is_ours and history.is_sha256(hash) { name } else { none }
 }
 
@@ -90,8 +91,8 @@ pub fn is_list(contents: [u8]) -> Bool {
   var names = List<Str>()
   for line in text.split('\n') { names.push(listed_name(line) else return false) }
 
-  names.is_sorted() and names.chunks_by(name => name.cut('.').0).all(of_language => {
-    of_language.count(name => name.ends_with(".guide.json")) == 1
-      and of_language.count(name => name.contains(".index.")) == 1
+  names.is_sorted() and names.chunks_by(name => naming.language_of(name)).all(of_language => {
+    of_language.count(name => naming.kind_of(name) == :guide) == 1
+      and of_language.count(name => naming.is_index(name)) == 1
   })
 }

@@ -5,6 +5,7 @@ import ./bundle { FoundGuide, Guide, Part }
 import ./catalog { Catalog, Change, Edition, Replay }
 import ./history { Event }
 import ./ledger { Ledger }
+import ./naming
 import ./site { Site }
 
 pub type Conflict =
@@ -81,7 +82,7 @@ fn Snapshot.new(events: [Event], listing_language: Str) -> Snapshot {
 
   replay = Replay(events, listing_language)
   lines = Ledger(replay.edits).index()
-  listing_hash = bundle.hash_of(ledger.text_of(lines))
+  listing_hash = naming.hash_of(ledger.text_of(lines))
   Snapshot {
     catalog: replay.catalog,
     lines,
@@ -97,7 +98,7 @@ fn Snapshot.whole_hash(edit self, language: Str) -> Text {
 
   if language == @listing_language { return @listing_hash }
   @catalog.translate(edit @lines, language, @events)
-  bundle.hash_of(ledger.text_of(@lines))
+  naming.hash_of(ledger.text_of(@lines))
 }
 
 // Only the lines that differ are made, since copying every listing would cost more than building
@@ -112,7 +113,7 @@ fn Snapshot.own_hash(self, language: Str) -> Text {
 
   prove ledger.is_in_order(own)
   prove catalog.is_index(own, @events, language, @listing_language)
-  bundle.hash_of(ledger.text_of(own))
+  naming.hash_of(ledger.text_of(own))
 }
 
 // A guide is judged in the form that it has, whichever the new one will have.
@@ -120,13 +121,15 @@ fn Snapshot.matches(edit self, guide: Guide, language: Str) -> Bool {
   claim @events == old @events and @listing_language == old @listing_language
   claim if result { has_indexes_of(guide, @events, language, @listing_language) }
 
-  shared = guide.shared else return guide.own.has_hash(@whole_hash(language))
-  shared.has_hash(@listing_hash) and guide.own.has_hash(@own_hash(language))
+  own_index = guide.own.index.file
+  shared = guide.shared else return naming.is_index_with_hash(own_index, @whole_hash(language))
+  naming.is_index_with_hash(shared.index.file, @listing_hash)
+    and naming.is_index_with_hash(own_index, @own_hash(language))
 }
 
 // Returns the language whose new guide would take this name.
 fn language_at(built: Site, name: Str) -> Str? {
-  made = try built.bundles.first_where(made => name == "{made.language}.guide.json")
+  made = try built.bundles.first_where(made => name == naming.guide_name(made.language))
   made.language
 }
 

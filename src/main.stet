@@ -3,9 +3,9 @@ import file_changes
 import io
 import settings
 import system
-import ./bundle
 import ./continuity
 import ./history
+import ./naming
 import ./publish
 import ./site { Sharing, Site }
 
@@ -167,7 +167,7 @@ fn print_summary(built: Site, budget: Budget) {
 
   if built.list is some(list) {
     Console.print(
-      "{bundle.list_name}: {list.file_count.with_noun("file", "files")} listed, "
+      "{naming.list_name}: {list.file_count.with_noun("file", "files")} listed, "
         + "{list.text.size.with_noun("byte", "bytes")}"
     )
   }
@@ -201,12 +201,12 @@ fn main() -> u8 {
       publish.NameTaken(taken) =>
         report(3, "{taken.name} isn't a catalog's guide, so move it out of the way")
       publish.ListNameTaken(_) =>
-        report(3, "{bundle.list_name} isn't a catalog's list, so move it out of the way")
+        report(3, "{naming.list_name} isn't a catalog's list, so move it out of the way")
       publish.FileNameTaken(taken) =>
         report(3, "{taken.name} isn't a file, so move it out of the way")
       continuity.Conflict(conflict) => report_unforced(describe(conflict))
       publish.GuideDamaged(damaged) => report_unforced(
-        "{damaged.language}.guide.json isn't a catalog's guide, "
+        "{naming.guide_name(damaged.language)} isn't a catalog's guide, "
           + "and the files of {damaged.language} would be removed"
       )
       io.Error(error) => report(3, "{error}")

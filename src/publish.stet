@@ -2,6 +2,7 @@
 import io
 import ./bundle { Bundle, File, FoundGuide }
 import ./checksums
+import ./naming
 import ./site { Site }
 
 // Something that isn't a guide has the name that one needs.
@@ -16,8 +17,8 @@ pub data FileNameTaken { name: Text }
 // A language has files in the folder, but something that isn't a guide has its guide's name.
 pub data GuideDamaged { language: Text }
 
-fn names_of_kind(folder: io.Folder, kind: bundle.FileKind) -> List<Text> {
-  folder.list_names().filter(name => bundle.kind_of(name) == kind)
+fn names_of_kind(folder: io.Folder, kind: naming.FileKind) -> List<Text> {
+  folder.list_names().filter(name => naming.kind_of(name) == kind)
 }
 
 spec fn was_folder(name: Str) -> Bool {
@@ -109,7 +110,7 @@ pub spec fn is_name_free(language: Str) -> Bool {
 fn is_name_taken(folder: io.Folder, language: Str) -> Bool {
   claim if succeeds { result or is_name_free(language) }
 
-  name = "{language}.guide.json"
+  name = naming.guide_name(language)
   folder.exists(name) and read_guide(folder, name) is none
 }
 
@@ -119,7 +120,9 @@ pub fn check_guide_names(folder: io.Folder, published: Site) {
   }
 
   for made in published.bundles {
-    if is_name_taken(folder, made.language) { fail NameTaken { name: made.guide_file().name } }
+    if is_name_taken(folder, made.language) {
+      fail NameTaken { name: naming.guide_name(made.language) }
+    }
   }
 }
 
@@ -127,7 +130,7 @@ pub fn check_guide_names(folder: io.Folder, published: Site) {
 pub spec fn has_no_damaged_language() -> Bool {
   any io.Folder.list_names(_, _) returned names {
     every name in names {
-      bundle.kind_of(name) != :data or was_folder(name) or is_name_free(name.cut('.').0)
+      naming.kind_of(name) != :data or was_folder(name) or is_name_free(name.cut('.').0)
     }
   }
 }
@@ -142,11 +145,11 @@ pub fn check_damaged_guides(folder: io.Folder) {
   for at, name in names {
     invariant every language in checked { is_name_free(language) }
     invariant every done in names[..at] {
-      bundle.kind_of(done) != :data or was_folder(done) or is_name_free(done.cut('.').0)
+      naming.kind_of(done) != :data or was_folder(done) or is_name_free(done.cut('.').0)
     }
 
-    language = name.cut('.').0
-    if bundle.kind_of(name) != :data or checked.has(language) or is_folder(folder, name) {
+    language = naming.language_of(name)
+    if naming.kind_of(name) != :data or checked.has(language) or is_folder(folder, name) {
       continue
     }
 
@@ -182,13 +185,13 @@ pub fn check_file_names(folder: io.Folder, published: Site) {
 
 spec fn was_read_as_list() -> Bool {
   any io.Folder.read(_, path, _) returned contents {
-    path == bundle.list_name and checksums.is_list(contents)
+    path == naming.list_name and checksums.is_list(contents)
   }
 }
 
 // Returns false if there's no list, or if someone else's file, folder or link has its name.
 fn has_old_list(folder: io.Folder) -> Bool {
-  contents = folder.read(bundle.list_name) catch io.Error {
+  contents = folder.read(naming.list_name) catch io.Error {
     reason: :missing | :is_folder | :link | :not_file,
     ..,
   } {
@@ -199,29 +202,29 @@ fn has_old_list(folder: io.Folder) -> Bool {
 }
 
 pub fn check_list_name(folder: io.Folder) {
-  if folder.exists(bundle.list_name) and not has_old_list(folder) { fail ListNameTaken {} }
+  if folder.exists(naming.list_name) and not has_old_list(folder) { fail ListNameTaken {} }
 }
 
 fn remove_old_list(folder: io.Folder) {
-  claim before io.Folder.remove(_, name, durable) { name == bundle.list_name and durable }
+  claim before io.Folder.remove(_, name, durable) { name == naming.list_name and durable }
   claim if succeeds { was_read_as_list() == (io.Folder.remove returned _) }
 
   // A list that can't be read mustn't pass for someone else's, or it would go out of date.
   claim if succeeds {
-    io.Folder.read(path: bundle.list_name) returned _
-      or io.Folder.read(path: bundle.list_name) failed io.Error {
+    io.Folder.read(path: naming.list_name) returned _
+      or io.Folder.read(path: naming.list_name) failed io.Error {
         reason: :missing | :is_folder | :link | :not_file,
         ..,
       }
   }
 
-  if has_old_list(folder) { folder.remove(bundle.list_name) }
+  if has_old_list(folder) { folder.remove(naming.list_name) }
 }
 
 fn remove_other_guides(folder: io.Folder, published: Site) {
-  claim before io.Folder.remove(_, name, _) { bundle.kind_of(name) == :guide }
+  claim before io.Folder.remove(_, name, _) { naming.kind_of(name) == :guide }
 
-  kept = published.bundles.map(made => made.guide_file().name)
+  kept = published.bundles.map(made => naming.guide_name(made.language))
   for name in names_of_kind(folder, :guide) {
     if not kept.has(name) and read_guide(folder, name) is not none { folder.remove(name) }
   }
@@ -231,7 +234,7 @@ fn remove_other_guides(folder: io.Folder, published: Site) {
 spec fn has_read_every_guide() -> Bool {
   any io.Folder.list_names(_, _) returned names {
     every name in names {
-      bundle.kind_of(name) != :guide or read_guide(name: name) returned _
+      naming.kind_of(name) != :guide or read_guide(name: name) returned _
     }
   }
 }
@@ -247,10 +250,10 @@ pub fn read_guides(folder: io.Folder) -> List<FoundGuide> {
   names = folder.list_names()
   for at, name in names {
     invariant every done in names[..at] {
-      bundle.kind_of(done) != :guide or read_guide(name: done) returned _
+      naming.kind_of(done) != :guide or read_guide(name: done) returned _
     }
 
-    if bundle.kind_of(name) == :guide and read_guide(folder, name) is some(guide) {
+    if naming.kind_of(name) == :guide and read_guide(folder, name) is some(guide) {
       guides.push(guide)
     }
   }
@@ -308,7 +311,7 @@ fn saving_order(published: Site, guides: [FoundGuide]) -> List<Int> {
   List.filled_by(published.bundles.size, at => at).sorted_by(at => {
     language = published.bundles[at].language
     if is_shared and language == published.listing_language { return -1 }
-    copies.find("{language}.guide.json") else copies.size
+    copies.find(naming.guide_name(language)) else copies.size
   })
 }
 
@@ -360,7 +363,7 @@ fn replace_bundles(folder: io.Folder, published: Site) {
 
     made = published.bundles[at]
     save_bundle(folder, made)
-    guide_name = made.guide_file().name
+    guide_name = naming.guide_name(made.language)
     replaced = standing.remove(standing.find_where(guide => guide.name == guide_name) else continue)
     for name in old_files {
       if replaced.names(name)
@@ -376,7 +379,7 @@ fn replace_bundles(folder: io.Folder, published: Site) {
 // The caller holds the folder's lock, and has checked the names of all the site's files.
 pub fn publish(folder: io.Folder, published: Site) {
   // Only files with the catalog's own kinds of name are ever removed.
-  claim before io.Folder.remove(_, name, _) { bundle.kind_of(name) != :foreign }
+  claim before io.Folder.remove(_, name, _) { naming.kind_of(name) != :foreign }
 
   // An index or a change file is only removed under the rules of remove_unnamed_files or
   // replace_bundles, and nothing removes the guide of a language that's being published.
@@ -391,20 +394,20 @@ pub fn publish(folder: io.Folder, published: Site) {
   }
 
   claim before io.Folder.remove(_, name, _) {
-    bundle.kind_of(name) == :data
+    naming.kind_of(name) == :data
       or every made in published.bundles { name != "{made.language}.guide.json" }
   }
 
   // Anyone might use a name like a guide's or the list's, so only a real one is removed.
   claim before io.Folder.remove(_, name, _) {
-    bundle.kind_of(name) != :guide or was_read_as_guide(name)
+    naming.kind_of(name) != :guide or was_read_as_guide(name)
   }
 
-  claim before io.Folder.remove(_, name, _) { bundle.kind_of(name) != :list or was_read_as_list() }
+  claim before io.Folder.remove(_, name, _) { naming.kind_of(name) != :list or was_read_as_list() }
 
   // No build makes a folder, whatever its name.
   claim before io.Folder.remove(_, name, _) {
-    bundle.kind_of(name) != :data or was_not_folder(name)
+    naming.kind_of(name) != :data or was_not_folder(name)
   }
 
   claim never uses files except [
@@ -423,7 +426,7 @@ pub fn publish(folder: io.Folder, published: Site) {
 
   // The list never takes another file's place, and comes after all that it names.
   claim before io.Folder.save_new(_, name, contents, _, durable) {
-    name == bundle.list_name
+    name == naming.list_name
       and durable
       and published.list is some(list)
       and contents == list.text.bytes
@@ -437,7 +440,7 @@ pub fn publish(folder: io.Folder, published: Site) {
   // An earlier build's list is gone before any other file changes, and a new one is there at the
   // end.
   claim before io.Folder.remove(_, name, _) {
-    name == bundle.list_name or remove_old_list returned _
+    name == naming.list_name or remove_old_list returned _
   }
 
   claim before save_bundle(_, _) { remove_old_list returned _ }
@@ -449,5 +452,5 @@ pub fn publish(folder: io.Folder, published: Site) {
   remove_other_guides(folder, published)
   remove_unnamed_files(folder)  // What failed builds left could otherwise fill the disk.
   replace_bundles(folder, published)
-  if published.list is some(list) { folder.save_new(bundle.list_name, list.text) }
+  if published.list is some(list) { folder.save_new(naming.list_name, list.text) }
 }

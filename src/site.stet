@@ -6,6 +6,7 @@ import ./catching_up { Shared }
 import ./checksums { Checksums }
 import ./history { Event }
 import ./meaning
+import ./naming
 import ./planner { Demand, Plan }
 
 // This keeps a guide near a kilobyte, and a phone's catching up to a few requests.
@@ -168,9 +169,10 @@ pub fn build(
     smallest.push(index_only.bytes())
     var change_line_bytes: Size = 0
     if has_list {
-      smallest_list += checksums.line_bytes(index_only.guide_file().name)
+      smallest_list += checksums.line_bytes(naming.guide_name(language))
         + checksums.line_bytes(index_only.index.name)
-      change_line_bytes = checksums.line_bytes(bundle.sample_change_name(language))
+      change_line_bytes =
+        checksums.line_bytes(naming.data_name(language, :changes, naming.placeholder_hash))
     }
 
     users = if language == listing_language { 1 + two_part_count } else { 1 }
