@@ -1,58 +1,15 @@
 // Makes one language's files: its index, its change files, and the guide that names them.
 import codec
-import json { Json }
+import json
 import sha256
 import time
 import ./catalog { Change, Edition }
+import ./guide_format { ChangesLink, Guide, IndexLink, Part }
 import ./ledger { Ledger }
 import ./naming { DataKind }
 
 // For proofs, an index or a change file remembers the changes that its lines were written from.
 pub data File { name: Text, contents: Text, changes: ProofOnly<List<Change>> = proof_only([]) }
-
-pub data IndexLink { file: Text, bytes: Size }
-pub data ChangesLink { until: Edition, file: Text, bytes: Size }
-
-// A phone at an edition before `changes_since` downloads the index. Any other phone downloads each
-// change file whose `until` is after its edition, and applies them in any order.
-pub data Part { index: IndexLink, changes_since: Edition, changes: List<ChangesLink> }
-
-// `own` links to the language's own files. If there's a `shared` part, they hold only the lines
-// that differ from it, and otherwise the whole index.
-pub data Guide { edition: Edition, date: time.Date, shared: Part?, own: Part }
-
-// These are the two forms that a guide is written in.
-data TwoPartGuide { edition: Edition, date: time.Date, shared: Part, own: Part }
-
-data WholeGuide {
-  edition: Edition,
-  date: time.Date,
-  index: IndexLink,
-  changes_since: Edition,
-  changes: List<ChangesLink>,
-}
-
-ChangesLink is Json
-TwoPartGuide is Json { is_saved = true }
-WholeGuide is Json { is_saved = true }
-
-fn TwoPartGuide.of(guide: Guide, shared: Part) -> TwoPartGuide {
-  TwoPartGuide { edition: guide.edition, date: guide.date, shared, own: guide.own }
-}
-
-fn TwoPartGuide.guide(self) -> Guide {
-  Guide { edition: @edition, date: @date, shared: @shared, own: @own }
-}
-
-fn WholeGuide.of(guide: Guide) -> WholeGuide {
-  Part { index, changes_since, changes } = guide.own
-  WholeGuide { edition: guide.edition, date: guide.date, index, changes_since, changes }
-}
-
-fn WholeGuide.guide(self) -> Guide {
-  own = Part { index: @index, changes_since: @changes_since, changes: @changes }
-  Guide { edition: @edition, date: @date, shared: none, own }
-}
 
 pub data Current { edition: Edition, date: time.Date }
 
@@ -108,11 +65,6 @@ pub spec fn covers(latest: Ledger, since: Int, links: [ChangesLink], files: [Fil
   }
 }
 
-fn guide_text(guide: Guide) -> Text {
-  shared = guide.shared else return json.encode(WholeGuide.of(guide)) + "\n"
-  json.encode(TwoPartGuide.of(guide, shared)) + "\n"
-}
-
 // The smallest bundle, which sends every phone that's behind to the index.
 pub fn Bundle.index_only(
   language: Str,
@@ -163,17 +115,19 @@ pub fn Bundle.new(
       link.file == change_files[at].name and link.bytes == change_files[at].contents.size
     }
 
-    invariant guide_text(guide).size + index.contents.size + total_bytes <= max_bytes
+    invariant guide.text().size + index.contents.size + total_bytes <= max_bytes
 
     until = guide.own.changes_since
     if start >= until { panic("each span starts before the one that follows it") }
     file = data_file(language, :changes, latest.span(start, until))
     link = ChangesLink { until, file: file.name, bytes: file.contents.size }
     own = Part { ..guide.own, changes_since: start, changes: guide.own.changes + [link] }
+
     longer = Guide { ..guide, own }
     total_bytes += file.contents.size
     if total_bytes > index.contents.size { break }
-    if guide_text(longer).size + index.contents.size + total_bytes > max_bytes { break }
+    if longer.text().size + index.contents.size + total_bytes > max_bytes { break }
+
     guide = longer
     change_files.push(file)
   }
@@ -198,59 +152,12 @@ pub fn Bundle.relink(edit self, shared: Part) {
   if @guide.shared is not none { @guide.shared = shared }
 }
 
-pub spec fn spells_guide(text: [u8], guide: Guide) -> Bool {
-  text.last() == '\n' and match guide.shared {
-    some(shared) => json.spells(text[..text.size - 1], TwoPartGuide.of(guide, shared))
-    none => json.spells(text[..text.size - 1], WholeGuide.of(guide))
-  }
-}
-
-// True if the bytes are the guide's JSON, however it's laid out.
-pub spec fn holds(contents: [u8], guide: Guide) -> Bool {
-  text = json.unmarked(contents)
-  is_utf8(text) and match guide.shared {
-    some(shared) => json.means(text, TwoPartGuide.of(guide, shared))
-    none => json.means(text, WholeGuide.of(guide))
-  }
-}
-
-pub spec fn holds_a_guide(contents: [u8]) -> Bool {
-  any guide: Guide { holds(contents, guide) }
-}
-
-// A file that was found to hold a guide.
-pub data FoundGuide { name: Text, guide: Guide }
-
-pub fn parse_guide(contents: [u8]) -> Guide? {
-  claim (result is not none) == holds_a_guide(contents)
-  claim if result is some(guide) { holds(contents, guide) }
-
-  json.decode<WholeGuide>(contents).guide() catch _ {
-    json.decode<TwoPartGuide>(contents).guide() catch _ { return none }
-  }
-}
-
-pub fn Part.names(self, file: Str) -> Bool {
-  @index.file == file or @changes.any(link => link.file == file)
-}
-
-pub fn FoundGuide.names(self, file: Str) -> Bool {
-  // The claims on removing files rely on this to overlook no link that a phone could follow.
-  claim result or every links in [@guide.own, @guide.shared else @guide.own] {
-    links.index.file != file and every link in links.changes { link.file != file }
-  }
-
-  @guide.own.names(file) or (@guide.shared is some(links) and links.names(file))
-}
-
-// Returns the name that the guide was published under, going by its index's.
-pub fn Guide.own_name(self) -> Text { naming.guide_name(naming.language_of(@own.index.file)) }
-
 pub fn Bundle.guide_file(self) -> File {
-  claim holds_a_guide(result.contents)
-  claim result.name == "{@language}.guide.json" and spells_guide(result.contents, @guide)
+  claim guide_format.holds_a_guide(result.contents)
+  claim result.name == "{@language}.guide.json"
+    and guide_format.spells_guide(result.contents, @guide)
 
-  File { name: naming.guide_name(@language), contents: guide_text(@guide) }
+  File { name: naming.guide_name(@language), contents: @guide.text() }
 }
 
 // Returns the names of the index and the change files.
@@ -261,7 +168,7 @@ pub fn Bundle.file_names(self) -> List<Text> {
 pub fn Bundle.bytes(self) -> Int {
   claim result == ([@guide_file(), @index] + @change_files).sum(file => file.contents.size)
 
-  guide_text(@guide).size + @index.contents.size + @change_files.sum(file => file.contents.size)
+  @guide.text().size + @index.contents.size + @change_files.sum(file => file.contents.size)
 }
 
 // Returns the most that one more change file could add to the guide, with its comma.

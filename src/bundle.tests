@@ -45,7 +45,9 @@ test "whichever spans each part has, every phone catches up" (
   (shared, own) = two_parts(events, shared_spans, own_spans)
   phone.check_every_edition(mirror_of([shared, own]), "fr", events)
   expect own.index.contents == model.own_text(events, "fr", "de")
-  for made in [shared, own] { expect parse_guide(made.guide_file().contents) == made.guide }
+  for made in [shared, own] {
+    expect guide_format.parse_guide(made.guide_file().contents) == made.guide
+  }
 }
 
 test "a two-part guide is compact, with the shared part first" {
@@ -66,7 +68,7 @@ test "a two-part guide is compact, with the shared part first" {
 
 test "a guide that lacks one of its two parts isn't a guide" {
   text = two_parts(model.events_of([]), [], []).1.guide_file().contents
-  expect parse_guide(text.replace(each(`"shared"`, `"own"`), `"other"`)) is none
+  expect guide_format.parse_guide(text.replace(each(`"shared"`, `"own"`), `"other"`)) is none
 }
 
 test "a span is dropped if its phones would download more than the index" {

@@ -1,6 +1,7 @@
 // Makes a language's bundle from the history, and proves that its guide leads to the current index.
-import ./bundle { Bundle, Current, Guide, Part }
+import ./bundle { Bundle, Current }
 import ./catalog { Change, Edit, Edition, Entry, entry_at }
+import ./guide_format { Guide, Part }
 import ./history { Event }
 import ./ledger { Ledger }
 import ./meaning { entry_in_part, entry_of }

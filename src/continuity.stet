@@ -1,8 +1,9 @@
 // Holds a history against the guides that are already published, so that a build doesn't undo them.
 import codec
 import sha256
-import ./bundle { FoundGuide, Guide, Part }
+import ./bundle
 import ./catalog { Catalog, Change, Edition, Replay }
+import ./guide_format { FoundGuide, Guide, Part }
 import ./history { Event }
 import ./ledger { Ledger }
 import ./naming

@@ -1,7 +1,8 @@
 // Puts a site in a folder, in an order that keeps every guide's files there at every moment.
 import io
-import ./bundle { Bundle, File, FoundGuide }
+import ./bundle { Bundle, File }
 import ./checksums
+import ./guide_format { FoundGuide }
 import ./naming
 import ./site { Site }
 
@@ -47,7 +48,7 @@ spec fn is_saved(file: File) -> Bool {
 spec fn is_guide_saved(made: Bundle) -> Bool {
   any io.Folder.save(_, name, contents, _, durable) returned _ {
     name == "{made.language}.guide.json"
-      and bundle.spells_guide(contents, made.guide)
+      and guide_format.spells_guide(contents, made.guide)
       and contents == made.guide_file().contents.bytes
       and durable
   }
@@ -58,7 +59,7 @@ fn save_bundle(folder: io.Folder, made: Bundle) {
   claim before io.Folder.save(_, name, contents, _, _) {
     files = [made.index] + made.change_files
     if name == "{made.language}.guide.json" {
-      bundle.spells_guide(contents, made.guide) and every file in files { is_saved(file) }
+      guide_format.spells_guide(contents, made.guide) and every file in files { is_saved(file) }
     } else {
       any file in files { name == file.name and contents == file.contents.bytes }
     }
@@ -74,7 +75,7 @@ fn save_bundle(folder: io.Folder, made: Bundle) {
 
 spec fn was_read_as_guide(name: Str) -> Bool {
   any io.Folder.read(_, path, _) returned contents {
-    path == name and bundle.holds_a_guide(contents)
+    path == name and guide_format.holds_a_guide(contents)
   }
 }
 
@@ -83,7 +84,7 @@ fn read_guide(folder: io.Folder, name: Str) -> FoundGuide? {
   claim if succeeds { (result is not none) == was_read_as_guide(name) }
   claim if succeeds and result is some(found) {
     found.name == name and any io.Folder.read(_, path, _) returned contents {
-      path == name and bundle.holds(contents, found.guide)
+      path == name and guide_format.holds(contents, found.guide)
     }
   }
 
@@ -97,7 +98,7 @@ fn read_guide(folder: io.Folder, name: Str) -> FoundGuide? {
     return none
   }
 
-  guide = try bundle.parse_guide(contents)
+  guide = try guide_format.parse_guide(contents)
   FoundGuide { name, guide }
 }
 

@@ -145,7 +145,7 @@ fn doubled_languages(builds: [Site]) -> Int {
 fn has_every_named_file() -> Bool {
   Fs.files.all((path, contents) => {
     if not path.ends_with(".guide.json") { return true }
-    guide = bundle.parse_guide(contents) else return false
+    guide = guide_format.parse_guide(contents) else return false
     [guide.own, guide.shared else guide.own].all(links => {
       Fs.files.has("out/{links.index.file}")
         and links.changes.all(link => Fs.files.has("out/{link.file}"))
