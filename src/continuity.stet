@@ -3,8 +3,9 @@ import codec
 import sha256
 import ./bundle
 import ./catalog { Catalog, Change, Edition, Replay }
-import ./guide_format { FoundGuide, Guide, Part }
+import ./guide_format { Guide, Part }
 import ./history { Event }
+import ./inventory { FoundGuide }
 import ./ledger { Ledger }
 import ./naming
 import ./site { Site }

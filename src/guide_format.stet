@@ -73,9 +73,6 @@ pub spec fn holds_a_guide(contents: [u8]) -> Bool {
   any guide: Guide { holds(contents, guide) }
 }
 
-// A file that was found to hold a guide.
-pub data FoundGuide { name: Text, guide: Guide }
-
 pub fn parse_guide(contents: [u8]) -> Guide? {
   claim (result is not none) == holds_a_guide(contents)
   claim if result is some(guide) { holds(contents, guide) }
@@ -85,17 +82,17 @@ pub fn parse_guide(contents: [u8]) -> Guide? {
   }
 }
 
-pub fn Part.names(self, file: Str) -> Bool {
+pub fn Part.links_to(self, file: Str) -> Bool {
   @index.file == file or @changes.any(link => link.file == file)
 }
 
-pub fn FoundGuide.names(self, file: Str) -> Bool {
+pub fn Guide.links_to(self, file: Str) -> Bool {
   // The claims on removing files rely on this to overlook no link that a phone could follow.
-  claim result or every links in [@guide.own, @guide.shared else @guide.own] {
-    links.index.file != file and every link in links.changes { link.file != file }
+  claim result or every part in [@own, @shared else @own] {
+    part.index.file != file and every link in part.changes { link.file != file }
   }
 
-  @guide.own.names(file) or (@guide.shared is some(links) and links.names(file))
+  @own.links_to(file) or (@shared is some(part) and part.links_to(file))
 }
 
 // Returns the name that the guide was published under, going by its index's.

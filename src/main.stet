@@ -5,6 +5,7 @@ import settings
 import system
 import ./continuity
 import ./history
+import ./inventory
 import ./naming
 import ./publish
 import ./site { Sharing, Site }
@@ -33,7 +34,7 @@ spec fn is_forced() -> Bool {
 // Unless it's forced, a build never takes a language back, removes it, or carries on from another
 // catalog than the one in its guide.
 claim before publish.publish(_, published) {
-  is_forced() or any publish.read_guides(_) returned guides {
+  is_forced() or any inventory.read_guides(_) returned guides {
     any site.build(events, _, _, _, _) returned built {
       identical(built, published) and continuity.carries_on(guides, events, published)
     }
@@ -57,7 +58,7 @@ claim before file_changes.remove_temps(_) {
 }
 
 // Anyone might use a name like a guide's, so only a real guide is replaced, even by force.
-claim before publish.save_bundle(_, made) { publish.is_name_free(made.language) }
+claim before publish.save_bundle(_, made) { inventory.was_guide_or_free(made.language) }
 
 // Nothing changes if a link or a folder would stop the build halfway.
 claim before publish.publish(_, published) { publish.are_file_names_free(published) }
@@ -140,7 +141,7 @@ fn build_and_publish(options: Options) -> Site {
   if options.checksums { publish.check_list_name(folder) }
   publish.check_file_names(folder, built)
   if not options.force {
-    continuity.check(publish.read_guides(folder), events, built)
+    continuity.check(inventory.read_guides(folder), events, built)
     publish.check_damaged_guides(folder)
   }
 

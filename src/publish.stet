@@ -1,8 +1,8 @@
 // Puts a site in a folder, in an order that keeps every guide's files there at every moment.
 import io
 import ./bundle { Bundle, File }
-import ./checksums
-import ./guide_format { FoundGuide }
+import ./guide_format
+import ./inventory { FoundGuide }
 import ./naming
 import ./site { Site }
 
@@ -17,27 +17,6 @@ pub data FileNameTaken { name: Text }
 
 // A language has files in the folder, but something that isn't a guide has its guide's name.
 pub data GuideDamaged { language: Text }
-
-fn names_of_kind(folder: io.Folder, kind: naming.FileKind) -> List<Text> {
-  folder.list_names().filter(name => naming.kind_of(name) == kind)
-}
-
-spec fn was_folder(name: Str) -> Bool {
-  any io.Folder.stat(_, path) returned found { path == name and found?.kind == :folder }
-}
-
-spec fn was_not_folder(name: Str) -> Bool {
-  any io.Folder.stat(_, path) returned found { path == name and found?.kind != :folder }
-}
-
-// A folder is someone else's, even if it's named like an index or a change file.
-fn is_folder(folder: io.Folder, name: Str) -> Bool {
-  claim if succeeds {
-    if result { was_folder(name) } else { was_not_folder(name) }
-  }
-
-  folder.stat(name)?.kind == :folder
-}
 
 spec fn is_saved(file: File) -> Bool {
   any io.Folder.save(_, name, contents, _, durable) returned _ {
@@ -73,55 +52,13 @@ fn save_bundle(folder: io.Folder, made: Bundle) {
   folder.save(guide.name, guide.contents)
 }
 
-spec fn was_read_as_guide(name: Str) -> Bool {
-  any io.Folder.read(_, path, _) returned contents {
-    path == name and guide_format.holds_a_guide(contents)
-  }
-}
-
-// Returns none for someone else's file, folder or link that's only named like a guide.
-fn read_guide(folder: io.Folder, name: Str) -> FoundGuide? {
-  claim if succeeds { (result is not none) == was_read_as_guide(name) }
-  claim if succeeds and result is some(found) {
-    found.name == name and any io.Folder.read(_, path, _) returned contents {
-      path == name and guide_format.holds(contents, found.guide)
-    }
-  }
-
-  // A guide that can't be read mustn't pass for someone else's, or its files would be removed.
-  claim if succeeds {
-    io.Folder.read(path: name) returned _
-      or io.Folder.read(path: name) failed io.Error { reason: :is_folder | :link | :not_file, .. }
-  }
-
-  contents = folder.read(name) catch io.Error { reason: :is_folder | :link | :not_file, .. } {
-    return none
-  }
-
-  guide = try guide_format.parse_guide(contents)
-  FoundGuide { name, guide }
-}
-
-// True if the name of the language's guide was found to hold a real guide, or nothing.
-pub spec fn is_name_free(language: Str) -> Bool {
-  was_read_as_guide("{language}.guide.json")
-    or io.Folder.exists(path: "{language}.guide.json") returned false
-}
-
-fn is_name_taken(folder: io.Folder, language: Str) -> Bool {
-  claim if succeeds { result or is_name_free(language) }
-
-  name = naming.guide_name(language)
-  folder.exists(name) and read_guide(folder, name) is none
-}
-
 pub fn check_guide_names(folder: io.Folder, published: Site) {
   claim if succeeds {
-    every made in published.bundles { is_name_free(made.language) }
+    every made in published.bundles { inventory.was_guide_or_free(made.language) }
   }
 
   for made in published.bundles {
-    if is_name_taken(folder, made.language) {
+    if inventory.is_guide_name_taken(folder, made.language) {
       fail NameTaken { name: naming.guide_name(made.language) }
     }
   }
@@ -131,7 +68,9 @@ pub fn check_guide_names(folder: io.Folder, published: Site) {
 pub spec fn has_no_damaged_language() -> Bool {
   any io.Folder.list_names(_, _) returned names {
     every name in names {
-      naming.kind_of(name) != :data or was_folder(name) or is_name_free(name.cut('.').0)
+      naming.kind_of(name) != :data
+        or inventory.was_folder(name)
+        or inventory.was_guide_or_free(name.cut('.').0)
     }
   }
 }
@@ -144,17 +83,19 @@ pub fn check_damaged_guides(folder: io.Folder) {
   var checked = Set<Text>()
   names = folder.list_names()
   for at, name in names {
-    invariant every language in checked { is_name_free(language) }
+    invariant every language in checked { inventory.was_guide_or_free(language) }
     invariant every done in names[..at] {
-      naming.kind_of(done) != :data or was_folder(done) or is_name_free(done.cut('.').0)
+      naming.kind_of(done) != :data
+        or inventory.was_folder(done)
+        or inventory.was_guide_or_free(done.cut('.').0)
     }
 
     language = naming.language_of(name)
-    if naming.kind_of(name) != :data or checked.has(language) or is_folder(folder, name) {
+    if naming.kind_of(name) != :data or checked.has(language) or inventory.is_folder(folder, name) {
       continue
     }
 
-    if is_name_taken(folder, language) { fail GuideDamaged { language } }
+    if inventory.is_guide_name_taken(folder, language) { fail GuideDamaged { language } }
     checked.add(language)
   }
 }
@@ -184,31 +125,17 @@ pub fn check_file_names(folder: io.Folder, published: Site) {
   }
 }
 
-spec fn was_read_as_list() -> Bool {
-  any io.Folder.read(_, path, _) returned contents {
-    path == naming.list_name and checksums.is_list(contents)
-  }
-}
-
-// Returns false if there's no list, or if someone else's file, folder or link has its name.
-fn has_old_list(folder: io.Folder) -> Bool {
-  contents = folder.read(naming.list_name) catch io.Error {
-    reason: :missing | :is_folder | :link | :not_file,
-    ..,
-  } {
-    return false
-  }
-
-  checksums.is_list(contents)
-}
-
 pub fn check_list_name(folder: io.Folder) {
-  if folder.exists(naming.list_name) and not has_old_list(folder) { fail ListNameTaken {} }
+  if folder.exists(naming.list_name) and not inventory.has_old_list(folder) {
+    fail ListNameTaken {}
+  }
 }
 
 fn remove_old_list(folder: io.Folder) {
   claim before io.Folder.remove(_, name, durable) { name == naming.list_name and durable }
-  claim if succeeds { was_read_as_list() == (io.Folder.remove returned _) }
+  claim if succeeds {
+    inventory.was_read_as_list() == (io.Folder.remove returned _)
+  }
 
   // A list that can't be read mustn't pass for someone else's, or it would go out of date.
   claim if succeeds {
@@ -219,47 +146,16 @@ fn remove_old_list(folder: io.Folder) {
       }
   }
 
-  if has_old_list(folder) { folder.remove(naming.list_name) }
+  if inventory.has_old_list(folder) { folder.remove(naming.list_name) }
 }
 
 fn remove_other_guides(folder: io.Folder, published: Site) {
   claim before io.Folder.remove(_, name, _) { naming.kind_of(name) == :guide }
 
   kept = published.bundles.map(made => naming.guide_name(made.language))
-  for name in names_of_kind(folder, :guide) {
-    if not kept.has(name) and read_guide(folder, name) is not none { folder.remove(name) }
+  for name in inventory.names_of_kind(folder, :guide) {
+    if not kept.has(name) and inventory.read_guide(folder, name) is not none { folder.remove(name) }
   }
-}
-
-// True if the folder has been listed, and each guide in that list has been read.
-spec fn has_read_every_guide() -> Bool {
-  any io.Folder.list_names(_, _) returned names {
-    every name in names {
-      naming.kind_of(name) != :guide or read_guide(name: name) returned _
-    }
-  }
-}
-
-// Returns the guides in the order of their names.
-pub fn read_guides(folder: io.Folder) -> List<FoundGuide> {
-  claim if succeeds { has_read_every_guide() }
-  claim if succeeds {
-    every read_guide(_, _) returned found { found is not some(guide) or result.has(guide) }
-  }
-
-  var guides = List<FoundGuide>()
-  names = folder.list_names()
-  for at, name in names {
-    invariant every done in names[..at] {
-      naming.kind_of(done) != :guide or read_guide(name: done) returned _
-    }
-
-    if naming.kind_of(name) == :guide and read_guide(folder, name) is some(guide) {
-      guides.push(guide)
-    }
-  }
-
-  guides
 }
 
 fn remove_unnamed_files(folder: io.Folder) {
@@ -267,15 +163,18 @@ fn remove_unnamed_files(folder: io.Folder) {
   claim before io.Folder.remove(_, _, _) { io.Folder.sync returned _ }
 
   // A file is removed only if none of the guides names it.
-  claim before io.Folder.remove(_, _, _) { has_read_every_guide() }
+  claim before io.Folder.remove(_, _, _) { inventory.has_read_every_guide() }
   claim before io.Folder.remove(_, name, _) {
-    every read_guide(_, _) returned found { found is not some(guide) or not guide.names(name) }
+    every inventory.read_guide(_, _) returned outcome {
+      outcome is not some(found) or not found.guide.links_to(name)
+    }
   }
 
   folder.sync()
-  guides = read_guides(folder)
-  for name in names_of_kind(folder, :data) {
-    if not guides.any(guide => guide.names(name)) and not is_folder(folder, name) {
+  guides = inventory.read_guides(folder)
+  for name in inventory.names_of_kind(folder, :data) {
+    if not guides.any(found => found.guide.links_to(name))
+        and not inventory.is_folder(folder, name) {
       folder.remove(name)
     }
   }
@@ -325,10 +224,10 @@ spec fn was_replaced(name: Str) -> Bool {
 // files.
 fn replace_bundles(folder: io.Folder, published: Site) {
   // An old file is removed only once each guide that names it has been replaced on the disk.
-  claim before io.Folder.remove(_, _, _) { has_read_every_guide() }
+  claim before io.Folder.remove(_, _, _) { inventory.has_read_every_guide() }
   claim before io.Folder.remove(_, name, _) {
-    every read_guide(_, _) returned found {
-      found is not some(guide) or not guide.names(name) or was_replaced(guide.name)
+    every inventory.read_guide(_, _) returned outcome {
+      outcome is not some(found) or not found.guide.links_to(name) or was_replaced(found.name)
     }
   }
 
@@ -349,8 +248,8 @@ fn replace_bundles(folder: io.Folder, published: Site) {
     every made in published.bundles { is_guide_saved(made) }
   }
 
-  old_files = names_of_kind(folder, :data)
-  var standing = read_guides(folder)
+  old_files = inventory.names_of_kind(folder, :data)
+  var standing = inventory.read_guides(folder)
   order = saving_order(published, standing)
   for turn, at in order {
     invariant every done in order[..turn] { is_guide_saved(published.bundles[done]) }
@@ -358,19 +257,19 @@ fn replace_bundles(folder: io.Folder, published: Site) {
       first.guide.own == published.bundles[order[0]].guide.own
     }
 
-    invariant every read_guide(_, _) returned found {
-      found is not some(guide) or standing.has(guide) or was_replaced(guide.name)
+    invariant every inventory.read_guide(_, _) returned outcome {
+      outcome is not some(found) or standing.has(found) or was_replaced(found.name)
     }
 
     made = published.bundles[at]
     save_bundle(folder, made)
     guide_name = naming.guide_name(made.language)
-    replaced = standing.remove(standing.find_where(guide => guide.name == guide_name) else continue)
+    replaced = standing.remove(standing.find_where(found => found.name == guide_name) else continue)
     for name in old_files {
-      if replaced.names(name)
-          and not standing.any(guide => guide.names(name))
-          and not published.bundles.any(kept => kept.guide.own.names(name))
-          and not is_folder(folder, name) {
+      if replaced.guide.links_to(name)
+          and not standing.any(found => found.guide.links_to(name))
+          and not published.bundles.any(kept => kept.guide.own.links_to(name))
+          and not inventory.is_folder(folder, name) {
         folder.remove(name)
       }
     }
@@ -401,14 +300,16 @@ pub fn publish(folder: io.Folder, published: Site) {
 
   // Anyone might use a name like a guide's or the list's, so only a real one is removed.
   claim before io.Folder.remove(_, name, _) {
-    naming.kind_of(name) != :guide or was_read_as_guide(name)
+    naming.kind_of(name) != :guide or inventory.was_read_as_guide(name)
   }
 
-  claim before io.Folder.remove(_, name, _) { naming.kind_of(name) != :list or was_read_as_list() }
+  claim before io.Folder.remove(_, name, _) {
+    naming.kind_of(name) != :list or inventory.was_read_as_list()
+  }
 
   // No build makes a folder, whatever its name.
   claim before io.Folder.remove(_, name, _) {
-    naming.kind_of(name) != :data or was_not_folder(name)
+    naming.kind_of(name) != :data or inventory.was_not_folder(name)
   }
 
   claim never uses files except [
