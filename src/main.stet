@@ -7,6 +7,7 @@ import ./continuity
 import ./history
 import ./inventory
 import ./naming
+import ./obstacles
 import ./publish
 import ./site { Sharing, Site }
 
@@ -51,9 +52,9 @@ spec fn wants_list() -> Bool {
 // Not even a leftover is removed until every check has passed.
 claim before file_changes.remove_temps(_) {
   site.build returned _
-    and publish.check_guide_names returned _
-    and (not wants_list() or publish.check_list_name returned _)
-    and publish.check_file_names returned _
+    and obstacles.check_guide_names returned _
+    and (not wants_list() or obstacles.check_list_name returned _)
+    and obstacles.check_file_names returned _
     and (is_forced() or (continuity.check returned _ and publish.check_damaged_guides returned _))
 }
 
@@ -61,7 +62,7 @@ claim before file_changes.remove_temps(_) {
 claim before publish.save_bundle(_, made) { inventory.was_guide_or_free(made.language) }
 
 // Nothing changes if a link or a folder would stop the build halfway.
-claim before publish.publish(_, published) { publish.are_file_names_free(published) }
+claim before publish.publish(_, published) { obstacles.is_clear_for_files(published) }
 
 claim never uses files except [
   files.read,
@@ -137,9 +138,7 @@ fn build_and_publish(options: Options) -> Site {
   events = history.parse(io.read(options.history.path()))
   built =
     site.build(events, options.language, options.budget.bytes, options.sharing(), options.checksums)
-  publish.check_guide_names(folder, built)
-  if options.checksums { publish.check_list_name(folder) }
-  publish.check_file_names(folder, built)
+  obstacles.check(folder, built)
   if not options.force {
     continuity.check(inventory.read_guides(folder), events, built)
     publish.check_damaged_guides(folder)
@@ -180,7 +179,15 @@ fn report(exit_code: u8, message: Str) -> u8 {
 
 fn report_unforced(message: Str) -> u8 { report(1, "{message} (use --force to publish anyway)") }
 
-fn describe(conflict: continuity.Conflict) -> Text {
+fn describe_obstacle(obstacle: obstacles.Obstacle) -> Text {
+  match obstacle {
+    :not_a_guide(name) => "{name} isn't a catalog's guide"
+    :not_a_list => "{naming.list_name} isn't a catalog's list"
+    :not_a_file(name) => "{name} isn't a file"
+  }
+}
+
+fn describe_conflict(conflict: continuity.Conflict) -> Text {
   match conflict {
     :ends_early(last, published) =>
       "the history ends at edition {last}, but edition {published} is published"
@@ -199,13 +206,9 @@ fn main() -> u8 {
         report(1, "{tag} isn't one of the catalog's languages")
       site.Refusal(:budget_too_small(needed)) =>
         report(1, "the budget is too small: the indexes and guides need {needed} bytes")
-      publish.NameTaken(taken) =>
-        report(3, "{taken.name} isn't a catalog's guide, so move it out of the way")
-      publish.ListNameTaken(_) =>
-        report(3, "{naming.list_name} isn't a catalog's list, so move it out of the way")
-      publish.FileNameTaken(taken) =>
-        report(3, "{taken.name} isn't a file, so move it out of the way")
-      continuity.Conflict(conflict) => report_unforced(describe(conflict))
+      obstacles.Obstacle(obstacle) =>
+        report(3, "{describe_obstacle(obstacle)}, so move it out of the way")
+      continuity.Conflict(conflict) => report_unforced(describe_conflict(conflict))
       publish.GuideDamaged(damaged) => report_unforced(
         "{naming.guide_name(damaged.language)} isn't a catalog's guide, "
           + "and the files of {damaged.language} would be removed"

@@ -6,15 +6,6 @@ import ./inventory { FoundGuide }
 import ./naming
 import ./site { Site }
 
-// Something that isn't a guide has the name that one needs.
-pub data NameTaken { name: Text }
-
-// Something that no build wrote has the name that the list of checksums needs.
-pub data ListNameTaken {}
-
-// Something that isn't a plain file has the name that an index or a change file needs.
-pub data FileNameTaken { name: Text }
-
 // A language has files in the folder, but something that isn't a guide has its guide's name.
 pub data GuideDamaged { language: Text }
 
@@ -52,18 +43,6 @@ fn save_bundle(folder: io.Folder, made: Bundle) {
   folder.save(guide.name, guide.contents)
 }
 
-pub fn check_guide_names(folder: io.Folder, published: Site) {
-  claim if succeeds {
-    every made in published.bundles { inventory.was_guide_or_free(made.language) }
-  }
-
-  for made in published.bundles {
-    if inventory.is_guide_name_taken(folder, made.language) {
-      fail NameTaken { name: naming.guide_name(made.language) }
-    }
-  }
-}
-
 // True if each language with files in the folder was found to have a real guide, or none.
 pub spec fn has_no_damaged_language() -> Bool {
   any io.Folder.list_names(_, _) returned names {
@@ -97,37 +76,6 @@ pub fn check_damaged_guides(folder: io.Folder) {
 
     if inventory.is_guide_name_taken(folder, language) { fail GuideDamaged { language } }
     checked.add(language)
-  }
-}
-
-// True if the name was found to hold a plain file, or nothing.
-spec fn was_file_or_free(name: Str) -> Bool {
-  any io.Folder.stat(_, path) returned found {
-    path == name and (found is not some(stat) or stat.kind == :file)
-  }
-}
-
-// True if nothing is in the way of the site's indexes and change files.
-pub spec fn are_file_names_free(published: Site) -> Bool {
-  every made in published.bundles {
-    was_file_or_free(made.index.name)
-      and every file in made.change_files { was_file_or_free(file.name) }
-  }
-}
-
-// Only a plain file can be saved over. Of the names that hold anything else, the first is reported.
-pub fn check_file_names(folder: io.Folder, published: Site) {
-  claim if succeeds { are_file_names_free(published) }
-
-  names = published.bundles.flat_map(made => made.file_names()).sorted()
-  for name in names {
-    if folder.stat(name) is some(found) and found.kind != :file { fail FileNameTaken { name } }
-  }
-}
-
-pub fn check_list_name(folder: io.Folder) {
-  if folder.exists(naming.list_name) and not inventory.has_old_list(folder) {
-    fail ListNameTaken {}
   }
 }
 

@@ -4,6 +4,7 @@ import system { FakeDisk }
 import ./fixtures { Form, example, mirror_of, plenty, site_of }
 import ./history
 import ./model { Step }
+import ./obstacles { Obstacle }
 import ./phone { Mirror }
 import ./site { Sharing }
 import ./volunteer
@@ -65,9 +66,9 @@ test "a link that's named like a guide is kept, wherever it leads" {
   target: Path = if each(true, false) { "en.guide.json" } else { "nowhere" }
   file_details.make_symlink(target, "out/en-us.guide.json")
   publish(folder, site_of(later, "en"))
-  expect check_guide_names(folder, site_of(later, "en-us")) fails NameTaken {
-    name: "en-us.guide.json",
-  }
+  expect obstacles.check(folder, site_of(later, "en-us")) fails Obstacle.not_a_guide(
+    "en-us.guide.json"
+  )
 
   expect folder.stat("en-us.guide.json")?.kind == :link
 }
@@ -367,7 +368,7 @@ test "a link that's named like the list is kept, even if it leads to a build's l
   target: Path = if each(true, false) { "saved" } else { "nowhere" }
   file_details.make_symlink(target, "out/SHA256SUMS")
   publish(folder, site_of(later, "en"))
-  expect check_list_name(folder) fails ListNameTaken {}
+  expect obstacles.check(folder, site_of(later, "en", has_list: true)) fails Obstacle.not_a_list
   expect folder.stat("SHA256SUMS")?.kind == :link
 }
 
@@ -383,12 +384,9 @@ test "a list that can't be read stops the build, since it may be an earlier buil
 
 test "a list that someone adds after the name was checked isn't replaced" {
   folder = io.Folder.open_or_create("out")
-  check_list_name(folder)
+  next = site_of(later, "en", has_list: true)
+  obstacles.check(folder, next)
   folder.save("SHA256SUMS", "mine")
-  expect publish(folder, site_of(later, "en", has_list: true)) fails io.Error {
-    reason: :exists,
-    ..,
-  }
-
+  expect publish(folder, next) fails io.Error { reason: :exists, .. }
   expect mirror()["SHA256SUMS"] == "mine"
 }
