@@ -1,5 +1,7 @@
-// Holds a history against the guides that are already published, so that a build doesn't undo them.
+// Holds a build against what's already published, so that it doesn't undo that. These are the four
+// checks that `--force` skips.
 import codec
+import io
 import sha256
 import ./bundle
 import ./catalog { Catalog, Change, Edition, Replay }
@@ -14,6 +16,7 @@ pub type Conflict =
   | ends_early(last: Edition, published: Edition)
   | mismatch(name: Text, edition: Edition)
   | would_remove(name: Text)
+  | damaged_guide(language: Text)
 
 spec fn spells_index(text: Str, events: [Event], language: Str, base: Str?) -> Bool {
   any lines: List<Change> {
@@ -54,11 +57,11 @@ spec fn is_edition_of(guide: Guide, events: [Event], language: Str, listing_lang
 }
 
 // True if each guide's language is in the site, and the guide is an edition of the site's history.
-pub spec fn carries_on(guides: [FoundGuide], events: [Event], built: Site) -> Bool {
+pub spec fn carries_on(guides: [FoundGuide], events: [Event], site: Site) -> Bool {
   every found in guides {
-    any made in built.bundles {
-      found.name == "{made.language}.guide.json"
-        and is_edition_of(found.guide, events, made.language, built.listing_language)
+    any bundle in site.bundles {
+      found.name == "{bundle.language}.guide.json"
+        and is_edition_of(found.guide, events, bundle.language, site.listing_language)
     }
   }
 }
@@ -130,41 +133,116 @@ fn Snapshot.matches(edit self, guide: Guide, language: Str) -> Bool {
 }
 
 // Returns the language whose new guide would take this name.
-fn language_at(built: Site, name: Str) -> Str? {
-  made = try built.bundles.first_where(made => name == naming.guide_name(made.language))
-  made.language
+fn language_at(site: Site, name: Str) -> Str? {
+  bundle = try site.bundles.first_where(bundle => name == naming.guide_name(bundle.language))
+  bundle.language
 }
 
-// Each guide is judged by its own edition, since a build that was cut short leaves a mix of them.
-// Of those that break a rule, the first is reported.
-pub fn check(guides: [FoundGuide], events: [Event], built: Site) {
-  claim if succeeds { carries_on(guides, events, built) }
+fn check_editions(guides: [FoundGuide], events: [Event]) {
+  claim if succeeds {
+    every found in guides { found.guide.edition <= events.size }
+  }
 
   for found in guides {
     if found.guide.edition > events.size {
       fail Conflict.ends_early(events.size, found.guide.edition)
     }
   }
+}
 
-  var edition: Edition = 0, past = Snapshot([], built.listing_language)
+// True unless the site would replace the guide, and the history doesn't give the guide's indexes.
+spec fn agrees_with(found: FoundGuide, events: [Event], site: Site) -> Bool {
+  language_at(site, found.name) is not some(language)
+    or is_edition_of(found.guide, events, language, site.listing_language)
+}
+
+// Each guide is judged by its own edition, since a build that was cut short leaves a mix of them.
+fn check_indexes(guides: [FoundGuide], events: [Event], site: Site) {
+  proved require every found in guides { found.guide.edition <= events.size }
+  claim if succeeds {
+    every found in guides { agrees_with(found, events, site) }
+  }
+
+  var edition: Edition = 0, past = Snapshot([], site.listing_language)
   for at, found in guides {
     invariant edition <= events.size and past.events == events[..edition]
-    invariant past.listing_language == built.listing_language
-    invariant every done in guides[..at] {
-      language_at(built, done.name) is not some(language)
-        or is_edition_of(done.guide, events, language, built.listing_language)
-    }
+    invariant past.listing_language == site.listing_language
+    invariant every done in guides[..at] { agrees_with(done, events, site) }
 
-    language = language_at(built, found.name) else continue
+    language = language_at(site, found.name) else continue
     if found.guide.edition != edition {
       edition = found.guide.edition
-      past = Snapshot(events[..edition], built.listing_language)
+      past = Snapshot(events[..edition], site.listing_language)
     }
 
     if not past.matches(found.guide, language) { fail Conflict.mismatch(found.name, edition) }
   }
+}
+
+fn check_removed_guides(guides: [FoundGuide], site: Site) {
+  claim if succeeds {
+    every found in guides { language_at(site, found.name) is not none }
+  }
 
   for found in guides {
-    if language_at(built, found.name) is none { fail Conflict.would_remove(found.name) }
+    if language_at(site, found.name) is none { fail Conflict.would_remove(found.name) }
   }
+}
+
+// True if the site has the language, or its guide's name was found to hold a real guide or nothing.
+spec fn is_kept_or_sound(language: Str, site: Site) -> Bool {
+  (any bundle in site.bundles { bundle.language == language })
+    or inventory.was_guide_or_free(language)
+}
+
+// True if that goes for each language with an index or a change file in the folder.
+pub spec fn drops_no_damaged_language(site: Site) -> Bool {
+  any io.Folder.list_names(_, _) returned names {
+    every name in names {
+      naming.kind_of(name) != :data
+        or inventory.was_folder(name)
+        or is_kept_or_sound(name.cut('.').0, site)
+    }
+  }
+}
+
+// A language that the site lacks loses all its files, and the other checks can't see that if its
+// guide is damaged or a link.
+fn check_damaged_guides(folder: io.Folder, site: Site) {
+  claim if succeeds { drops_no_damaged_language(site) }
+
+  var passed = Set.of(site.bundles.map(bundle => bundle.language))
+  names = folder.list_names()
+  for at, name in names {
+    invariant every language in passed { is_kept_or_sound(language, site) }
+    invariant every done in names[..at] {
+      naming.kind_of(done) != :data
+        or inventory.was_folder(done)
+        or is_kept_or_sound(done.cut('.').0, site)
+    }
+
+    language = naming.language_of(name)
+    if naming.kind_of(name) != :data or passed.has(language) or inventory.is_folder(folder, name) {
+      continue
+    }
+
+    if inventory.is_guide_name_taken(folder, language) { fail Conflict.damaged_guide(language) }
+    passed.add(language)
+  }
+}
+
+// The first check that fails reports the first name that breaks its rule.
+pub fn check(folder: io.Folder, events: [Event], site: Site) {
+  claim if succeeds {
+    any inventory.read_guides(_) returned guides { carries_on(guides, events, site) }
+  }
+
+  claim if succeeds { drops_no_damaged_language(site) }
+
+  guides = inventory.read_guides(folder)
+  check_editions(guides, events)
+  check_indexes(guides, events, site)
+  check_removed_guides(guides, site)
+  prove carries_on(guides, events, site)
+  check_damaged_guides(folder, site)
 }

@@ -43,7 +43,9 @@ claim before publish.publish(_, published) {
 }
 
 // Nor does it remove a language whose guide is damaged or a link, which the claim above can't see.
-claim before publish.publish(_, _) { is_forced() or publish.has_no_damaged_language() }
+claim before publish.publish(_, published) {
+  is_forced() or continuity.drops_no_damaged_language(published)
+}
 
 spec fn wants_list() -> Bool {
   any cli.read<Options>(_, _, _, _, _) returned options { options.checksums }
@@ -55,14 +57,16 @@ claim before file_changes.remove_temps(_) {
     and obstacles.check_guide_names returned _
     and (not wants_list() or obstacles.check_list_name returned _)
     and obstacles.check_file_names returned _
-    and (is_forced() or (continuity.check returned _ and publish.check_damaged_guides returned _))
+    and (is_forced() or continuity.check returned _)
 }
 
 // Anyone might use a name like a guide's, so only a real guide is replaced, even by force.
 claim before publish.save_bundle(_, made) { inventory.was_guide_or_free(made.language) }
 
-// Nothing changes if a link or a folder would stop the build halfway.
-claim before publish.publish(_, published) { obstacles.is_clear_for_files(published) }
+// Nothing changes if a damaged guide, a link or a folder would stop the build halfway.
+claim before publish.publish(_, published) {
+  obstacles.is_clear_for_guides(published) and obstacles.is_clear_for_files(published)
+}
 
 claim never uses files except [
   files.read,
@@ -139,11 +143,7 @@ fn build_and_publish(options: Options) -> Site {
   built =
     site.build(events, options.language, options.budget.bytes, options.sharing(), options.checksums)
   obstacles.check(folder, built)
-  if not options.force {
-    continuity.check(inventory.read_guides(folder), events, built)
-    publish.check_damaged_guides(folder)
-  }
-
+  if not options.force { continuity.check(folder, events, built) }
   _ = file_changes.remove_temps(options.folder.path())
   publish.publish(folder, built)
   built
@@ -177,8 +177,6 @@ fn report(exit_code: u8, message: Str) -> u8 {
   io.report(exit_code, "catchup: {system.unquoted_line(message)}")
 }
 
-fn report_unforced(message: Str) -> u8 { report(1, "{message} (use --force to publish anyway)") }
-
 fn describe_obstacle(obstacle: obstacles.Obstacle) -> Text {
   match obstacle {
     :not_a_guide(name) => "{name} isn't a catalog's guide"
@@ -193,6 +191,8 @@ fn describe_conflict(conflict: continuity.Conflict) -> Text {
       "the history ends at edition {last}, but edition {published} is published"
     :mismatch(name, edition) => "the history doesn't match edition {edition} in {name}"
     :would_remove(name) => "{name} would be removed"
+    :damaged_guide(language) => "{naming.guide_name(language)} isn't a catalog's guide, "
+      + "and the files of {language} would be removed"
   }
 }
 
@@ -208,11 +208,8 @@ fn main() -> u8 {
         report(1, "the budget is too small: the indexes and guides need {needed} bytes")
       obstacles.Obstacle(obstacle) =>
         report(3, "{describe_obstacle(obstacle)}, so move it out of the way")
-      continuity.Conflict(conflict) => report_unforced(describe_conflict(conflict))
-      publish.GuideDamaged(damaged) => report_unforced(
-        "{naming.guide_name(damaged.language)} isn't a catalog's guide, "
-          + "and the files of {damaged.language} would be removed"
-      )
+      continuity.Conflict(conflict) =>
+        report(1, "{describe_conflict(conflict)} (use --force to publish anyway)")
       io.Error(error) => report(3, "{error}")
     }
   }

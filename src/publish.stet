@@ -6,9 +6,6 @@ import ./inventory { FoundGuide }
 import ./naming
 import ./site { Site }
 
-// A language has files in the folder, but something that isn't a guide has its guide's name.
-pub data GuideDamaged { language: Text }
-
 spec fn is_saved(file: File) -> Bool {
   any io.Folder.save(_, name, contents, _, durable) returned _ {
     name == file.name and contents == file.contents.bytes and durable
@@ -41,42 +38,6 @@ fn save_bundle(folder: io.Folder, made: Bundle) {
   for file in made.change_files { folder.save(file.name, file.contents) }
   guide = made.guide_file()
   folder.save(guide.name, guide.contents)
-}
-
-// True if each language with files in the folder was found to have a real guide, or none.
-pub spec fn has_no_damaged_language() -> Bool {
-  any io.Folder.list_names(_, _) returned names {
-    every name in names {
-      naming.kind_of(name) != :data
-        or inventory.was_folder(name)
-        or inventory.was_guide_or_free(name.cut('.').0)
-    }
-  }
-}
-
-// The build's own languages have passed `check_guide_names`, so any that fails here would lose all
-// its files.
-pub fn check_damaged_guides(folder: io.Folder) {
-  claim if succeeds { has_no_damaged_language() }
-
-  var checked = Set<Text>()
-  names = folder.list_names()
-  for at, name in names {
-    invariant every language in checked { inventory.was_guide_or_free(language) }
-    invariant every done in names[..at] {
-      naming.kind_of(done) != :data
-        or inventory.was_folder(done)
-        or inventory.was_guide_or_free(done.cut('.').0)
-    }
-
-    language = naming.language_of(name)
-    if naming.kind_of(name) != :data or checked.has(language) or inventory.is_folder(folder, name) {
-      continue
-    }
-
-    if inventory.is_guide_name_taken(folder, language) { fail GuideDamaged { language } }
-    checked.add(language)
-  }
 }
 
 fn remove_old_list(folder: io.Folder) {
