@@ -12,31 +12,35 @@ spec fn is_saved(file: File) -> Bool {
   }
 }
 
-spec fn is_guide_saved(made: Bundle) -> Bool {
+spec fn is_guide_saved(bundle: Bundle) -> Bool {
   any io.Folder.save(_, name, contents, _, durable) returned _ {
-    name == "{made.language}.guide.json"
-      and guide_format.spells_guide(contents, made.guide)
-      and contents == made.guide_file().contents.bytes
+    name == "{bundle.language}.guide.json"
+      and guide_format.spells_guide(contents, bundle.guide)
+      and contents == bundle.guide_file().contents.bytes
       and durable
   }
 }
 
-fn save_bundle(folder: io.Folder, made: Bundle) {
+spec fn are_guides_saved(site: Site) -> Bool {
+  every bundle in site.bundles { is_guide_saved(bundle) }
+}
+
+fn save_bundle(folder: io.Folder, bundle: Bundle) {
   // Only the bundle's files are saved, and its guide only once the others are safely on disk.
   claim before io.Folder.save(_, name, contents, _, _) {
-    files = [made.index] + made.change_files
-    if name == "{made.language}.guide.json" {
-      guide_format.spells_guide(contents, made.guide) and every file in files { is_saved(file) }
+    files = [bundle.index] + bundle.change_files
+    if name == "{bundle.language}.guide.json" {
+      guide_format.spells_guide(contents, bundle.guide) and every file in files { is_saved(file) }
     } else {
       any file in files { name == file.name and contents == file.contents.bytes }
     }
   }
 
-  claim if succeeds { is_guide_saved(made) }
+  claim if succeeds { is_guide_saved(bundle) }
 
-  folder.save(made.index.name, made.index.contents)
-  for file in made.change_files { folder.save(file.name, file.contents) }
-  guide = made.guide_file()
+  folder.save(bundle.index.name, bundle.index.contents)
+  for file in bundle.change_files { folder.save(file.name, file.contents) }
+  guide = bundle.guide_file()
   folder.save(guide.name, guide.contents)
 }
 
@@ -58,10 +62,10 @@ fn remove_old_list(folder: io.Folder) {
   if inventory.has_old_list(folder) { folder.remove(naming.list_name) }
 }
 
-fn remove_other_guides(folder: io.Folder, published: Site) {
+fn remove_other_guides(folder: io.Folder, site: Site) {
   claim before io.Folder.remove(_, name, _) { naming.kind_of(name) == :guide }
 
-  kept = published.bundles.map(made => naming.guide_name(made.language))
+  kept = site.bundles.map(bundle => naming.guide_name(bundle.language))
   for name in inventory.names_of_kind(folder, :guide) {
     if not kept.has(name) and inventory.read_guide(folder, name) is not none { folder.remove(name) }
   }
@@ -103,35 +107,42 @@ fn copies_in_order(guides: [FoundGuide]) -> List<Text> {
   names
 }
 
-// Returns the bundles' positions. The shared files come before any guide that names them, and then
-// those bundles that replace a copy of a guide.
-fn saving_order(published: Site, guides: [FoundGuide]) -> List<Int> {
-  claim every at in 0..published.bundles.size { result.has(at) }
-  claim every at in result { 0 <= at < published.bundles.size }
-  claim every made in published.bundles {
-    made.guide.shared is not some(links)
+// Returns the bundles' positions. The shared files come before any guide that names them. Then come
+// the bundles that replace a copy of a guide, and then the rest.
+fn saving_order(site: Site, guides: [FoundGuide]) -> List<Int> {
+  claim every at in 0..site.bundles.size { result.has(at) }
+  claim every at in result { 0 <= at < site.bundles.size }
+  claim every bundle in site.bundles {
+    bundle.guide.shared is not some(links)
       or (result.size > 0
-        and published.bundles[result[0]].guide.shared is none
-        and published.bundles[result[0]].guide.own == links)
+        and site.bundles[result[0]].guide.shared is none
+        and site.bundles[result[0]].guide.own == links)
   }
 
-  copies = copies_in_order(guides)
-  is_shared = published.bundles.any(made => made.guide.shared is not none)
-  List.filled_by(published.bundles.size, at => at).sorted_by(at => {
-    language = published.bundles[at].language
-    if is_shared and language == published.listing_language { return -1 }
-    copies.find(naming.guide_name(language)) else copies.size
-  })
+  var order = List<Int>()
+  if site.bundles.any(bundle => bundle.guide.shared is not none) {
+    shared_at = site.bundles.find_where(bundle => bundle.language == site.listing_language)
+      else panic("the listings' language is always built")
+    order.push(shared_at)
+  }
+
+  for name in copies_in_order(guides) {
+    at = site.bundles.find_where(bundle => naming.guide_name(bundle.language) == name) else continue
+    order.push_unique(at)
+  }
+
+  for at in 0..site.bundles.size { order.push_unique(at) }
+  order
 }
 
 spec fn was_replaced(name: Str) -> Bool {
-  any save_bundle(_, made) returned _ { name == "{made.language}.guide.json" }
+  any save_bundle(_, bundle) returned _ { name == "{bundle.language}.guide.json" }
 }
 
 // Saves each language, and removes its old files before the next. Old shared files go with the last
 // guide that names them. The folder is only listed at the start, since a mirror may have many other
 // files.
-fn replace_bundles(folder: io.Folder, published: Site) {
+fn replace_bundles(folder: io.Folder, site: Site) {
   // An old file is removed only once each guide that names it has been replaced on the disk.
   claim before io.Folder.remove(_, _, _) { inventory.has_read_every_guide() }
   claim before io.Folder.remove(_, name, _) {
@@ -142,42 +153,40 @@ fn replace_bundles(folder: io.Folder, published: Site) {
 
   // Nor is it a file that a new guide names.
   claim before io.Folder.remove(_, name, _) {
-    every made in published.bundles {
-      name != made.index.name and every file in made.change_files { name != file.name }
+    every bundle in site.bundles {
+      name != bundle.index.name and every file in bundle.change_files { name != file.name }
     }
   }
 
   // A two-part guide is saved only once the shared files that it names have been.
-  claim before save_bundle(_, made) {
-    made.guide.shared is not some(links)
-      or any save_bundle(_, base) returned _ { base.guide.own == links }
+  claim before save_bundle(_, bundle) {
+    bundle.guide.shared is not some(links)
+      or any save_bundle(_, shared) returned _ { shared.guide.own == links }
   }
 
-  claim if succeeds {
-    every made in published.bundles { is_guide_saved(made) }
-  }
+  claim if succeeds { are_guides_saved(site) }
 
   old_files = inventory.names_of_kind(folder, :data)
   var standing = inventory.read_guides(folder)
-  order = saving_order(published, standing)
+  order = saving_order(site, standing)
   for turn, at in order {
-    invariant every done in order[..turn] { is_guide_saved(published.bundles[done]) }
+    invariant every done in order[..turn] { is_guide_saved(site.bundles[done]) }
     invariant turn == 0 or any save_bundle(_, first) returned _ {
-      first.guide.own == published.bundles[order[0]].guide.own
+      first.guide.own == site.bundles[order[0]].guide.own
     }
 
     invariant every inventory.read_guide(_, _) returned outcome {
       outcome is not some(found) or standing.has(found) or was_replaced(found.name)
     }
 
-    made = published.bundles[at]
-    save_bundle(folder, made)
-    guide_name = naming.guide_name(made.language)
+    bundle = site.bundles[at]
+    save_bundle(folder, bundle)
+    guide_name = naming.guide_name(bundle.language)
     replaced = standing.remove(standing.find_where(found => found.name == guide_name) else continue)
     for name in old_files {
       if replaced.guide.links_to(name)
           and not standing.any(found => found.guide.links_to(name))
-          and not published.bundles.any(kept => kept.guide.own.links_to(name))
+          and not site.bundles.any(kept => kept.guide.own.links_to(name))
           and not inventory.is_folder(folder, name) {
         folder.remove(name)
       }
@@ -185,42 +194,24 @@ fn replace_bundles(folder: io.Folder, published: Site) {
   }
 }
 
-// The caller holds the folder's lock, and has checked the names of all the site's files.
-pub fn publish(folder: io.Folder, published: Site) {
-  // Only files with the catalog's own kinds of name are ever removed.
-  claim before io.Folder.remove(_, name, _) { naming.kind_of(name) != :foreign }
-
-  // An index or a change file is only removed under the rules of remove_unnamed_files or
-  // replace_bundles, and nothing removes the guide of a language that's being published.
-  claim never uses io.Folder.remove except [
-    remove_old_list,
-    remove_other_guides,
-    remove_unnamed_files,
-    replace_bundles,
-  ]
-  claim before replace_bundles(_, _) {
-    remove_unnamed_files returned _ and io.Folder.sync returned _
+// Only the catalog's own files are removed, and never the guide of a language that the site has.
+// Anyone might use a name like a guide's or the list's, and no build makes a folder.
+spec fn may_remove(name: Str, site: Site) -> Bool {
+  match naming.kind_of(name) {
+    :guide => inventory.was_read_as_guide(name)
+      and every bundle in site.bundles { name != "{bundle.language}.guide.json" }
+    :data => inventory.was_not_folder(name)
+    :list => inventory.was_read_as_list()
+    :foreign => false
   }
+}
 
-  claim before io.Folder.remove(_, name, _) {
-    naming.kind_of(name) == :data
-      or every made in published.bundles { name != "{made.language}.guide.json" }
-  }
+spec fn is_list_of(site: Site, name: Str, contents: [u8]) -> Bool {
+  name == naming.list_name and site.list is some(list) and contents == list.text.bytes
+}
 
-  // Anyone might use a name like a guide's or the list's, so only a real one is removed.
-  claim before io.Folder.remove(_, name, _) {
-    naming.kind_of(name) != :guide or inventory.was_read_as_guide(name)
-  }
-
-  claim before io.Folder.remove(_, name, _) {
-    naming.kind_of(name) != :list or inventory.was_read_as_list()
-  }
-
-  // No build makes a folder, whatever its name.
-  claim before io.Folder.remove(_, name, _) {
-    naming.kind_of(name) != :data or inventory.was_not_folder(name)
-  }
-
+// The caller holds the folder's lock, and has passed `obstacles.check`.
+pub fn publish(folder: io.Folder, site: Site) {
   claim never uses files except [
     files.read,
     io.Folder.save,
@@ -231,37 +222,40 @@ pub fn publish(folder: io.Folder, published: Site) {
 
   // Nothing is saved but the site's own files, and every language's guide is.
   claim never uses io.Folder.save except [save_bundle]
-  claim before save_bundle(_, made) {
-    any own in published.bundles { identical(own, made) }
+  claim before save_bundle(_, bundle) {
+    any own in site.bundles { identical(own, bundle) }
   }
 
-  // The list never takes another file's place, and comes after all that it names.
-  claim before io.Folder.save_new(_, name, contents, _, durable) {
-    name == naming.list_name
-      and durable
-      and published.list is some(list)
-      and contents == list.text.bytes
-      and every made in published.bundles { is_guide_saved(made) }
+  claim if succeeds { are_guides_saved(site) }
+
+  // Only these four steps remove anything, each under rules of its own as well.
+  claim never uses io.Folder.remove except [
+    remove_old_list,
+    remove_other_guides,
+    remove_unnamed_files,
+    replace_bundles,
+  ]
+  claim before io.Folder.remove(_, name, _) { may_remove(name, site) }
+  claim before replace_bundles(_, _) {
+    remove_unnamed_files returned _ and io.Folder.sync returned _
   }
 
-  claim if succeeds {
-    every made in published.bundles { is_guide_saved(made) }
-  }
-
-  // An earlier build's list is gone before any other file changes, and a new one is there at the
-  // end.
+  // An earlier build's list goes before any other file changes. A new one comes after all that it
+  // names, and never takes another file's place.
   claim before io.Folder.remove(_, name, _) {
     name == naming.list_name or remove_old_list returned _
   }
 
   claim before save_bundle(_, _) { remove_old_list returned _ }
-  claim if succeeds {
-    (published.list is not none) == (io.Folder.save_new returned _)
+  claim before io.Folder.save_new(_, name, contents, _, durable) {
+    is_list_of(site, name, contents) and durable and are_guides_saved(site)
   }
 
+  claim if succeeds { (site.list is not none) == (io.Folder.save_new returned _) }
+
   remove_old_list(folder)  // It's about to go out of date.
-  remove_other_guides(folder, published)
+  remove_other_guides(folder, site)
   remove_unnamed_files(folder)  // What failed builds left could otherwise fill the disk.
-  replace_bundles(folder, published)
-  if published.list is some(list) { folder.save_new(naming.list_name, list.text) }
+  replace_bundles(folder, site)
+  if site.list is some(list) { folder.save_new(naming.list_name, list.text) }
 }
