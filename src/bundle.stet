@@ -66,12 +66,7 @@ pub spec fn covers(latest: Ledger, since: Int, links: [ChangesLink], files: [Fil
 }
 
 // The smallest bundle, which sends every phone that's behind to the index.
-pub fn Bundle.index_only(
-  language: Str,
-  current: Current,
-  latest: Ledger,
-  shared: Part? = none,
-) -> Bundle {
+pub fn Bundle.index_only(language: Str, current: Current, latest: Ledger) -> Bundle {
   index = data_file(language, :index, latest.index())
   own = Part {
     index: IndexLink { file: index.name, bytes: index.contents.size },
@@ -79,7 +74,7 @@ pub fn Bundle.index_only(
     changes: [],
   }
 
-  guide = Guide { edition: current.edition, date: current.date, shared, own }
+  guide = Guide { edition: current.edition, date: current.date, shared: none, own }
   Bundle { language, guide, index, change_files: [] }
 }
 
@@ -91,10 +86,9 @@ pub fn Bundle.new(
   latest: Ledger,
   starts: [Edition],
   room: Size,
-  shared: Part? = none,
 ) -> Bundle {
   claim result.language == language and result.guide.edition == current.edition
-  claim result.guide.shared == shared
+  claim result.guide.shared is none
   claim result.index.changes == latest.index()
   claim result.guide.own.changes_since <= latest.last_changed()
   claim every link in result.guide.own.changes { link.until <= latest.last_changed() }
@@ -102,9 +96,9 @@ pub fn Bundle.new(
   claim covers(
     latest, result.guide.own.changes_since, result.guide.own.changes, result.change_files,
   )
-  claim result.bytes() <= Bundle.index_only(language, current, latest, shared).bytes() + room
+  claim result.bytes() <= Bundle.index_only(language, current, latest).bytes() + room
 
-  smallest = Bundle.index_only(language, current, latest, shared)
+  smallest = Bundle.index_only(language, current, latest)
   max_bytes = smallest.bytes() + room
   Bundle { index, guide: first_guide, .. } = take smallest
   var guide = first_guide, change_files = List<File>(), total_bytes = 0
@@ -144,12 +138,11 @@ pub spec fn Bundle.has_own_part_of(self, other: Bundle) -> Bool {
     and identical(@change_files, other.change_files)
 }
 
-// Gives a two-part guide new links to the shared part.
-pub fn Bundle.relink(edit self, shared: Part) {
-  claim @has_own_part_of(old self)
-  claim @guide.shared == if old @guide.shared is none { none } else { shared }
+// Makes the guide a two-part one.
+pub fn Bundle.link_to(edit self, shared: Part) {
+  claim @has_own_part_of(old self) and @guide.shared == shared
 
-  if @guide.shared is not none { @guide.shared = shared }
+  @guide.shared = shared
 }
 
 pub fn Bundle.guide_file(self) -> File {

@@ -33,7 +33,9 @@ fn two_parts(events: [Dated], shared_spans: [Bool], own_spans: [Bool]) -> (Bundl
   latest = Ledger(catalog.edits(parsed(events), "fr", "de"))
   current = Current { edition: events.size, date: shared.guide.date }
   starts = chosen_starts(latest, own_spans)
-  (shared, Bundle("fr", current, latest, starts, plenty, shared.guide.own))
+  var own = Bundle("fr", current, latest, starts, plenty)
+  own.link_to(shared.guide.own)
+  (shared, own)
 }
 
 test "whichever spans each part has, every phone catches up" (

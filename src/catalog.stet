@@ -147,12 +147,19 @@ fn Catalog.withdraw(edit self, event: Event, withdrawal: Withdrawal) -> List<Cha
 }
 
 // True if there's a line for just the ids that a part's index has after these events.
-pub spec fn is_index(lines: [Change], events: [Event], language: Str, base: Str?) -> Bool {
+pub spec fn is_index(
+  lines: [Change],
+  events: [Event],
+  language: Str,
+  shared_language: Str?,
+) -> Bool {
   (every line in lines {
-    line.entry is not none and line.entry == entry_in_part(events, language, base, line.id)
+    line.entry is not none
+      and line.entry == entry_in_part(events, language, shared_language, line.id)
   })
     and every id: Text {
-      entry_in_part(events, language, base, id) is none or any line in lines { line.id == id }
+      entry_in_part(events, language, shared_language, id) is none
+        or any line in lines { line.id == id }
     }
 }
 
@@ -222,60 +229,71 @@ pub fn Replay.new(events: [Event], language: Str) -> Replay {
   Replay { catalog, edits: found }
 }
 
-// Returns a language's entry for an id if it differs from the base language's. Only a translated
+// Returns a language's entry for an id if it differs from the shared language's. Only a translated
 // listing can.
 pub fn Catalog.own_entry(
   self,
   id: Text,
   language: Str,
-  base: Str,
+  shared_language: Str,
   events: ProofOnly<List<Event>>,
 ) -> Entry? {
-  claim if @reflects(events) { result == entry_in_part(events, language, base, id) }
+  claim if @reflects(events) {
+    result == entry_in_part(events, language, shared_language, id)
+  }
 
   proof meaning.listed_id_has_no_slash(events, id)
   prove if @reflects(events) { @reflects_app(events, id) }
   app = try @apps.get(id)
-  if not app.translations.has(language) and not app.translations.has(base) { return none }
+  if not app.translations.has(language) and not app.translations.has(shared_language) {
+    return none
+  }
+
   listing = app.listing_in(language)
-  if listing == app.listing_in(base) { none } else { :listing(listing) }
+  if listing == app.listing_in(shared_language) { none } else { :listing(listing) }
 }
 
 // True if the edits up to each edition leave just the entries that the part has then.
-pub spec fn are_edits_of(all: [Edit], events: [Event], language: Str, base: Str?) -> Bool {
+pub spec fn are_edits_of(
+  all: [Edit],
+  events: [Event],
+  language: Str,
+  shared_language: Str?,
+) -> Bool {
   (every made in all { made.edition <= events.size }) and every edition in 0..=events.size {
     every id: Text {
-      entry_at(all, edition, id) == entry_in_part(events[..edition], language, base, id)
+      entry_at(all, edition, id) == entry_in_part(events[..edition], language, shared_language, id)
     }
   }
 }
 
-// A translation to the base language changes the own part too, so every event is looked at.
-fn own_edits(events: [Event], language: Str, base: Str) -> List<Edit> {
+// A translation to the shared language changes the own part too, so every event is looked at.
+fn own_edits(events: [Event], language: Str, shared_language: Str) -> List<Edit> {
   claim succeeds == meaning.is_valid(events)
-  claim if succeeds { are_edits_of(result, events, language, base) }
+  claim if succeeds { are_edits_of(result, events, language, shared_language) }
 
   var catalog = Catalog { language }, found = List<Edit>()
   for at, event in events {
     // The catalog and the edits both stand for the events so far.
     invariant catalog.reflects(events[..at])
     invariant every edition: Edition, id: Text {
-      entry_at(found, edition, id) == entry_in_part(events[..min(edition, at)], language, base, id)
+      entry_at(found, edition, id)
+        == entry_in_part(events[..min(edition, at)], language, shared_language, id)
     }
 
     prove every id: Text {
       id == event.app
-        or entry_in_part(events[..at + 1], language, base, id)
-          == entry_in_part(events[..at], language, base, id)
+        or entry_in_part(events[..at + 1], language, shared_language, id)
+          == entry_in_part(events[..at], language, shared_language, id)
     } by {
       if id != event.app {
-        meaning.own_part_changes_by_app(events[..at], event, language, base, id)
+        meaning.own_part_changes_by_app(events[..at], event, language, shared_language, id)
       }
     }
 
-    before = catalog.own_entry(event.app, language, base, proof_only(events[..at]))
+    before = catalog.own_entry(event.app, language, shared_language, proof_only(events[..at]))
     _ = catalog.apply(event, proof_only(events[..at]))
-    entry = catalog.own_entry(event.app, language, base, proof_only(events[..at + 1]))
+    entry = catalog.own_entry(event.app, language, shared_language, proof_only(events[..at + 1]))
     if entry != before {
       found.push(Edit { edition: at + 1, change: Change { id: event.app, entry } })
     }
@@ -284,12 +302,12 @@ fn own_edits(events: [Event], language: Str, base: Str) -> List<Edit> {
   found
 }
 
-// Returns the edits to a language's whole index, or to its own part if it has a base language.
-pub fn edits(events: [Event], language: Str, base: Str? = none) -> List<Edit> {
+// Returns the edits to a language's whole index, or to its own part if it shares another's.
+pub fn edits(events: [Event], language: Str, shared_language: Str? = none) -> List<Edit> {
   claim succeeds == meaning.is_valid(events)
-  claim if succeeds { are_edits_of(result, events, language, base) }
+  claim if succeeds { are_edits_of(result, events, language, shared_language) }
 
-  other = base else return Replay(events, language).edits
+  other = shared_language else return Replay(events, language).edits
   own_edits(events, language, other)
 }
 

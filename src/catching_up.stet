@@ -23,22 +23,23 @@ spec fn is_downloaded(made: Bundle, edition: Int, line: Change) -> Bool {
 
 // Take a phone at any edition that the guide sends to change files. Whatever order it applies their
 // lines in, each id ends up as it is in the current edition.
-spec fn changes_catch_up(made: Bundle, events: [Event], base: Str?) -> Bool {
+spec fn changes_catch_up(made: Bundle, events: [Event], shared_language: Str?) -> Bool {
   every edition: Edition, lines: List<Change>, id: Text {
     if made.guide.own.changes_since <= edition <= events.size
         and every line: Change { lines.has(line) == is_downloaded(made, edition, line) } {
-      applied(lines, id, entry_in_part(events[..edition], made.language, base, id))
-        == entry_in_part(events, made.language, base, id)
+      applied(lines, id, entry_in_part(events[..edition], made.language, shared_language, id))
+        == entry_in_part(events, made.language, shared_language, id)
     }
   }
 }
 
 // The index has one line for each current entry, in order, and no other line.
-spec fn index_is_current(made: Bundle, events: [Event], base: Str?) -> Bool {
+spec fn index_is_current(made: Bundle, events: [Event], shared_language: Str?) -> Bool {
   ledger.is_in_order(made.index.changes)
     and (every line in made.index.changes { line.entry is not none })
     and every id: Text {
-      applied(made.index.changes, id, none) == entry_in_part(events, made.language, base, id)
+      applied(made.index.changes, id, none)
+        == entry_in_part(events, made.language, shared_language, id)
     }
 }
 
@@ -50,12 +51,12 @@ spec fn spares_current_phones(guide: Guide) -> Bool {
 
 // True if every phone that follows the guide to the bundle's own files gets what the history says
 // that part has, and learns its edition.
-pub spec fn serves(made: Bundle, events: [Event], base: Str?) -> Bool {
+pub spec fn serves(made: Bundle, events: [Event], shared_language: Str?) -> Bool {
   opaque
 
   made.guide.edition == events.size
-    and index_is_current(made, events, base)
-    and changes_catch_up(made, events, base)
+    and index_is_current(made, events, shared_language)
+    and changes_catch_up(made, events, shared_language)
     and spares_current_phones(made.guide)
 }
 
@@ -96,9 +97,14 @@ pub proof fn two_parts_catch_up(
   meaning.parts_make_the_whole(events, made.language, shared.language, id)
 }
 
-pub proof fn relinked_bundle_serves(before: Bundle, after: Bundle, events: [Event], base: Str?) {
-  require serves(before, events, base), after.has_own_part_of(before)
-  claim serves(after, events, base)
+pub proof fn linked_bundle_serves(
+  before: Bundle,
+  after: Bundle,
+  events: [Event],
+  shared_language: Str?,
+) {
+  require serves(before, events, shared_language), after.has_own_part_of(before)
+  claim serves(after, events, shared_language)
 }
 
 proof fn one_id_catches_up(
@@ -132,19 +138,17 @@ proof fn one_id_catches_up(
   prove every last in latest.latest { last.edition <= edition or lines.has(last.change) }
 }
 
-// The language whose files another one shares, and the links to them.
-pub data Shared { language: Text, links: Part }
-
 // Returns the ledger of a language's own part, or of its whole index if it shares nothing.
-pub fn ledger_of(events: [Event], language: Str, shared: Shared?) -> Ledger {
-  Ledger(catalog.edits(events, language, shared?.language))
+pub fn ledger_of(events: [Event], language: Str, shared_language: Str?) -> Ledger {
+  Ledger(catalog.edits(events, language, shared_language))
 }
 
-// The claims hold for any choice of spans, so a poor plan can only cost bytes.
+// The claims hold for any choice of spans, so a poor plan can only cost bytes. The guide has no
+// links to a shared part yet.
 pub fn bundle_of(
   events: [Event],
   language: Str,
-  shared: Shared?,
+  shared_language: Str?,
   current: Current,
   starts: [Edition],
   room: Size,
@@ -152,37 +156,35 @@ pub fn bundle_of(
   proved require current.edition == events.size
   claim succeeds == meaning.is_valid(events)
   claim if succeeds {
-    result.language == language and serves(result, events, shared?.language)
+    result.language == language and serves(result, events, shared_language)
   }
 
-  claim if succeeds { result.guide.shared == shared?.links }
+  claim if succeeds { result.guide.shared is none }
   claim if succeeds {
     result.bytes()
-      <= Bundle.index_only(language, current, ledger_of(events, language, shared), shared?.links)
-          .bytes()
+      <= Bundle.index_only(language, current, ledger_of(events, language, shared_language)).bytes()
         + room
   }
 
-  base: Str? = shared?.language
-  edits = catalog.edits(events, language, base)
+  edits = catalog.edits(events, language, shared_language)
   latest = Ledger(edits)
-  made = Bundle(language, current, latest, starts, room, shared?.links)
+  made = Bundle(language, current, latest, starts, room)
   prove every id: Text {
-    entry_at(edits, events.size, id) == entry_in_part(events, language, base, id)
+    entry_at(edits, events.size, id) == entry_in_part(events, language, shared_language, id)
   }
 
   prove every edition: Edition, lines: List<Change>, id: Text {
     if made.guide.own.changes_since <= edition <= events.size
         and every line: Change { lines.has(line) == is_downloaded(made, edition, line) } {
-      applied(lines, id, entry_in_part(events[..edition], language, base, id))
-        == entry_in_part(events, language, base, id)
+      applied(lines, id, entry_in_part(events[..edition], language, shared_language, id))
+        == entry_in_part(events, language, shared_language, id)
     }
   } by {
     one_id_catches_up(made, edits, latest, current.edition, edition, lines, id)
   }
 
   prove every id: Text {
-    applied(made.index.changes, id, none) == entry_in_part(events, language, base, id)
+    applied(made.index.changes, id, none) == entry_in_part(events, language, shared_language, id)
   }
 
   made

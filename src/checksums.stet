@@ -15,8 +15,18 @@ fn Line.of(file: File) -> Line {
 
 fn Line.text(self) -> Text { "{@hash}  {@name}\n" }
 
-// Returns what a file of this name adds to the list.
-pub fn line_bytes(name: Str) -> Size { Line { hash: naming.placeholder_hash, name }.text().size }
+fn line_bytes(name: Str) -> Size { Line { hash: naming.placeholder_hash, name }.text().size }
+
+// Returns what a language's guide and index add to the list.
+pub fn smallest_bytes(language: Str) -> Size {
+  line_bytes(naming.guide_name(language))
+    + line_bytes(naming.data_name(language, :index, naming.placeholder_hash))
+}
+
+// Returns what each of a language's change files adds to the list.
+pub fn change_file_bytes(language: Str) -> Size {
+  line_bytes(naming.data_name(language, :changes, naming.placeholder_hash))
+}
 
 spec fn is_line_of(line: Line, file: File) -> Bool {
   line.name == file.name and line.hash == codec.hex_of(sha256.sha256_of(file.contents))

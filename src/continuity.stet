@@ -18,23 +18,24 @@ pub type Conflict =
   | would_remove(name: Text)
   | damaged_guide(language: Text)
 
-spec fn spells_index(text: Str, events: [Event], language: Str, base: Str?) -> Bool {
+spec fn spells_index(text: Str, events: [Event], language: Str, shared_language: Str?) -> Bool {
   any lines: List<Change> {
-    catalog.is_index(lines, events, language, base)
+    catalog.is_index(lines, events, language, shared_language)
       and ledger.is_in_order(lines)
       and ledger.spells_lines(text, lines)
   }
 }
 
-spec fn is_index_hash(hash: Str, events: [Event], language: Str, base: Str?) -> Bool {
+spec fn is_index_hash(hash: Str, events: [Event], language: Str, shared_language: Str?) -> Bool {
   any index: Text {
-    spells_index(index, events, language, base) and hash == codec.hex_of(sha256.sha256_of(index))
+    spells_index(index, events, language, shared_language)
+      and hash == codec.hex_of(sha256.sha256_of(index))
   }
 }
 
-spec fn has_index_of(links: Part, events: [Event], language: Str, base: Str?) -> Bool {
+spec fn has_index_of(links: Part, events: [Event], language: Str, shared_language: Str?) -> Bool {
   any index: Text {
-    spells_index(index, events, language, base)
+    spells_index(index, events, language, shared_language)
       and links.index.file.ends_with(".index.{codec.hex_of(sha256.sha256_of(index))}.jsonl")
   }
 }

@@ -53,6 +53,11 @@ pub fn Guide.text(self) -> Text {
   json.encode(TwoPartGuide.of(self, shared)) + "\n"
 }
 
+// Returns how much longer any whole guide gets as a two-part guide that shares this one's files.
+pub fn Guide.bytes_to_share(self) -> Size {
+  Guide { ..self, shared: @own }.text().size - @text().size
+}
+
 pub spec fn spells_guide(text: [u8], guide: Guide) -> Bool {
   text.last() == '\n' and match guide.shared {
     some(shared) => json.spells(text[..text.size - 1], TwoPartGuide.of(guide, shared))

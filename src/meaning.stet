@@ -63,10 +63,15 @@ pub spec fn entry_of(events: [Event], language: Str, id: Str) -> Entry? {
 }
 
 // What a part's index has for an id. A language's own part has just the entries that differ from
-// those of the `base` language. With no base, the part is the whole index.
-pub spec fn entry_in_part(events: [Event], language: Str, base: Str?, id: Str) -> Entry? {
+// those of the `shared_language`. With none, the part is the whole index.
+pub spec fn entry_in_part(
+  events: [Event],
+  language: Str,
+  shared_language: Str?,
+  id: Str,
+) -> Entry? {
   entry = entry_of(events, language, id)
-  if base is some(other) and entry == entry_of(events, other, id) { none } else { entry }
+  if shared_language is some(other) and entry == entry_of(events, other, id) { none } else { entry }
 }
 
 // True unless the next event is about an app that isn't listed, or withdraws what isn't there.
@@ -139,8 +144,9 @@ pub proof fn no_release_without_listing(
 }
 
 // A language's own lines, put in place of the shared ones, give just its whole index.
-pub proof fn parts_make_the_whole(events: [Event], language: Str, base: Str, id: Str) {
-  claim (entry_in_part(events, language, base, id) else entry_of(events, base, id))
+pub proof fn parts_make_the_whole(events: [Event], language: Str, shared_language: Str, id: Str) {
+  claim (entry_in_part(events, language, shared_language, id)
+      else entry_of(events, shared_language, id))
     == entry_of(events, language, id)
 }
 
@@ -149,9 +155,10 @@ pub proof fn own_part_changes_by_app(
   past: [Event],
   next: Event,
   language: Str,
-  base: Str,
+  shared_language: Str,
   id: Text,
 ) {
   require id != next.app
-  claim entry_in_part(past + [next], language, base, id) == entry_in_part(past, language, base, id)
+  claim entry_in_part(past + [next], language, shared_language, id)
+    == entry_in_part(past, language, shared_language, id)
 }

@@ -2,12 +2,12 @@
 import ./budget
 import ./bundle { Bundle, Current }
 import ./catalog
-import ./catching_up { Shared }
+import ./catching_up
 import ./checksums { Checksums }
 import ./history { Event }
+import ./ledger { Ledger }
 import ./meaning
-import ./naming
-import ./planner { Demand, Plan }
+import ./planner { Cohort, Demand, Plan }
 
 // This keeps a guide near a kilobyte, and a phone's catching up to a few requests.
 const max_change_files = 8
@@ -19,9 +19,11 @@ pub type Refusal = empty_history | unknown_language(tag: Text) | budget_too_smal
 
 // True if each two-part guide repeats the links of the listings' language's guide.
 spec fn are_linked(bundles: [Bundle], listing_language: Str) -> Bool {
-  every made in bundles {
-    made.guide.shared is not some(links) or any base in bundles {
-      base.language == listing_language and base.guide.shared is none and base.guide.own == links
+  every bundle in bundles {
+    bundle.guide.shared is not some(links) or any shared in bundles {
+      shared.language == listing_language
+        and shared.guide.shared is none
+        and shared.guide.own == links
     }
   }
 }
@@ -40,28 +42,104 @@ pub type Site {
   claim are_linked(@bundles, @listing_language)
   claim @list is not some(sums) or sums.lists(@bundles)
 
-// True if the bundle brings phones up to date, in the form that its guide has.
-spec fn serves_its_part(made: Bundle, events: [Event], listing_language: Str) -> Bool {
-  catching_up.serves(made, events, if made.guide.shared is none { none } else { listing_language })
-}
-
-// True if the site has a bundle for just the history's languages, and each brings phones up to
-// date.
-pub spec fn Site.serves(self, events: [Event], listing_language: Str) -> Bool {
-  @listing_language == listing_language
-    and (every made in @bundles { serves_its_part(made, events, listing_language) })
-    and every language: Text {
-      meaning.has_language(events, listing_language, language)
-        == any made in @bundles { made.language == language }
-    }
-}
-
 pub fn Site.bytes(self) -> Int {
-  @bundles.sum(language => language.bytes()) + (@list?.text.size else 0)
+  @bundles.sum(bundle => bundle.bytes()) + (@list?.text.size else 0)
 }
 
 spec fn has_two_parts(language: Str, listing_language: Str, sharing: Sharing) -> Bool {
   sharing is :on(whole) and language != listing_language and every tag in whole { tag != language }
+}
+
+// True if the bundle brings phones up to date, in the form that its language should have.
+spec fn serves_its_part(
+  bundle: Bundle,
+  events: [Event],
+  listing_language: Str,
+  sharing: Sharing,
+) -> Bool {
+  is_own_part = has_two_parts(bundle.language, listing_language, sharing)
+  catching_up.serves(bundle, events, if is_own_part { listing_language } else { none })
+}
+
+// True if the site has a bundle for just the history's languages, and each brings phones up to
+// date.
+pub spec fn Site.serves(self, events: [Event], listing_language: Str, sharing: Sharing) -> Bool {
+  @listing_language == listing_language
+    and (every bundle in @bundles { serves_its_part(bundle, events, listing_language, sharing) })
+    and every language: Text {
+      meaning.has_language(events, listing_language, language)
+        == any bundle in @bundles { bundle.language == language }
+    }
+}
+
+// What each step of a build works from.
+data Inputs {
+  events: [Event],
+  current: Current,
+  listing_language: Str,
+  sharing: read Sharing,
+  has_list: Bool,
+}
+
+// Returns the language whose files this one shares, or none if it has a whole index.
+fn Inputs.shared_language(self, language: Str) -> Str? {
+  claim result
+    == if has_two_parts(language, @listing_language, @sharing) { @listing_language } else { none }
+
+  :on(whole) = @sharing else return none
+  if language == @listing_language or whole.any(tag => tag == language) { return none }
+  @listing_language
+}
+
+fn Inputs.ledger_of(self, language: Str) -> Ledger {
+  catching_up.ledger_of(@events, language, @shared_language(language))
+}
+
+// What a language needs with no change files, and what more room could buy it.
+type Draft {
+  language: Text,
+  own_bytes: Int,       // its index and its guide
+  sharing_bytes: Size,  // the links to that index in the guides that share it
+  plans: List<Plan>,
+}
+  claim planner.has_free_plan(@plans)
+
+// `sharer_count` is how many other languages share this one's files.
+fn Inputs.make_draft(self, language: Str, sharer_count: Size, cohorts: [Cohort]) -> Draft {
+  claim succeeds == meaning.is_valid(@events)
+  claim if succeeds {
+    result.language == language
+      and result.own_bytes == Bundle.index_only(language, @current, @ledger_of(language)).bytes()
+  }
+
+  latest = @ledger_of(language)
+  smallest = Bundle.index_only(language, @current, latest)
+  list_bytes = if @has_list { checksums.change_file_bytes(language) } else { 0 }
+  Draft {
+    language,
+    own_bytes: smallest.bytes(),
+    sharing_bytes: sharer_count * smallest.guide.bytes_to_share(),
+    plans: Demand(latest, cohorts)
+      .plans(max_change_files, smallest.max_link_bytes(), 1 + sharer_count, list_bytes),
+  }
+}
+
+fn Inputs.make_drafts(self, languages: [Text]) -> List<Draft> {
+  proved require languages.size > 0
+  claim succeeds == meaning.is_valid(@events)
+  claim if succeeds {
+    result.size == languages.size and every at, draft in result {
+      draft.language == languages[at]
+        and draft.own_bytes
+          == Bundle.index_only(draft.language, @current, @ledger_of(draft.language)).bytes()
+    }
+  }
+
+  cohorts = planner.cohorts(@events)
+  two_part_count = languages.count(language => @shared_language(language) is not none)
+  languages.map(language => {
+    @make_draft(language, if language == @listing_language { two_part_count } else { 0 }, cohorts)
+  })
 }
 
 spec fn names_unknown_language(sharing: Sharing, events: [Event], listing_language: Str) -> Bool {
@@ -69,50 +147,108 @@ spec fn names_unknown_language(sharing: Sharing, events: [Event], listing_langua
     and any tag in whole { not meaning.has_language(events, listing_language, tag) }
 }
 
-// Returns what each language shares, as it is before any span has been chosen.
-fn shared_parts(
-  events: [Event],
-  listing_language: Str,
-  languages: [Text],
-  current: Current,
-  sharing: Sharing,
-) -> List<Shared?> {
-  claim succeeds or not meaning.is_valid(events)
-  claim if succeeds {
-    result.size == languages.size and every at, found in result {
-      (found is not none) == has_two_parts(languages[at], listing_language, sharing)
-        and (found is not some(shared) or shared.language == listing_language)
-    }
+fn check_whole_languages(sharing: Sharing, languages: [Text]) {
+  if sharing is :on(whole) and whole.first_where(tag => not languages.has(tag)) is some(tag) {
+    fail Refusal.unknown_language(tag)
   }
-
-  :on(whole) = sharing else return List<Shared?>.filled(languages.size, none)
-  latest = catching_up.ledger_of(events, listing_language, none)
-  links = Bundle.index_only(listing_language, current, latest).guide.own
-  languages.map(language => {
-    if language == listing_language or whole.has(language) { return none }
-    Shared { language: listing_language, links }
-  })
 }
 
-// Repeats the shared part's spans in each two-part guide. The shared part's plan set room aside for
-// those links.
-fn link_shared_spans(edit bundles: List<Bundle>, listing_language: Str, budget_bytes: Size) {
-  proved require every made in bundles {
-    made.language != listing_language or made.guide.shared is none
+// Returns what the budget leaves for change files.
+fn Inputs.room_for_changes(self, drafts: [Draft], budget_bytes: Size) -> Size {
+  claim if succeeds {
+    drafts.sum(draft => draft.own_bytes) + result <= budget_bytes
   }
 
-  claim bundles.sum(made => made.bytes()) <= budget_bytes
-  claim are_linked(bundles, listing_language)
-  claim bundles.size == (old bundles).size and every at, made in bundles {
-    made.has_own_part_of((old bundles)[at])
-      and (made.guide.shared is none) == ((old bundles)[at].guide.shared is none)
+  list_bytes: Size = if @has_list {
+    drafts.sum(draft => checksums.smallest_bytes(draft.language))
+  } else {
+    0
   }
 
-  base = bundles.find_where(made => made.language == listing_language)
+  needed_bytes =
+    drafts.sum(draft => draft.own_bytes) + drafts.sum(draft => draft.sharing_bytes) + list_bytes
+  if needed_bytes > budget_bytes { fail Refusal.budget_too_small(needed_bytes) }
+  budget_bytes - needed_bytes
+}
+
+// Gives out the room, and makes each language's own files.
+fn Inputs.make_bundles(self, drafts: [Draft], room: Size) -> List<Bundle> {
+  proved require @current.edition == @events.size and meaning.is_valid(@events)
+  proved require every draft in drafts {
+    draft.own_bytes
+      == Bundle.index_only(draft.language, @current, @ledger_of(draft.language)).bytes()
+  }
+
+  claim succeeds
+    and result.sum(bundle => bundle.bytes()) <= drafts.sum(draft => draft.own_bytes) + room
+  claim succeeds and result.size == drafts.size and every at, bundle in result {
+    bundle.language == drafts[at].language
+      and bundle.guide.shared is none
+      and serves_its_part(bundle, @events, @listing_language, @sharing)
+  }
+
+  chosen = budget.choose(drafts.map(draft => draft.plans), room)
+  var bundles = List<Bundle>()
+  for at, plan in chosen {
+    invariant bundles.size == at and every done, bundle in bundles {
+      bundle.language == drafts[done].language
+        and bundle.guide.shared is none
+        and serves_its_part(bundle, @events, @listing_language, @sharing)
+    }
+
+    invariant bundles.sum(bundle => bundle.bytes())
+      <= drafts[..at].sum(draft => draft.own_bytes) + chosen[..at].sum(done => done.bytes)
+
+    language = drafts[at].language
+    shared_language = @shared_language(language)
+    bundles.push(
+      catching_up.bundle_of(@events, language, shared_language, @current, plan.starts, plan.bytes)
+    )
+  }
+
+  bundles
+}
+
+// Repeats the listings' language's links in each guide that shares its files. That language's draft
+// and plan set room aside for them.
+fn Inputs.link_shared_part(self, edit bundles: List<Bundle>, budget_bytes: Size) {
+  proved require every bundle in bundles {
+    bundle.guide.shared is none and serves_its_part(bundle, @events, @listing_language, @sharing)
+  }
+
+  claim bundles.sum(bundle => bundle.bytes()) <= budget_bytes
+  claim are_linked(bundles, @listing_language)
+  claim bundles.size == (old bundles).size and every at, bundle in bundles {
+    bundle.language == (old bundles)[at].language
+      and (bundle.guide.shared is not none)
+        == has_two_parts(bundle.language, @listing_language, @sharing)
+      and serves_its_part(bundle, @events, @listing_language, @sharing)
+  }
+
+  spec unlinked = bundles
+  shared_at = bundles.find_where(bundle => bundle.language == @listing_language)
     else panic("the listings' language is always built")
-  links = copy bundles[base].guide.own
-  for edit made in bundles { made.relink(links) }
-  if bundles.sum(made => made.bytes()) > budget_bytes { panic("the plan counts every link") }
+  links = copy bundles[shared_at].guide.own
+  for edit bundle in bundles {
+    if @shared_language(bundle.language) is not none { bundle.link_to(links) }
+  }
+
+  prove bundles[shared_at].language == @listing_language
+    and bundles[shared_at].guide.shared is none
+    and bundles[shared_at].guide.own == links
+  prove every bundle in bundles { bundle.guide.shared is none or bundle.guide.shared == links }
+  prove every at, bundle in bundles {
+    serves_its_part(bundle, @events, @listing_language, @sharing)
+  } by {
+    catching_up.linked_bundle_serves(
+      unlinked[at],
+      bundle,
+      @events,
+      @shared_language(bundle.language),
+    )
+  }
+
+  if bundles.sum(bundle => bundle.bytes()) > budget_bytes { panic("the plan counts every link") }
 }
 
 // Each language is replayed once to plan and again to build, so that only one ledger is in memory.
@@ -124,11 +260,11 @@ pub fn build(
   has_list: Bool = false,
 ) -> Site {
   claim if succeeds { result.bytes() <= budget_bytes }
-  claim if succeeds { result.serves(events, listing_language) }
+  claim if succeeds { result.serves(events, listing_language, sharing) }
   claim if succeeds { (result.list is not none) == has_list }
   claim if succeeds {
-    every made in result.bundles {
-      (made.guide.shared is not none) == has_two_parts(made.language, listing_language, sharing)
+    every bundle in result.bundles {
+      (bundle.guide.shared is not none) == has_two_parts(bundle.language, listing_language, sharing)
     }
   }
 
@@ -145,90 +281,20 @@ pub fn build(
 
   newest = events.last() else fail Refusal.empty_history
   current = Current { edition: events.size, date: newest.date }
+  inputs = Inputs { events, current, listing_language, sharing, has_list }
   languages = catalog.languages(events, listing_language)
   prove languages.has(listing_language)
-  cohorts = planner.cohorts(events)
-  shared = shared_parts(events, listing_language, languages, current, sharing)
-  two_part_count = shared.count(found => found is not none)
 
-  var smallest = List<Int>(), offers = List<List<Plan>>(), smallest_list: Size = 0
-  for at, language in languages {
-    invariant smallest.size == at and offers.size == at
-    invariant every done, bytes in smallest {
-      bytes
-        == Bundle.index_only(
-          languages[done],
-          current,
-          catching_up.ledger_of(events, languages[done], shared[done]),
-          shared[done]?.links,
-        ).bytes()
-    }
-
-    latest = catching_up.ledger_of(events, language, shared[at])
-    index_only = Bundle.index_only(language, current, latest, shared[at]?.links)
-    smallest.push(index_only.bytes())
-    var change_line_bytes: Size = 0
-    if has_list {
-      smallest_list += checksums.line_bytes(naming.guide_name(language))
-        + checksums.line_bytes(index_only.index.name)
-      change_line_bytes =
-        checksums.line_bytes(naming.data_name(language, :changes, naming.placeholder_hash))
-    }
-
-    users = if language == listing_language { 1 + two_part_count } else { 1 }
-    link_bytes = index_only.max_link_bytes()
-    offers.push(
-      Demand(latest, cohorts).plans(max_change_files, link_bytes, users, change_line_bytes)
-    )
-  }
-
-  if sharing is :on(whole) and whole.first_where(tag => not languages.has(tag)) is some(tag) {
-    fail Refusal.unknown_language(tag)
-  }
-
-  needed_bytes = smallest.sum() + smallest_list
-  if needed_bytes > budget_bytes { fail Refusal.budget_too_small(needed_bytes) }
-  plans = budget.choose(offers, budget_bytes - needed_bytes)
-
-  var bundles = List<Bundle>()
-  for at, language in languages {
-    invariant bundles.size == at and every done, made in bundles {
-      made.language == languages[done]
-        and made.guide.shared == shared[done]?.links
-        and serves_its_part(made, events, listing_language)
-    }
-
-    invariant bundles.sum(made => made.bytes())
-      <= smallest[..at].sum() + plans[..at].sum(plan => plan.bytes)
-
-    bundles.push(
-      catching_up.bundle_of(
-        events,
-        language,
-        shared[at],
-        current,
-        plans[at].starts,
-        plans[at].bytes,
-      )
-    )
-  }
-
-  if two_part_count > 0 {
-    spec unlinked = bundles
-    link_shared_spans(edit bundles, listing_language, budget_bytes)
-    prove every at, made in bundles { serves_its_part(made, events, listing_language) } by {
-      catching_up.relinked_bundle_serves(
-        unlinked[at],
-        made,
-        events,
-        if made.guide.shared is none { none } else { listing_language },
-      )
-    }
-  }
+  // Drafting finds the history's mistakes, which are reported before any other refusal.
+  drafts = inputs.make_drafts(languages)
+  check_whole_languages(sharing, languages)
+  room = inputs.room_for_changes(drafts, budget_bytes)
+  var bundles = inputs.make_bundles(drafts, room)
+  if sharing is :on(_) { inputs.link_shared_part(edit bundles, budget_bytes) }
 
   // The list is made last, since linking changes the guides.
   list = if has_list { Checksums.of(bundles) } else { none }
-  built = Site { current, listing_language, bundles, list }
-  if has_list and built.bytes() > budget_bytes { panic("the plan counts every line of the list") }
-  built
+  site = Site { current, listing_language, bundles, list }
+  if has_list and site.bytes() > budget_bytes { panic("the plan counts every line of the list") }
+  site
 }
