@@ -50,15 +50,15 @@ fn data_file(language: Str, kind: DataKind, changes: [Change]) -> File {
   File { name, contents, changes: proof_only(changes) }
 }
 
-pub spec fn is_from(latest: Ledger, file: File) -> Bool {
+pub spec fn is_from(ledger: Ledger, file: File) -> Bool {
   every change in file.changes {
-    any last in latest.latest { last.change == change }
+    any last in ledger.last_edits { last.change == change }
   }
 }
 
 // True if each edit after `since` is in a file that every phone from before the edit downloads.
-pub spec fn covers(latest: Ledger, since: Int, links: [ChangesLink], files: [File]) -> Bool {
-  every last in latest.latest {
+pub spec fn covers(ledger: Ledger, since: Int, links: [ChangesLink], files: [File]) -> Bool {
+  every last in ledger.last_edits {
     last.edition <= since or any at in 0..min(links.size, files.size) {
       last.edition <= links[at].until and files[at].changes.has(last.change)
     }
@@ -66,11 +66,11 @@ pub spec fn covers(latest: Ledger, since: Int, links: [ChangesLink], files: [Fil
 }
 
 // The smallest bundle, which sends every phone that's behind to the index.
-pub fn Bundle.index_only(language: Str, current: Current, latest: Ledger) -> Bundle {
-  index = data_file(language, :index, latest.index())
+pub fn Bundle.index_only(language: Str, current: Current, ledger: Ledger) -> Bundle {
+  index = data_file(language, :index, ledger.index())
   own = Part {
     index: IndexLink { file: index.name, bytes: index.contents.size },
-    changes_since: latest.last_changed(),
+    changes_since: ledger.last_changed(),
     changes: [],
   }
 
@@ -83,22 +83,22 @@ pub fn Bundle.index_only(language: Str, current: Current, latest: Ledger) -> Bun
 pub fn Bundle.new(
   language: Str,
   current: Current,
-  latest: Ledger,
+  ledger: Ledger,
   starts: [Edition],
   room: Size,
 ) -> Bundle {
   claim result.language == language and result.guide.edition == current.edition
   claim result.guide.shared is none
-  claim result.index.changes == latest.index()
-  claim result.guide.own.changes_since <= latest.last_changed()
-  claim every link in result.guide.own.changes { link.until <= latest.last_changed() }
-  claim every file in result.change_files { is_from(latest, file) }
+  claim result.index.changes == ledger.index()
+  claim result.guide.own.changes_since <= ledger.last_changed()
+  claim every link in result.guide.own.changes { link.until <= ledger.last_changed() }
+  claim every file in result.change_files { is_from(ledger, file) }
   claim covers(
-    latest, result.guide.own.changes_since, result.guide.own.changes, result.change_files,
+    ledger, result.guide.own.changes_since, result.guide.own.changes, result.change_files,
   )
-  claim result.bytes() <= Bundle.index_only(language, current, latest).bytes() + room
+  claim result.bytes() <= Bundle.index_only(language, current, ledger).bytes() + room
 
-  smallest = Bundle.index_only(language, current, latest)
+  smallest = Bundle.index_only(language, current, ledger)
   max_bytes = smallest.bytes() + room
   Bundle { index, guide: first_guide, .. } = take smallest
   var guide = first_guide, change_files = List<File>(), total_bytes = 0
@@ -113,7 +113,7 @@ pub fn Bundle.new(
 
     until = guide.own.changes_since
     if start >= until { panic("each span starts before the one that follows it") }
-    file = data_file(language, :changes, latest.span(start, until))
+    file = data_file(language, :changes, ledger.span(start, until))
     link = ChangesLink { until, file: file.name, bytes: file.contents.size }
     own = Part { ..guide.own, changes_since: start, changes: guide.own.changes + [link] }
 

@@ -10,9 +10,9 @@ fn bundle_of(events: [Dated], starts: [Edition], room: Size = plenty) -> Bundle 
   Bundle("de", current, ledger_of(events), starts, room)
 }
 
-fn chosen_starts(latest: Ledger, chosen: [Bool]) -> List<Edition> {
+fn chosen_starts(ledger: Ledger, chosen: [Bool]) -> List<Edition> {
   var starts = List<Edition>()
-  for edition in reverse 0..latest.last_changed() {
+  for edition in reverse 0..ledger.last_changed() {
     if chosen.get(edition) != false { starts.push(edition) }
   }
 
@@ -30,10 +30,10 @@ test "whichever spans are chosen, every phone catches up" (steps: List<Step>, ch
 // Makes the German bundle, and one for French that shares it.
 fn two_parts(events: [Dated], shared_spans: [Bool], own_spans: [Bool]) -> (Bundle, Bundle) {
   shared = bundle_of(events, chosen_starts(ledger_of(events), shared_spans))
-  latest = Ledger(catalog.edits(parsed(events), "fr", "de"))
+  ledger = Ledger(catalog.edits(parsed(events), "fr", "de"))
   current = Current { edition: events.size, date: shared.guide.date }
-  starts = chosen_starts(latest, own_spans)
-  var own = Bundle("fr", current, latest, starts, plenty)
+  starts = chosen_starts(ledger, own_spans)
+  var own = Bundle("fr", current, ledger, starts, plenty)
   own.link_to(shared.guide.own)
   (shared, own)
 }
@@ -47,8 +47,8 @@ test "whichever spans each part has, every phone catches up" (
   (shared, own) = two_parts(events, shared_spans, own_spans)
   phone.check_every_edition(mirror_of([shared, own]), "fr", events)
   expect own.index.contents == model.own_text(events, "fr", "de")
-  for made in [shared, own] {
-    expect guide_format.parse_guide(made.guide_file().contents) == made.guide
+  for bundle in [shared, own] {
+    expect guide_format.parse_guide(bundle.guide_file().contents) == bundle.guide
   }
 }
 
@@ -102,10 +102,10 @@ test "a bundle's files are known as the catalog's, and its guide has their names
   language = each("x", "pt-br", "es-419", "guide", "index", "a-", "x".repeat(64))
   events = model.events_of([:release(:maps, :v1, :plain)])
   current = Current { edition: 3, date: events[2].date }
-  made = Bundle(language, current, ledger_of(events), [2], 1000)
-  guide = made.guide_file()
+  bundle = Bundle(language, current, ledger_of(events), [2], 1000)
+  guide = bundle.guide_file()
   expect naming.kind_of(guide.name) == :guide
-  for file in [made.index, made.change_files[0]] {
+  for file in [bundle.index, bundle.change_files[0]] {
     expect naming.kind_of(file.name) == :data and guide.contents.contains(file.name)
   }
 }

@@ -192,7 +192,7 @@ pub fn Replay.new(events: [Event], language: Str) -> Replay {
   claim succeeds == meaning.is_valid(events)
   claim if succeeds { result.catalog.reflects(events) }
   claim if succeeds {
-    every made in result.edits { made.edition <= events.size }
+    every each_edit in result.edits { each_edit.edition <= events.size }
   }
 
   claim if succeeds {
@@ -260,11 +260,13 @@ pub spec fn are_edits_of(
   language: Str,
   shared_language: Str?,
 ) -> Bool {
-  (every made in all { made.edition <= events.size }) and every edition in 0..=events.size {
-    every id: Text {
-      entry_at(all, edition, id) == entry_in_part(events[..edition], language, shared_language, id)
+  (every each_edit in all { each_edit.edition <= events.size })
+    and every edition in 0..=events.size {
+      every id: Text {
+        entry_at(all, edition, id)
+          == entry_in_part(events[..edition], language, shared_language, id)
+      }
     }
-  }
 }
 
 // A translation to the shared language changes the own part too, so every event is looked at.

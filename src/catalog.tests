@@ -27,13 +27,13 @@ test "an own part has the lines that differ, and an edit only when one changes" 
   steps: List<Step>,
 ) {
   events = model.events_of(steps)
-  for (language, base) in [("de", "en"), ("de", "fr"), ("en", "de")] {
-    all = edits(parsed(events), language, base)
+  for (language, shared_language) in [("de", "en"), ("de", "fr"), ("en", "de")] {
+    all = edits(parsed(events), language, shared_language)
     var before = ""
     for edition in 0..=events.size {
-      own = model.own_text(events[..edition], language, base)
+      own = model.own_text(events[..edition], language, shared_language)
       expect index_text(all, edition) == own
-      expect all.any(made => made.edition == edition) == (own != before)
+      expect all.any(each_edit => each_edit.edition == edition) == (own != before)
       before = own
     }
   }
@@ -56,7 +56,8 @@ test "a line leaves the own part when the listing takes the translation's words"
     """
 
   all = edits(history.parse(source), "de", "en")
-  expect all.map(made => (made.edition, made.change.entry is none)) == [(2, false), (3, true)]
+  expect all.map(each_edit => (each_edit.edition, each_edit.change.entry is none))
+    == [(2, false), (3, true)]
 }
 
 test "an event about something that isn't there is refused" (steps: List<Step>, last: Step) {
@@ -125,9 +126,10 @@ test "withdrawing an app takes all its releases, and none of an app with a longe
   }
 
   events = model.events_of(steps + [:withdraw(:maps)])
-  last = replay(model.history_text(events), "en").filter(made => made.edition == events.size)
-  expect last.all(made => made.change.entry is none)
-  expect last.map(made => made.change.id).sorted() == ["maps", "maps/v1", "maps/v2"]
+  last =
+    replay(model.history_text(events), "en").filter(each_edit => each_edit.edition == events.size)
+  expect last.all(each_edit => each_edit.change.entry is none)
+  expect last.map(each_edit => each_edit.change.id).sorted() == ["maps", "maps/v1", "maps/v2"]
 }
 
 test "an app that's listed again has none of its old releases or translations" {

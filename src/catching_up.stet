@@ -1,5 +1,5 @@
 // Makes a language's bundle from the history, and proves that its guide leads to the current index.
-import ./bundle { Bundle, Current }
+import ./bundle { Bundle, Current, covers, is_from }
 import ./catalog { Change, Edit, Edition, Entry, entry_at }
 import ./guide_format { Guide, Part }
 import ./history { Event }
@@ -15,31 +15,31 @@ spec fn applied(lines: [Change], id: Str, held: Entry?) -> Entry? {
   if last.id == id { last.entry } else { applied(lines[..lines.size - 1], id, held) }
 }
 
-spec fn is_downloaded(made: Bundle, edition: Int, line: Change) -> Bool {
-  any at in 0..made.change_files.size {
-    made.guide.own.changes[at].until > edition and made.change_files[at].changes.has(line)
+spec fn is_downloaded(bundle: Bundle, edition: Int, line: Change) -> Bool {
+  any at in 0..bundle.change_files.size {
+    bundle.guide.own.changes[at].until > edition and bundle.change_files[at].changes.has(line)
   }
 }
 
 // Take a phone at any edition that the guide sends to change files. Whatever order it applies their
 // lines in, each id ends up as it is in the current edition.
-spec fn changes_catch_up(made: Bundle, events: [Event], shared_language: Str?) -> Bool {
+spec fn changes_catch_up(bundle: Bundle, events: [Event], shared_language: Str?) -> Bool {
   every edition: Edition, lines: List<Change>, id: Text {
-    if made.guide.own.changes_since <= edition <= events.size
-        and every line: Change { lines.has(line) == is_downloaded(made, edition, line) } {
-      applied(lines, id, entry_in_part(events[..edition], made.language, shared_language, id))
-        == entry_in_part(events, made.language, shared_language, id)
+    if bundle.guide.own.changes_since <= edition <= events.size
+        and every line: Change { lines.has(line) == is_downloaded(bundle, edition, line) } {
+      applied(lines, id, entry_in_part(events[..edition], bundle.language, shared_language, id))
+        == entry_in_part(events, bundle.language, shared_language, id)
     }
   }
 }
 
 // The index has one line for each current entry, in order, and no other line.
-spec fn index_is_current(made: Bundle, events: [Event], shared_language: Str?) -> Bool {
-  ledger.is_in_order(made.index.changes)
-    and (every line in made.index.changes { line.entry is not none })
+spec fn index_is_current(bundle: Bundle, events: [Event], shared_language: Str?) -> Bool {
+  ledger.is_in_order(bundle.index.changes)
+    and (every line in bundle.index.changes { line.entry is not none })
     and every id: Text {
-      applied(made.index.changes, id, none)
-        == entry_in_part(events, made.language, shared_language, id)
+      applied(bundle.index.changes, id, none)
+        == entry_in_part(events, bundle.language, shared_language, id)
     }
 }
 
@@ -51,13 +51,13 @@ spec fn spares_current_phones(guide: Guide) -> Bool {
 
 // True if every phone that follows the guide to the bundle's own files gets what the history says
 // that part has, and learns its edition.
-pub spec fn serves(made: Bundle, events: [Event], shared_language: Str?) -> Bool {
+pub spec fn serves(bundle: Bundle, events: [Event], shared_language: Str?) -> Bool {
   opaque
 
-  made.guide.edition == events.size
-    and index_is_current(made, events, shared_language)
-    and changes_catch_up(made, events, shared_language)
-    and spares_current_phones(made.guide)
+  bundle.guide.edition == events.size
+    and index_is_current(bundle, events, shared_language)
+    and changes_catch_up(bundle, events, shared_language)
+    and spares_current_phones(bundle.guide)
 }
 
 // What a phone that held an entry for an id has once it has followed one part's links, and applied
@@ -67,34 +67,34 @@ spec fn followed(links: Part, edition: Int, lines: [Change], id: Str, held: Entr
 }
 
 // True if the lines are those of the bundle's files that a phone at this edition is sent to.
-spec fn is_download(lines: [Change], made: Bundle, edition: Int) -> Bool {
-  if edition < made.guide.own.changes_since { return lines == made.index.changes }
-  every line: Change { lines.has(line) == is_downloaded(made, edition, line) }
+spec fn is_download(lines: [Change], bundle: Bundle, edition: Int) -> Bool {
+  if edition < bundle.guide.own.changes_since { return lines == bundle.index.changes }
+  every line: Change { lines.has(line) == is_downloaded(bundle, edition, line) }
 }
 
 // A phone at any edition that follows both parts of a guide, and puts its own lines in place of the
 // shared ones, has the entries that it would have without sharing.
 pub proof fn two_parts_catch_up(
   shared: Bundle,
-  made: Bundle,
+  bundle: Bundle,
   events: [Event],
   edition: Edition,
   shared_lines: List<Change>,
   own_lines: List<Change>,
   id: Text,
 ) {
-  require serves(shared, events, none), serves(made, events, shared.language)
+  require serves(shared, events, none), serves(bundle, events, shared.language)
   require edition <= events.size
-  require is_download(shared_lines, shared, edition), is_download(own_lines, made, edition)
+  require is_download(shared_lines, shared, edition), is_download(own_lines, bundle, edition)
 
   spec held_shared = entry_of(events[..edition], shared.language, id)
-  spec held_own = entry_in_part(events[..edition], made.language, shared.language, id)
-  claim (followed(made.guide.own, edition, own_lines, id, held_own)
+  spec held_own = entry_in_part(events[..edition], bundle.language, shared.language, id)
+  claim (followed(bundle.guide.own, edition, own_lines, id, held_own)
       else followed(shared.guide.own, edition, shared_lines, id, held_shared))
-    == entry_of(events, made.language, id)
+    == entry_of(events, bundle.language, id)
 
   // Each part catches up by itself, which leaves only the merging.
-  meaning.parts_make_the_whole(events, made.language, shared.language, id)
+  meaning.parts_make_the_whole(events, bundle.language, shared.language, id)
 }
 
 pub proof fn linked_bundle_serves(
@@ -108,34 +108,34 @@ pub proof fn linked_bundle_serves(
 }
 
 proof fn one_id_catches_up(
-  made: Bundle,
+  bundle: Bundle,
   edits: [Edit],
-  latest: Ledger,
+  ledger: Ledger,
   current: Edition,
   edition: Edition,
   lines: [Change],
   id: Text,
 ) {
-  require latest.summarizes(edits), every past in edits { past.edition <= current }
-  require every file in made.change_files { bundle.is_from(latest, file) }
-  require bundle.covers(
-    latest, made.guide.own.changes_since, made.guide.own.changes, made.change_files,
+  require ledger.summarizes(edits), every past in edits { past.edition <= current }
+  require every file in bundle.change_files { is_from(ledger, file) }
+  require covers(
+    ledger, bundle.guide.own.changes_since, bundle.guide.own.changes, bundle.change_files,
   )
-  require edition >= made.guide.own.changes_since
-  require every line: Change { lines.has(line) == is_downloaded(made, edition, line) }
+  require edition >= bundle.guide.own.changes_since
+  require every line: Change { lines.has(line) == is_downloaded(bundle, edition, line) }
   claim applied(lines, id, entry_at(edits, edition, id)) == entry_at(edits, current, id)
 
   // Every line is the last edit to its id, so it's current.
   prove every line in lines {
-    any last in latest.latest { last.change == line }
+    any last in ledger.last_edits { last.change == line }
   }
 
   // Every edit that the phone hasn't seen is among the lines.
-  prove every last in latest.latest {
-    last.edition <= edition or is_downloaded(made, edition, last.change)
+  prove every last in ledger.last_edits {
+    last.edition <= edition or is_downloaded(bundle, edition, last.change)
   }
 
-  prove every last in latest.latest { last.edition <= edition or lines.has(last.change) }
+  prove every last in ledger.last_edits { last.edition <= edition or lines.has(last.change) }
 }
 
 // Returns the ledger of a language's own part, or of its whole index if it shares nothing.
@@ -167,25 +167,25 @@ pub fn bundle_of(
   }
 
   edits = catalog.edits(events, language, shared_language)
-  latest = Ledger(edits)
-  made = Bundle(language, current, latest, starts, room)
+  ledger = Ledger(edits)
+  bundle = Bundle(language, current, ledger, starts, room)
   prove every id: Text {
     entry_at(edits, events.size, id) == entry_in_part(events, language, shared_language, id)
   }
 
   prove every edition: Edition, lines: List<Change>, id: Text {
-    if made.guide.own.changes_since <= edition <= events.size
-        and every line: Change { lines.has(line) == is_downloaded(made, edition, line) } {
+    if bundle.guide.own.changes_since <= edition <= events.size
+        and every line: Change { lines.has(line) == is_downloaded(bundle, edition, line) } {
       applied(lines, id, entry_in_part(events[..edition], language, shared_language, id))
         == entry_in_part(events, language, shared_language, id)
     }
   } by {
-    one_id_catches_up(made, edits, latest, current.edition, edition, lines, id)
+    one_id_catches_up(bundle, edits, ledger, current.edition, edition, lines, id)
   }
 
   prove every id: Text {
-    applied(made.index.changes, id, none) == entry_in_part(events, language, shared_language, id)
+    applied(bundle.index.changes, id, none) == entry_in_part(events, language, shared_language, id)
   }
 
-  made
+  bundle
 }

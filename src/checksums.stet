@@ -32,19 +32,21 @@ spec fn is_line_of(line: Line, file: File) -> Bool {
   line.name == file.name and line.hash == codec.hex_of(sha256.sha256_of(file.contents))
 }
 
-spec fn files_of(made: Bundle) -> [File] { [made.guide_file(), made.index] + made.change_files }
+spec fn files_of(bundle: Bundle) -> [File] {
+  [bundle.guide_file(), bundle.index] + bundle.change_files
+}
 
 // True if there's a line for each of the bundles' files, and no other.
 spec fn are_lines_of(lines: [Line], bundles: [Bundle]) -> Bool {
-  lines.size == bundles.sum(made => 2 + made.change_files.size)
-    and (every made in bundles {
-      every file in files_of(made) {
+  lines.size == bundles.sum(bundle => 2 + bundle.change_files.size)
+    and (every bundle in bundles {
+      every file in files_of(bundle) {
         any line in lines { is_line_of(line, file) }
       }
     })
     and every line in lines {
-      any made in bundles {
-        any file in files_of(made) { is_line_of(line, file) }
+      any bundle in bundles {
+        any file in files_of(bundle) { is_line_of(line, file) }
       }
     }
 }
@@ -62,21 +64,22 @@ pub spec fn Checksums.lists(self, bundles: [Bundle]) -> Bool {
 }
 
 // A bundle holds only its own files, so a shared one is listed once.
-fn lines_of(made: Bundle) -> List<Line> {
-  claim result.size == files_of(made).size
-    and every at, file in files_of(made) { is_line_of(result[at], file) }
+fn lines_of(bundle: Bundle) -> List<Line> {
+  claim result.size == files_of(bundle).size
+    and every at, file in files_of(bundle) { is_line_of(result[at], file) }
 
-  [Line.of(made.guide_file()), Line.of(made.index)] + made.change_files.map(file => Line.of(file))
+  [Line.of(bundle.guide_file()), Line.of(bundle.index)]
+    + bundle.change_files.map(file => Line.of(file))
 }
 
 pub fn Checksums.of(bundles: [Bundle]) -> Checksums {
   claim result.lists(bundles)
 
   var lines = List<Line>()
-  for at, made in bundles {
+  for at, bundle in bundles {
     invariant are_lines_of(lines, bundles[..at])
 
-    lines.append(lines_of(made))
+    lines.append(lines_of(bundle))
   }
 
   lines.sort_by(line => line.name[..])

@@ -5,10 +5,10 @@ import json
 import ./catalog { Change, Edit, Edition, entry_at }
 
 // True if the id has had this edit's entry at every edition since the edit.
-pub spec fn still_stands(edits: [Edit], made: Edit) -> Bool {
+pub spec fn still_stands(edits: [Edit], last: Edit) -> Bool {
   every edition: Int {
-    if edition >= made.edition {
-      entry_at(edits, edition, made.change.id) == made.change.entry
+    if edition >= last.edition {
+      entry_at(edits, edition, last.change.id) == last.change.entry
     }
   }
 }
@@ -22,43 +22,43 @@ pub spec fn is_in_order(changes: [Change]) -> Bool {
 }
 
 // Removals are kept, for the phones that still have those entries.
-pub type Ledger { pub readonly latest: List<Edit> }
-  claim is_in_order(@latest.map(last => last.change))
+pub type Ledger { pub readonly last_edits: List<Edit> }
+  claim is_in_order(@last_edits.map(last => last.change))
 
 // True if the ledger has an edit that still stands for each id that ever had an entry.
 pub spec fn Ledger.summarizes(self, edits: [Edit]) -> Bool {
-  (every last in @latest { edits.has(last) and still_stands(edits, last) })
+  (every last in @last_edits { edits.has(last) and still_stands(edits, last) })
     and every edition: Int, id: Text {
-      entry_at(edits, edition, id) is none or any last in @latest { last.change.id == id }
+      entry_at(edits, edition, id) is none or any last in @last_edits { last.change.id == id }
     }
 }
 
 pub fn Ledger.new(edits: [Edit]) -> Ledger {
   claim result.summarizes(edits)
 
-  var latest = Map<Str, read Edit>()
+  var by_id = Map<Str, read Edit>()
   for at, next in edits {
-    invariant every id, last in latest { last.change.id == id and still_stands(edits[..at], last) }
-    invariant every _, last in latest { edits.has(last) }
+    invariant every id, last in by_id { last.change.id == id and still_stands(edits[..at], last) }
+    invariant every _, last in by_id { edits.has(last) }
     invariant every edition: Int, id: Text {
-      entry_at(edits[..at], edition, id) is none or latest.has(id)
+      entry_at(edits[..at], edition, id) is none or by_id.has(id)
     }
 
     // An edit that changes nothing shouldn't cost a phone a download.
-    if latest.get(next.change.id) is some(known) and known.change == next.change { continue }
-    latest[next.change.id] = next
+    if by_id.get(next.change.id) is some(known) and known.change == next.change { continue }
+    by_id[next.change.id] = next
   }
 
-  Ledger { latest: latest.values().sorted_by(last => last.change.id[..]).map(last => copy last) }
+  Ledger { last_edits: by_id.values().sorted_by(last => last.change.id[..]).map(last => copy last) }
 }
 
 // A phone at this edition or a later one already has the current index.
 pub fn Ledger.last_changed(self) -> Edition {
-  claim every last in @latest { last.edition <= result }
-  claim result == 0 or any last in @latest { last.edition == result }
+  claim every last in @last_edits { last.edition <= result }
+  claim result == 0 or any last in @last_edits { last.edition == result }
 
   var newest: Edition = 0
-  for last in @latest { newest = max(newest, last.edition) }
+  for last in @last_edits { newest = max(newest, last.edition) }
   newest
 }
 
@@ -66,25 +66,25 @@ pub fn Ledger.index(self) -> List<Change> {
   claim is_in_order(result)
   claim every change in result { change.entry is not none }
   claim every change in result {
-    any last in @latest { last.change == change }
+    any last in @last_edits { last.change == change }
   }
 
-  claim every last in @latest { last.change.entry is none or result.has(last.change) }
+  claim every last in @last_edits { last.change.entry is none or result.has(last.change) }
 
-  @latest.filter(last => last.change.entry is not none).map(last => last.change)
+  @last_edits.filter(last => last.change.entry is not none).map(last => last.change)
 }
 
 // Returns the changes that were made after one edition, up to another, and still stand.
 pub fn Ledger.span(self, after: Edition, until: Edition) -> List<Change> {
   claim every change in result {
-    any last in @latest { last.change == change }
+    any last in @last_edits { last.change == change }
   }
 
-  claim every last in @latest {
+  claim every last in @last_edits {
     if after < last.edition <= until { result.has(last.change) }
   }
 
-  @latest.filter(last => after < last.edition <= until).map(last => last.change)
+  @last_edits.filter(last => after < last.edition <= until).map(last => last.change)
 }
 
 // True if the text is a line of JSON for each of the changes, in order, and nothing else.

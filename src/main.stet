@@ -13,9 +13,9 @@ import ./site { Sharing, Site }
 
 // A refused build leaves the published files alone, since only a site that's been built is
 // published. It's built from the history that was read, with the user's options.
-claim before publish.publish(_, published) {
+claim before publish.publish(_, to_publish) {
   any site.build(events, language, budget_bytes, sharing, has_list) returned built {
-    identical(built, published)
+    identical(built, to_publish)
       and (any history.parse(source) returned parsed {
         parsed == events and io.read returned source
       })
@@ -34,17 +34,17 @@ spec fn is_forced() -> Bool {
 
 // Unless it's forced, a build never takes a language back, removes it, or carries on from another
 // catalog than the one in its guide.
-claim before publish.publish(_, published) {
+claim before publish.publish(_, to_publish) {
   is_forced() or any inventory.read_guides(_) returned guides {
     any site.build(events, _, _, _, _) returned built {
-      identical(built, published) and continuity.carries_on(guides, events, published)
+      identical(built, to_publish) and continuity.carries_on(guides, events, to_publish)
     }
   }
 }
 
 // Nor does it remove a language whose guide is damaged or a link, which the claim above can't see.
-claim before publish.publish(_, published) {
-  is_forced() or continuity.drops_no_damaged_language(published)
+claim before publish.publish(_, to_publish) {
+  is_forced() or continuity.drops_no_damaged_language(to_publish)
 }
 
 spec fn wants_list() -> Bool {
@@ -61,11 +61,11 @@ claim before file_changes.remove_temps(_) {
 }
 
 // Anyone might use a name like a guide's, so only a real guide is replaced, even by force.
-claim before publish.save_bundle(_, made) { inventory.was_guide_or_free(made.language) }
+claim before publish.save_bundle(_, bundle) { inventory.was_guide_or_free(bundle.language) }
 
 // Nothing changes if a damaged guide, a link or a folder would stop the build halfway.
-claim before publish.publish(_, published) {
-  obstacles.is_clear_for_guides(published) and obstacles.is_clear_for_files(published)
+claim before publish.publish(_, to_publish) {
+  obstacles.is_clear_for_guides(to_publish) and obstacles.is_clear_for_files(to_publish)
 }
 
 claim never uses files except [
@@ -155,11 +155,11 @@ fn print_summary(built: Site, budget: Budget) {
       + "{built.bytes().with_commas()} of {budget.bytes.with_commas()} bytes"
   )
 
-  for made in built.bundles {
-    own = made.guide.own
-    kind = if made.guide.shared is none { "index" } else { "own index" }
+  for bundle in built.bundles {
+    own = bundle.guide.own
+    kind = if bundle.guide.shared is none { "index" } else { "own index" }
     Console.print(
-      "{made.language}: {kind} of {own.index.bytes.with_noun("byte", "bytes")}, "
+      "{bundle.language}: {kind} of {own.index.bytes.with_noun("byte", "bytes")}, "
         + "{own.changes.size.with_noun("change file", "change files")}, "
         + "catches up from edition {own.changes_since}"
     )

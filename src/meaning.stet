@@ -20,8 +20,13 @@ pub spec fn listing_of(events: [Event], app: [u8]) -> Listing? {
 pub spec fn release_of(events: [Event], app: [u8], version: [u8]) -> Download? {
   last = events.last() else return none
   if last.app.bytes == app {
-    if last.action is :release(made) and made.version.bytes == version {
-      return Download { date: last.date, url: made.url, bytes: made.bytes, sha256: made.sha256 }
+    if last.action is :release(release) and release.version.bytes == version {
+      return Download {
+        date: last.date,
+        url: release.url,
+        bytes: release.bytes,
+        sha256: release.sha256,
+      }
     }
 
     if last.action is :withdrawal(what) and what.version is some(gone) and gone.bytes == version {

@@ -183,9 +183,9 @@ pub fn index_text(events: [Dated], language: Str) -> Text {
   lines.sorted_by(((id, _)) => copy id.bytes).map(((_, line)) => line).join("")
 }
 
-// Returns the lines of a language's full index that aren't in the base language's.
-pub fn own_text(events: [Dated], language: Str, base: Str) -> Text {
-  shared = index_text(events, base)
+// Returns the lines of a language's full index that aren't in the shared language's.
+pub fn own_text(events: [Dated], language: Str, shared_language: Str) -> Text {
+  shared = index_text(events, shared_language)
   whole = index_text(events, language)
   whole.lines().filter(line => not shared.lines().has(line)).map(line => "{line}\n").join("")
 }

@@ -46,9 +46,9 @@ fn follow(mirror: Mirror, links: json.Node, edition: Int, held: Text) -> Text {
 }
 
 fn follow_both(mirror: Mirror, guide: json.Node, language: Str, seen: [Dated]) -> Text {
-  base = guide.at("shared").at("index").at("file").text().cut('.').0
-  shared = model.index_text(seen, base)
-  own = model.own_text(seen, language, base)
+  shared_language = guide.at("shared").at("index").at("file").text().cut('.').0
+  shared = model.index_text(seen, shared_language)
+  own = model.own_text(seen, language, shared_language)
 
   // Should the language be whole again, the phone can carry on from its two parts.
   expect merged([shared, own]) == model.index_text(seen, language)

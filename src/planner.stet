@@ -1,7 +1,7 @@
 // Works out which spans would save one part's phones the most, for each amount of storage.
 import ./catalog { Edition }
 import ./history { Event }
-import ./ledger { Ledger }
+import ./ledger { Ledger, line_of }
 
 // The edition that an earlier day ended with, and the share of all phones that have it.
 pub data Cohort { edition: Edition, share: F64 }
@@ -11,12 +11,12 @@ pub data Cohort { edition: Edition, share: F64 }
 pub fn cohorts(events: [Event]) -> List<Cohort> {
   var found = List<Cohort>()
   for edition in reverse 1..events.size {
-    made = events[edition - 1].date
-    replaced = events[edition].date
-    if made == replaced { continue }
+    reached_on = events[edition - 1].date
+    replaced_on = events[edition].date
+    if reached_on == replaced_on { continue }
     today = events[events.size - 1].date.day_number()
-    fewest_days_behind = today - replaced.day_number() + 1
-    most_days_behind = today - made.day_number()
+    fewest_days_behind = today - replaced_on.day_number() + 1
+    most_days_behind = today - reached_on.day_number()
     share = 1.0 / F64(fewest_days_behind) - 1.0 / F64(most_days_behind + 1)
     found.push(Cohort { edition, share })
   }
@@ -30,10 +30,10 @@ data Start { edition: Edition, share: F64, bytes_behind: Int }
 // The starts are newest first, so `bytes_behind` never falls.
 pub type Demand { index_bytes: Int, starts: List<Start> }
 
-pub fn Demand.new(latest: Ledger, all_cohorts: [Cohort]) -> Demand {
+pub fn Demand.new(ledger: Ledger, all_cohorts: [Cohort]) -> Demand {
   var index_bytes = 0, lines = List<(Edition, Int)>()
-  for last in latest.latest {
-    line_bytes = ledger.line_of(last.change).size
+  for last in ledger.last_edits {
+    line_bytes = line_of(last.change).size
     if last.change.entry is not none { index_bytes += line_bytes }
     lines.push((last.edition, line_bytes))
   }
@@ -63,13 +63,13 @@ pub data Plan { starts: List<Edition> = [], bytes: Size = 0, saving: F64 = 0.0 }
 pub spec fn has_free_plan(plans: [Plan]) -> Bool { plans.size > 0 and plans[0].bytes == 0 }
 
 // `shares[n]` is the share of phones at the newest n starts, and each link makes the guides of
-// all the `languages` longer by `link_bytes`. Each span also adds `list_bytes` to the list of
-// checksums, which takes storage but costs the phones nothing.
+// `language_count` languages longer by `link_bytes`. Each span also adds `list_bytes` to the list
+// of checksums, which takes storage but costs the phones nothing.
 type Search {
   demand: read Demand,
   shares: List<F64>,
   link_bytes: Int,
-  languages: Size,
+  language_count: Size,
   list_bytes: Size,
 }
 
@@ -77,50 +77,54 @@ type Search {
 // it to the newest `reach`. All the new span's phones download as much as its oldest need.
 fn Search.saving(self, plan: Plan, covered: Size, reach: Size) -> F64 {
   spared_bytes = @demand.index_bytes - @demand.starts[reach - 1].bytes_behind
-  phones = (@shares[reach] - @shares[covered]) * F64(@languages)
-  plan.saving + phones * F64(spared_bytes) - F64(@link_bytes * @languages)
+  phones = (@shares[reach] - @shares[covered]) * F64(@language_count)
+  plan.saving + phones * F64(spared_bytes) - F64(@link_bytes * @language_count)
 }
 
 // `shorter[n]` is the best plan with some number of spans that covers n starts. This fills in
-// `longer[n]`, with one more span, for each n in `reaches`. A plan that reaches further never
-// builds on one that covers less, so the middle one's answer halves the search for the others.
+// `longer[n]`, with one more span, for each n in `reach_range`, from the shorter plans in
+// `covered_range`. A plan that reaches further never builds on one that covers less, so the middle
+// one's answer halves the search for the others.
 fn Search.add_span(
   self,
   shorter: [Plan],
   edit longer: [Plan],
-  reaches: (Size, Size),
-  bases: (Size, Size),
+  reach_range: (Size, Size),
+  covered_range: (Size, Size),
 ) {
-  if reaches.0 > reaches.1 { return }
-  reach = (reaches.0 + reaches.1) / 2
-  var best = bases.0
-  for base in bases.0..=min(bases.1, reach - 1) {
-    if @saving(shorter[base], base, reach) > @saving(shorter[best], best, reach) { best = base }
+  if reach_range.0 > reach_range.1 { return }
+  reach = (reach_range.0 + reach_range.1) / 2
+  var best = covered_range.0
+  for covered in covered_range.0..=min(covered_range.1, reach - 1) {
+    if @saving(shorter[covered], covered, reach) > @saving(shorter[best], best, reach) {
+      best = covered
+    }
   }
 
   start = @demand.starts[reach - 1]
   starts = shorter[best].starts + [start.edition]
-  bytes = start.bytes_behind + starts.size * (@link_bytes * @languages + @list_bytes)
+  bytes = start.bytes_behind + starts.size * (@link_bytes * @language_count + @list_bytes)
   longer[reach] = Plan { starts, bytes, saving: @saving(shorter[best], best, reach) }
 
-  @add_span(shorter, edit longer, (reaches.0, reach - 1), (bases.0, best))
-  @add_span(shorter, edit longer, (reach + 1, reaches.1), (best, bases.1))
+  @add_span(shorter, edit longer, (reach_range.0, reach - 1), (covered_range.0, best))
+  @add_span(shorter, edit longer, (reach + 1, reach_range.1), (best, covered_range.1))
 }
 
 // Returns the plans that are worth considering. The first has no spans, and each of the others
-// takes more storage and saves more than the one before it. `languages` is how many use the part.
+// takes more storage and saves more than the one before it. `language_count` is how many
+// languages use the part.
 pub fn Demand.plans(
   self,
   max_spans: Size,
   link_bytes: Int,
-  languages: Size = 1,
+  language_count: Size = 1,
   list_bytes: Size = 0,
 ) -> List<Plan> {
   claim has_free_plan(result)
 
   var shares: List<F64> = [0.0]
   for at, start in @starts { shares.push(shares[at] + start.share) }
-  search = Search { demand: self, shares, link_bytes, languages, list_bytes }
+  search = Search { demand: self, shares, link_bytes, language_count, list_bytes }
 
   var found = List<Plan>(), shorter: List<Plan> = [Plan {}]
   for spans in 1..=min(max_spans, @starts.size) {

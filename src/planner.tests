@@ -2,6 +2,7 @@ import time
 import ./bundle { Bundle, Current }
 import ./catalog { Change, Edit }
 import ./fixtures { history_of }
+import ./ledger { text_of }
 import ./model { Step }
 
 test "an edition's share covers every day on which it was current" {
@@ -15,17 +16,17 @@ test "an edition's share covers every day on which it was current" {
 
 test "the planner's sizes are those of the real files" (steps: List<Step>) {
   events = history_of(steps)
-  latest = Ledger(catalog.edits(events, "de"))
-  index_bytes = ledger.text_of(latest.index()).size
+  ledger = Ledger(catalog.edits(events, "de"))
+  index_bytes = text_of(ledger.index()).size
   var expected = List<Start>()
   for cohort in cohorts(events) {
-    bytes_behind = ledger.text_of(latest.span(cohort.edition, events.size)).size
+    bytes_behind = text_of(ledger.span(cohort.edition, events.size)).size
     if 0 < bytes_behind < index_bytes {
       expected.push(Start { edition: cohort.edition, share: cohort.share, bytes_behind })
     }
   }
 
-  expect Demand(latest, cohorts(events)) == Demand { index_bytes, starts: expected }
+  expect Demand(ledger, cohorts(events)) == Demand { index_bytes, starts: expected }
 }
 
 // Works out a plan's cost and saving phone by phone.
@@ -33,7 +34,7 @@ fn priced(
   demand: Demand,
   chosen: [Start],
   link_bytes: Int,
-  languages: Size,
+  language_count: Size,
   list_bytes: Size,
 ) -> Plan {
   var saving = -F64(chosen.size * link_bytes)
@@ -44,8 +45,8 @@ fn priced(
 
   // The files are stored once, but each language has its own guide and its own phones.
   file_bytes = (chosen.last()?.bytes_behind else 0) + chosen.size * list_bytes
-  bytes = file_bytes + chosen.size * link_bytes * languages
-  Plan { starts: chosen.map(start => start.edition), bytes, saving: saving * F64(languages) }
+  bytes = file_bytes + chosen.size * link_bytes * language_count
+  Plan { starts: chosen.map(start => start.edition), bytes, saving: saving * F64(language_count) }
 }
 
 type SpanCount = Int where 0 <= it <= 5
@@ -56,7 +57,7 @@ test "no choice of spans beats the plans" (
   max_spans: SpanCount,
   link_bytes: u8,
 ) {
-  languages = each(1, 21)
+  language_count = each(1, 21)
   list_bytes = each(0, 148)
   var starts = List<Start>(), bytes_behind = 1
   for age, (new_bytes, share) in days {
@@ -65,7 +66,7 @@ test "no choice of spans beats the plans" (
   }
 
   demand = Demand { index_bytes: bytes_behind + 10, starts }
-  plans = demand.plans(max_spans, link_bytes, languages, list_bytes)
+  plans = demand.plans(max_spans, link_bytes, language_count, list_bytes)
   expect plans[0].bytes == 0
   for plan in plans {
     expect plan.starts.size <= max_spans
@@ -73,7 +74,7 @@ test "no choice of spans beats the plans" (
       demand,
       starts.filter(start => plan.starts.has(start.edition)),
       link_bytes,
-      languages,
+      language_count,
       list_bytes,
     )
   }
@@ -81,7 +82,7 @@ test "no choice of spans beats the plans" (
   for subset in 0..1 << starts.size {
     chosen = starts.filter(start => ((subset >> (100 - start.edition)) & 1) == 1)
     if chosen.size > max_spans { continue }
-    rival = priced(demand, chosen, link_bytes, languages, list_bytes)
+    rival = priced(demand, chosen, link_bytes, language_count, list_bytes)
     expect plans.any(plan => plan.bytes <= rival.bytes and plan.saving >= rival.saving)
   }
 }
@@ -110,16 +111,17 @@ test "a plan's bytes are enough, however many digits the guide's numbers have" (
   has_long_tag: Bool,
 ) {
   edits = edits_around(power, sizes)
-  latest = Ledger(edits)
+  ledger = Ledger(edits)
   language = if has_long_tag { "x".repeat(64) } else { "de" }
-  current = Current { edition: latest.last_changed(), date: time.Date.from_day_number(20_000) }
-  smallest = Bundle.index_only(language, current, latest)
-  phones = edits.reversed().map(made => Cohort { edition: made.edition - 1, share: 100.0 })
-  for plan in Demand(latest, phones).plans(8, smallest.max_link_bytes()) {
-    made = Bundle(language, current, latest, plan.starts, plan.bytes)
-    expect made.change_files.size == plan.starts.size
+  current = Current { edition: ledger.last_changed(), date: time.Date.from_day_number(20_000) }
+  smallest = Bundle.index_only(language, current, ledger)
+  phones =
+    edits.reversed().map(each_edit => Cohort { edition: each_edit.edition - 1, share: 100.0 })
+  for plan in Demand(ledger, phones).plans(8, smallest.max_link_bytes()) {
+    bundle = Bundle(language, current, ledger, plan.starts, plan.bytes)
+    expect bundle.change_files.size == plan.starts.size
 
     // A link's numbers may be a few digits shorter than the plan supposes.
-    expect plan.bytes - (made.bytes() - smallest.bytes()) <= 6 * plan.starts.size
+    expect plan.bytes - (bundle.bytes() - smallest.bytes()) <= 6 * plan.starts.size
   }
 }

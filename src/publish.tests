@@ -53,9 +53,9 @@ fn data_files(language: Str) -> List<Text> {
 }
 
 // Returns the bundle that a two-part guide shares, if there is one.
-fn shared_bundle(built: Site) -> read Bundle? {
-  if built.bundles.all(made => made.guide.shared is none) { return none }
-  built.bundles.first_where(made => made.language == built.listing_language)
+fn shared_bundle(site: Site) -> read Bundle? {
+  if site.bundles.all(bundle => bundle.guide.shared is none) { return none }
+  site.bundles.first_where(bundle => bundle.language == site.listing_language)
 }
 
 // Only the catalog's own guides are removed.
@@ -94,19 +94,19 @@ test "a guide that can't be read stops the build, and keeps its files" {
 // What a killed build hadn't synced doesn't break a guide later.
 
 // Leaves the folder as a build does if it's killed just after it has renamed its guide into place.
-fn save_without_last_sync(folder: io.Folder, made: Bundle) {
-  for file in made.change_files + [made.index] { folder.save(file.name, file.contents) }
-  guide = made.guide_file()
+fn save_without_last_sync(folder: io.Folder, bundle: Bundle) {
+  for file in bundle.change_files + [bundle.index] { folder.save(file.name, file.contents) }
+  guide = bundle.guide_file()
   folder.save("draft", guide.contents)
   folder.rename("draft", guide.name, durable: false)
 }
 
 // Publishes, and cuts the power at each change to the disk in turn. Whichever guides are there
 // afterward have to work.
-fn check_power_loss(folder: io.Folder, published: Site) {
+fn check_power_loss(folder: io.Folder, site: Site) {
   changes = each(0..=most_changes)
   Disk.power_loss_after = changes
-  publish(folder, published) catch _ { expect changes < most_changes }
+  publish(folder, site) catch _ { expect changes < most_changes }
   Disk.restart(each(0..20))
   phone.check_every_guide(mirror(), model.events_of(later))
 }
@@ -133,12 +133,12 @@ test "a guide that a killed build removed can't come back without its files" {
 // Counts the languages whose indexes and change files, but for shared ones, aren't all from the
 // same build.
 fn doubled_languages(builds: [Site]) -> Int {
-  shared = builds.filter_map(built => (try shared_bundle(built)).file_names()).join([])
-  languages = Set.of(builds.flat_map(built => built.bundles.map(made => made.language)))
+  shared = builds.filter_map(site => (try shared_bundle(site)).file_names()).join([])
+  languages = Set.of(builds.flat_map(site => site.bundles.map(bundle => bundle.language)))
   languages.count(language => {
     names = data_files(language).filter(name => not shared.has(name))
-    names.size > 0 and not builds.any(built => {
-      built.bundles.any(made => names.all(name => made.file_names().has(name)))
+    names.size > 0 and not builds.any(site => {
+      site.bundles.any(bundle => names.all(name => bundle.file_names().has(name)))
     })
   })
 }
@@ -291,8 +291,8 @@ test "a language that's dropped is gone before any new file is written" {
 
 fn folder_bytes() -> Int { Fs.files.values().sum(contents => contents.size) }
 
-fn bytes_of(built: Site, language: Str) -> Int {
-  built.bundles.sum(made => if made.language == language { made.bytes() } else { 0 })
+fn bytes_of(site: Site, language: Str) -> Int {
+  site.bundles.sum(bundle => if bundle.language == language { bundle.bytes() } else { 0 })
 }
 
 test "a build needs room for its files, its largest language again, and what the others shrink by" (
@@ -301,8 +301,9 @@ test "a build needs room for its files, its largest language again, and what the
 ) {
   before = translated_site(first.steps, first.language)
   after = translated_site(second.steps, second.language)
-  largest = after.bundles.map(made => made.bytes()).max() else panic("there's a language")
-  shrinkage = after.bundles.sum(made => max(bytes_of(before, made.language) - made.bytes(), 0))
+  largest = after.bundles.map(bundle => bundle.bytes()).max() else panic("there's a language")
+  shrinkage =
+    after.bundles.sum(bundle => max(bytes_of(before, bundle.language) - bundle.bytes(), 0))
   room = max(before.bytes(), after.bytes() + largest + shrinkage)
 
   folder = io.Folder.open_or_create("out")
@@ -317,9 +318,9 @@ test "old shared files need room too, beside the largest of the other languages"
   before = site_in(first.0, first.1)
   after = site_in(second.0, second.1)
   old_shared = shared_bundle(before)
-  others = after.bundles.filter(made => made.language != old_shared?.language)
-  largest = others.map(made => made.bytes()).max() else panic("there are two languages")
-  shrinkage = others.sum(made => max(bytes_of(before, made.language) - made.bytes(), 0))
+  others = after.bundles.filter(bundle => bundle.language != old_shared?.language)
+  largest = others.map(bundle => bundle.bytes()).max() else panic("there are two languages")
+  shrinkage = others.sum(bundle => max(bytes_of(before, bundle.language) - bundle.bytes(), 0))
   room = max(before.bytes(), after.bytes() + (old_shared?.bytes() else 0) + largest + shrinkage)
 
   folder = io.Folder.open_or_create("out")

@@ -112,14 +112,14 @@ fn Inputs.make_draft(self, language: Str, sharer_count: Size, cohorts: [Cohort])
       and result.own_bytes == Bundle.index_only(language, @current, @ledger_of(language)).bytes()
   }
 
-  latest = @ledger_of(language)
-  smallest = Bundle.index_only(language, @current, latest)
+  ledger = @ledger_of(language)
+  smallest = Bundle.index_only(language, @current, ledger)
   list_bytes = if @has_list { checksums.change_file_bytes(language) } else { 0 }
   Draft {
     language,
     own_bytes: smallest.bytes(),
     sharing_bytes: sharer_count * smallest.guide.bytes_to_share(),
-    plans: Demand(latest, cohorts)
+    plans: Demand(ledger, cohorts)
       .plans(max_change_files, smallest.max_link_bytes(), 1 + sharer_count, list_bytes),
   }
 }

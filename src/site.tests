@@ -120,7 +120,7 @@ test "scarce room goes to a shared span, since it serves more phones" {
 
   // German's span costs less than the shared one, but more for each language that it serves.
   site = site_within(events, smallest + 500, :on(["de"]))
-  expect site.bundles.map(made => made.change_files.size) == [0, 1, 0]
+  expect site.bundles.map(bundle => bundle.change_files.size) == [0, 1, 0]
 }
 
 test "with room to spare, sharing doesn't change a whole language's files" (steps: List<Step>) {

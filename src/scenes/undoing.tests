@@ -79,8 +79,8 @@ type SomePublished = List<Published> where it.size <= 3
 // What a guide has told the phones of its language.
 data Promise { edition: Int, shared: Text?, index: Text }
 
-fn promise_of(events: [Dated], language: Str, base: Str?) -> Promise {
-  other = base else return Promise {
+fn promise_of(events: [Dated], language: Str, shared_language: Str?) -> Promise {
+  other = shared_language else return Promise {
     edition: events.size,
     shared: none,
     index: model.index_text(events, language),
@@ -100,7 +100,7 @@ fn put_guide(steps: [Step], published: Published) -> (Text, Promise) {
   events = model.events_of(own_steps)
   language = published.language.name
   is_translated = events.any(event => event.step is :translate(_, to, _) and to.name == language)
-  base = if is_translated and published.shares != published.language {
+  shared_language = if is_translated and published.shares != published.language {
     published.shares?.name
   } else {
     none
@@ -108,7 +108,8 @@ fn put_guide(steps: [Step], published: Published) -> (Text, Promise) {
 
   write_file("other", model.history_text(events))
   for name, _ in folder("source") { remove_file("source/{name}") }
-  build("other source --language {base else language} {if base is none { "" } else { "--shared" }}")
+  form = if shared_language is none { "" } else { "--shared" }
+  build("other source --language {shared_language else language} {form}")
 
   name = (published.copied_to else published.language).name
   guide = folder("source")["{language}.guide.json"]
@@ -117,7 +118,7 @@ fn put_guide(steps: [Step], published: Published) -> (Text, Promise) {
     if guide.contains(file) { write_file("out/{file}", contents) }
   }
 
-  (name, promise_of(events, language, base))
+  (name, promise_of(events, language, shared_language))
 }
 
 // A slow model of the refusals, for a build that publishes these languages.
@@ -137,8 +138,9 @@ fn broken_promise(
 
   for language in languages {
     Promise { edition, shared, .. } = promises[language]
-    base = if shared is none { none } else { listing_language }
-    if is_built(language) and promise_of(events[..edition], language, base) != promises[language] {
+    shared_language = if shared is none { none } else { listing_language }
+    if is_built(language)
+        and promise_of(events[..edition], language, shared_language) != promises[language] {
       return "the history doesn't match edition {edition} in {language}.guide.json"
     }
   }
