@@ -31,7 +31,7 @@ fn upgrades_of(language_at: Size, plans: [Plan], present: Plan, spare: Int) -> L
 // Chooses one of each language's plans, which are as `Demand.plans` returns them. Of the moves to a
 // larger plan that still fit, it makes the one where a byte saves the most, until none is left. A
 // tie goes to the first language.
-pub fn choose(offers: [List<Plan>], room: Size) -> List<Plan> {
+pub fn choose(offers: [[Plan]], room: Size) -> List<Plan> {
   proved require every plans in offers { planner.has_free_plan(plans) }
   claim result.size == offers.size and result.sum(plan => plan.bytes) <= room
 

@@ -11,12 +11,16 @@ fn offer(steps: [(u8, u8)]) -> List<Plan> {
   plans
 }
 
+fn choose_from(offers: [List<Plan>], room: Size) -> List<Plan> {
+  choose(offers.map(plans => plans[..]), room)
+}
+
 test "the choice fits, and leaves no room that a language could use" (
   steps: List<List<(u8, u8)>>,
   room: u16,
 ) {
   offers = steps.map(each_language => offer(each_language))
-  chosen = choose(offers, room)
+  chosen = choose_from(offers, room)
   spare = room - chosen.sum(plan => plan.bytes)
   expect spare >= 0 and chosen.size == offers.size
   for at, plans in offers {
@@ -30,13 +34,13 @@ test "the choice fits, and leaves no room that a language could use" (
 test "scarce room goes to the language that it helps most, wherever that's listed" {
   poor = offer([(99, 10)])
   rich = offer([(99, 200)])
-  expect choose([poor, rich], 150).map(plan => plan.bytes) == [0, 100]
-  expect choose([rich, poor], 150).map(plan => plan.bytes) == [100, 0]
+  expect choose_from([poor, rich], 150).map(plan => plan.bytes) == [0, 100]
+  expect choose_from([rich, poor], 150).map(plan => plan.bytes) == [100, 0]
 }
 
 test "every language gets its recent changes before any gets its old ones" {
   plans = offer([(9, 200), (99, 20)])
-  expect choose([plans, plans, plans], 120).map(plan => plan.bytes) == [10, 10, 10]
+  expect choose_from([plans, plans, plans], 120).map(plan => plan.bytes) == [10, 10, 10]
 }
 
 type FewSteps = List<(u8, u8)> where it.size <= 4
@@ -48,7 +52,7 @@ test "more room never saves less" (steps: [FewSteps; 3]) {
   offers = steps.map(each_language => offer(each_language))
   var previous = 0.0
   for room in 0..=most_bytes(offers) {
-    saving = choose(offers, room).sum(plan => plan.saving)
+    saving = choose_from(offers, room).sum(plan => plan.saving)
     expect saving >= previous
     previous = saving
   }
@@ -62,14 +66,14 @@ test "without ties, the order of the languages plays no part" (steps: [FewSteps;
   })
 
   for room in 0..=most_bytes(offers) {
-    expect choose(offers.reversed(), room).reversed() == choose(offers, room)
+    expect choose_from(offers.reversed(), room).reversed() == choose_from(offers, room)
   }
 }
 
 test "of languages that are alike, an earlier one never gets less" (steps: FewSteps) {
   offers = List.filled(3, offer(steps))
   for room in 0..=most_bytes(offers) {
-    expect choose(offers, room).map(plan => plan.bytes).reversed().is_sorted()
+    expect choose_from(offers, room).map(plan => plan.bytes).reversed().is_sorted()
   }
 }
 
@@ -95,5 +99,7 @@ fn choose_slowly(offers: [List<Plan>], room: Int) -> List<Plan> {
 
 test "all of the room goes where a byte saves the most" (steps: [FewSteps; 3]) {
   offers = steps.map(each_language => offer(each_language))
-  for room in 0..=most_bytes(offers) { expect choose(offers, room) == choose_slowly(offers, room) }
+  for room in 0..=most_bytes(offers) {
+    expect choose_from(offers, room) == choose_slowly(offers, room)
+  }
 }

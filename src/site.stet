@@ -187,7 +187,7 @@ fn Inputs.make_bundles(self, drafts: [Draft], room: Size) -> List<Bundle> {
       and serves_its_part(bundle, @events, @listing_language, @sharing)
   }
 
-  chosen = budget.choose(drafts.map(draft => draft.plans), room)
+  chosen = budget.choose(drafts.map(draft => draft.plans[..]), room)
   var bundles = List<Bundle>()
   for at, plan in chosen {
     invariant bundles.size == at and every done, bundle in bundles {
