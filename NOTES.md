@@ -25,15 +25,6 @@
 ## Other rules
 
 ### The history
-- An index is published for the listings' language and for each that has ever had a translation.
-- A field that isn't translated keeps the listing's words. `pt-br` doesn't fall back on `pt`.
-- A new listing keeps the app's releases and translations. Withdrawing the app drops them, so it
-  starts afresh if it's listed again.
-- It's a mistake for an event to be about an app that isn't listed, to withdraw what isn't there,
-  to have an unknown field or a blank text, or to be dated before the event above it. Any
-  mistake stops the build, and so does an empty history. Blank lines aren't events.
-- An app's id has only ASCII letters, digits, `.`, `_` and `-`. A language tag starts with a letter,
-  and has at most 64 lower-case letters, digits and `-`, since it's part of a file's name.
 - A date in the future doesn't hold an event back. The clock plays no part, so the same history and
   options always give the same files.
 
