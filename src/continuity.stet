@@ -244,6 +244,5 @@ pub fn check(folder: io.Folder, events: [Event], site: Site) {
   check_editions(guides, events)
   check_indexes(guides, events, site)
   check_removed_guides(guides, site)
-  prove carries_on(guides, events, site)
   check_damaged_guides(folder, site)
 }

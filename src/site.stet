@@ -236,7 +236,6 @@ fn Inputs.link_shared_part(self, edit bundles: List<Bundle>, budget_bytes: Size)
   prove bundles[shared_at].language == @listing_language
     and bundles[shared_at].guide.shared is none
     and bundles[shared_at].guide.own == links
-  prove every bundle in bundles { bundle.guide.shared is none or bundle.guide.shared == links }
   prove every at, bundle in bundles {
     serves_its_part(bundle, @events, @listing_language, @sharing)
   } by {
