@@ -171,35 +171,58 @@ fn Inputs.room_for_changes(self, drafts: [Draft], budget_bytes: Size) -> Size {
   budget_bytes - needed_bytes
 }
 
-// Gives out the room, and makes each language's own files.
-fn Inputs.make_bundles(self, drafts: [Draft], room: Size) -> List<Bundle> {
+// A language with the one plan that it gets room for.
+data Choice { language: Text, own_bytes: Int, plan: Plan }
+
+// This takes the drafts, so that their other plans aren't in memory while the files are made.
+fn give_out(take drafts: List<Draft>, room: Size) -> List<Choice> {
+  claim result.sum(choice => choice.own_bytes + choice.plan.bytes)
+    <= drafts.sum(draft => draft.own_bytes) + room
+  claim result.size == drafts.size and every at, choice in result {
+    choice.language == drafts[at].language and choice.own_bytes == drafts[at].own_bytes
+  }
+
+  plans = budget.choose(drafts.map(draft => draft.plans[..]), room)
+  var choices = List<Choice>()
+  for at, draft in drafts {
+    invariant choices.sum(choice => choice.own_bytes + choice.plan.bytes)
+      == drafts[..at].sum(done => done.own_bytes) + plans[..at].sum(plan => plan.bytes)
+
+    choices.push(Choice { language: draft.language, own_bytes: draft.own_bytes, plan: plans[at] })
+  }
+
+  choices
+}
+
+// Makes each language's own files.
+fn Inputs.make_bundles(self, choices: [Choice]) -> List<Bundle> {
   proved require @current.edition == @events.size and meaning.is_valid(@events)
-  proved require every draft in drafts {
-    draft.own_bytes
-      == Bundle.index_only(draft.language, @current, @ledger_of(draft.language)).bytes()
+  proved require every choice in choices {
+    choice.own_bytes
+      == Bundle.index_only(choice.language, @current, @ledger_of(choice.language)).bytes()
   }
 
   claim succeeds
-    and result.sum(bundle => bundle.bytes()) <= drafts.sum(draft => draft.own_bytes) + room
-  claim succeeds and result.size == drafts.size and every at, bundle in result {
-    bundle.language == drafts[at].language
+    and result.sum(bundle => bundle.bytes())
+      <= choices.sum(choice => choice.own_bytes + choice.plan.bytes)
+  claim succeeds and result.size == choices.size and every at, bundle in result {
+    bundle.language == choices[at].language
       and bundle.guide.shared is none
       and serves_its_part(bundle, @events, @listing_language, @sharing)
   }
 
-  chosen = budget.choose(drafts.map(draft => draft.plans[..]), room)
   var bundles = List<Bundle>()
-  for at, plan in chosen {
+  for at, choice in choices {
     invariant bundles.size == at and every done, bundle in bundles {
-      bundle.language == drafts[done].language
+      bundle.language == choices[done].language
         and bundle.guide.shared is none
         and serves_its_part(bundle, @events, @listing_language, @sharing)
     }
 
     invariant bundles.sum(bundle => bundle.bytes())
-      <= drafts[..at].sum(draft => draft.own_bytes) + chosen[..at].sum(done => done.bytes)
+      <= choices[..at].sum(done => done.own_bytes + done.plan.bytes)
 
-    language = drafts[at].language
+    Choice { language, plan, .. } = choice
     shared_language = @shared_language(language)
     bundles.push(
       catching_up.bundle_of(@events, language, shared_language, @current, plan.starts, plan.bytes)
@@ -288,7 +311,7 @@ pub fn build(
   drafts = inputs.make_drafts(languages)
   check_whole_languages(sharing, languages)
   room = inputs.room_for_changes(drafts, budget_bytes)
-  var bundles = inputs.make_bundles(drafts, room)
+  var bundles = inputs.make_bundles(give_out(drafts, room))
   if sharing is :on(_) { inputs.link_shared_part(edit bundles, budget_bytes) }
 
   // The list is made last, since linking changes the guides.
