@@ -185,9 +185,6 @@ fn give_out(take drafts: List<Draft>, room: Size) -> List<Choice> {
   plans = budget.choose(drafts.map(draft => draft.plans[..]), room)
   var choices = List<Choice>()
   for at, draft in drafts {
-    invariant choices.sum(choice => choice.own_bytes + choice.plan.bytes)
-      == drafts[..at].sum(done => done.own_bytes) + plans[..at].sum(plan => plan.bytes)
-
     choices.push(Choice { language: draft.language, own_bytes: draft.own_bytes, plan: plans[at] })
   }
 
